@@ -1,0 +1,1 @@
+// Decodes and encodes cycles of rotating telemetry frames, for a ground program in C.
