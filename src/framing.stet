@@ -1,0 +1,106 @@
+// What every frame has in common, and how a frame says where it belongs.
+
+import ./bits { Field }
+
+// A frame as the radio link delivers it. `time` is when its first bit began.
+pub data Frame { time: Moment, bytes: List<u8> }
+
+// Bits that are the same in every frame, such as a sync word or a spacecraft's id.
+pub data Marker { field: Field, value: u64 }
+
+pub data Framing {
+  // In bytes.
+  frame_size: u32,
+  frames_per_cycle: u32,
+  cycle_duration: Duration,
+  // Counts up from `first_count` in each cycle.
+  frame_counter: Field,
+  first_count: u32 = 0,
+  // Counts the cycles, and may wrap around.
+  cycle_counter: Field? = none,
+  markers: List<Marker> = [],
+}
+
+pub type BadFraming =
+  | no_frames
+  // A frame has to last at least a microsecond, which is the unit of time.
+  | too_fast
+  // The counter isn't 1 to 64 bits inside the frame, or is too narrow to count a cycle's frames.
+  | bad_frame_counter
+  // The counter isn't 1 to 64 bits inside the frame.
+  | bad_cycle_counter
+  // The marker at this index isn't 1 to 64 bits inside the frame, or is too narrow for its value.
+  | bad_marker(Size)
+
+// Why a frame can't be used.
+pub type Defect =
+  | wrong_size
+  | wrong_marker
+  // No frame of a cycle has that count.
+  | bad_counter
+  // Its cycle would begin or end more than 18,000 years from 1970.
+  | bad_time
+
+// Where a frame belongs, going by its own time and counters.
+pub data Position {
+  cycle_start: Moment,
+  // This is 0 if there's no cycle counter.
+  cycle_number: u64,
+  // The frame's place in its cycle, from 0.
+  frame: u32,
+}
+
+pub fn Framing.problem(self) -> BadFraming? {
+  if @frames_per_cycle == 0 { return :no_frames }
+  if @cycle_duration.micros() < @frames_per_cycle { return :too_fast }
+
+  last_count = u64(@first_count) + @frames_per_cycle - 1
+  if not @can_hold(@frame_counter, last_count) { return :bad_frame_counter }
+  if @cycle_counter is some(field) and not field.fits_in(@frame_size) { return :bad_cycle_counter }
+  :bad_marker(try @markers.find_where(marker => not @can_hold(marker.field, marker.value)))
+}
+
+fn Framing.can_hold(self, field: Field, value: u64) -> Bool {
+  field.fits_in(@frame_size) and value <= field.max_value()
+}
+
+// Returns how long after its cycle's start a bit of a frame begins, rounded down.
+pub fn Framing.time_until(self, frame: Int, bit: Int = 0) -> Duration {
+  frame_bits = i128(@frame_size) * 8
+  bits_before = frame * frame_bits + bit
+  Int(bits_before * @cycle_duration.micros() / (frame_bits * @frames_per_cycle)) * 1us
+}
+
+// Returns whether cycles that begin at `start`, in microseconds, stay inside a Moment's range.
+// Outside it, arithmetic on times would be silently clamped.
+pub fn Framing.can_time(self, start: Int, cycle_count: u32) -> Bool {
+  end = i128(start) + i128(cycle_count) * @cycle_duration.micros()
+  is_moment(start) and Int.of(end) is some(micros) and is_moment(micros)
+}
+
+fn is_moment(micros: Int) -> Bool { Moment.checked_from_micros(micros) is not none }
+
+pub fn Framing.locate(self, frame: Frame) -> Position fails Defect {
+  bytes = frame.bytes
+  if bytes.size != @frame_size { fail :wrong_size }
+  if @markers.any(marker => marker.field.read(bytes) != marker.value) { fail :wrong_marker }
+
+  count = @frame_counter.read(bytes)
+  if count < @first_count or count - @first_count >= @frames_per_cycle { fail :bad_counter }
+
+  index = u32(count - @first_count)
+  elapsed = @time_until(index)
+  if not @can_time(frame.time.micros() - elapsed.micros(), 1) { fail :bad_time }
+
+  cycle_number = if @cycle_counter is some(field) { field.read(bytes) } else { 0 }
+  Position { cycle_start: frame.time - elapsed, cycle_number, frame: index }
+}
+
+// Counters repeat after an outage, so the times have to agree too. A counter that restarts in the
+// middle of a cycle moves the start by a whole frame or more, which half a frame's tolerance sees.
+pub fn Framing.is_same_cycle(self, a: Position, b: Position) -> Bool {
+  require @frames_per_cycle > 0
+
+  half_frame = @cycle_duration / (2 * Int(@frames_per_cycle))
+  a.cycle_number == b.cycle_number and (a.cycle_start - b.cycle_start).abs() <= half_frame
+}

@@ -1,0 +1,54 @@
+const framing = Framing {
+  frame_size: 2,
+  frames_per_cycle: 3,
+  cycle_duration: 1s,
+  frame_counter: Field { offset: 12, width: 4 },
+  first_count: 1,
+  cycle_counter: Field { offset: 8, width: 4 },
+  markers: [Marker { field: Field { offset: 0, width: 8 }, value: 0xeb }],
+}
+
+const noon = Moment.epoch() + 12h
+
+test "a frame's time and counters give its position" {
+  expect framing.locate(Frame { time: noon + 666_666us, bytes: [0xeb, 0x73] })
+    == Position { cycle_start: noon, cycle_number: 7, frame: 2 }
+}
+
+test "a frame that doesn't match the framing has no position" {
+  expect framing.locate(Frame { time: noon, bytes: [] }) fails :wrong_size
+  expect framing.locate(Frame { time: noon, bytes: [0xeb, 0x71, 0] }) fails :wrong_size
+  expect framing.locate(Frame { time: noon, bytes: [0xea, 0x71] }) fails :wrong_marker
+  expect framing.locate(Frame { time: noon, bytes: [0xeb, each(0x70, 0x74)] }) fails :bad_counter
+}
+
+test "a cycle can't run off either end of time" {
+  time = Moment.epoch() + each(-1, 1) * (1 << 59) * 1us
+  expect framing.locate(Frame { time, bytes: [0xeb, 0x72] }) fails :bad_time
+}
+
+test "frames share a cycle if their numbers match and their starts are within half a frame" {
+  first = Position { cycle_start: noon, cycle_number: 7, frame: 0 }
+  sign = each(-1, 1)
+  expect framing.is_same_cycle(first, Position { ..first, cycle_start: noon + sign * 166_666us })
+  expect not framing.is_same_cycle(first, Position {
+    ..first,
+    cycle_start: noon + sign * 166_667us,
+  })
+
+  expect not framing.is_same_cycle(first, Position { ..first, cycle_number: 8 })
+}
+
+test "a framing that can't work is refused" {
+  outside = Field { offset: 13, width: 4 }
+  expect framing.problem() is none
+  expect Framing { ..framing, frames_per_cycle: 0 }.problem() == :no_frames
+  expect Framing { ..framing, cycle_duration: each(2us, -1s) }.problem() == :too_fast
+  expect Framing { ..framing, frames_per_cycle: 15 }.problem() is none
+  expect Framing { ..framing, frames_per_cycle: 16 }.problem() == :bad_frame_counter
+  expect Framing { ..framing, frame_counter: outside }.problem() == :bad_frame_counter
+  expect Framing { ..framing, cycle_counter: outside }.problem() == :bad_cycle_counter
+
+  marker = Marker { field: Field { offset: 0, width: 8 }, value: 256 }
+  expect Framing { ..framing, markers: [marker] }.problem() == :bad_marker(0)
+}
