@@ -1,1 +1,3 @@
 // Decodes and encodes cycles of rotating telemetry frames, for a ground program in C.
+
+import ./src/layouts

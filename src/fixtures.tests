@@ -1,0 +1,60 @@
+// A small satellite for the tests. Each frame has six bytes, and lasts 48 ms, so a bit lasts 1 ms.
+//
+//   frame | byte 0            | 1       | 2           | 3       | 4                      | 5
+//   0     | cycle and frame   | current | mode        | current | power or thrust (high) | 0xeb
+//   1     | counters, 4 bits  | current | temperature | current | power or thrust (low)  | 0xeb
+//   2     | each              | current | fuel (high) | current | power or thrust (high) | 0xeb
+//   3     |                   | current | fuel (low)  | current | power or thrust (low)  | 0xeb
+
+import ./bits { Field }
+import ./channels { Channel, Condition, Piece, Slot }
+import ./framing { Framing, Marker }
+
+pub const current: u32 = 0
+pub const mode: u32 = 1
+pub const temperature: u32 = 2
+pub const fuel: u32 = 3
+pub const power: u32 = 4
+pub const thrust: u32 = 5
+
+pub const relaying = 1
+pub const burning = 2
+
+pub const small_framing = Framing {
+  frame_size: 6,
+  frames_per_cycle: 4,
+  cycle_duration: 192ms,
+  frame_counter: Field { offset: 4, width: 4 },
+  cycle_counter: Field { offset: 0, width: 4 },
+  markers: [Marker { field: Field { offset: 40, width: 8 }, value: 0xeb }],
+}
+
+pub const small_channels: List<Channel> = [
+  Channel { width: 8 },
+  Channel { kind: :mode([relaying, burning]), width: 8 },
+  Channel { kind: :signed, width: 8 },
+  Channel { width: 16 },
+  Channel { width: 8 },
+  Channel { width: 16 },
+]
+
+pub const small_slots: List<Slot> = [
+  Slot { channel: current, pieces: [byte_of(0, 1)] },
+  Slot { channel: current, pieces: [byte_of(0, 3)] },
+  Slot { channel: mode, period: 4, pieces: [byte_of(0, 2)] },
+  Slot { channel: temperature, period: 4, pieces: [byte_of(1, 2)] },
+  Slot { channel: fuel, period: 4, pieces: [byte_of(2, 2), byte_of(3, 2)] },
+  Slot { channel: power, pieces: [byte_of(0, 4)], conditions: [in_mode(relaying)] },
+  Slot {
+    channel: thrust,
+    period: 2,
+    pieces: [byte_of(0, 4), byte_of(1, 4)],
+    conditions: [in_mode(burning)],
+  },
+]
+
+pub fn byte_of(frame: u32, byte: u32) -> Piece {
+  Piece { frame, field: Field { offset: byte * 8, width: 8 } }
+}
+
+pub fn in_mode(value: Int) -> Condition { Condition { mode, values: [value] } }

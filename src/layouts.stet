@@ -1,0 +1,72 @@
+// Checks a layout once, so that the decoder and the encoder can rely on it.
+
+import ./channels { Channel, Condition, Slot }
+import ./framing { BadFraming, Framing }
+
+// Why a layout was refused. A number is the index of the slot, unless the case says otherwise.
+pub type BadLayout =
+  | bad_framing(BadFraming)
+  // The channel at this index has an impossible width, or is a mode with no values or with one that
+  // doesn't fit.
+  | bad_channel(Size)
+  // The channel at this index is a mode, so it needs exactly one slot, which has no conditions.
+  | bad_mode(Size)
+  | unknown_channel(Size)
+  // The period doesn't divide the cycle.
+  | bad_period(Size)
+  // A piece is empty, or is outside the frame or the period.
+  | bad_piece(Size)
+  // The pieces don't add up to the channel's width.
+  | wrong_width(Size)
+  // A condition doesn't name a mode and some of its values, or names the same mode as another.
+  | bad_condition(Size)
+
+// A layout that has been checked. It never changes, so threads can share it.
+pub type Layout {
+  pub readonly framing: Framing,
+  pub readonly channels: List<Channel>,
+  pub readonly slots: List<Slot>,
+}
+
+// Checks a layout, and keeps its own copy.
+export fn Layout.new(framing: Framing, channels: [Channel], slots: [Slot]) -> Layout
+    fails BadLayout {
+  if framing.problem() is some(problem) { fail :bad_framing(problem) }
+  for index, channel in channels { check_channel(index, channel, slots) }
+  for index, slot in slots { check_slot(index, slot, framing, channels) }
+
+  Layout { framing, channels, slots }
+}
+
+fn check_channel(index: Size, channel: Channel, slots: [Slot]) fails BadLayout {
+  if not channel.is_valid() { fail :bad_channel(index) }
+  if channel.kind is not :mode(_) { return }
+
+  // Two slots could disagree about the mode, and one with a condition could depend on itself.
+  [slot] = slots.filter(each => each.channel == index)[..] else fail :bad_mode(index)
+  if not slot.conditions.is_empty() { fail :bad_mode(index) }
+}
+
+fn check_slot(index: Size, slot: Slot, framing: Framing, channels: [Channel]) fails BadLayout {
+  channel = channels.get(slot.channel) else fail :unknown_channel(index)
+  if slot.period == 0 or framing.frames_per_cycle % slot.period != 0 { fail :bad_period(index) }
+
+  for piece in slot.pieces {
+    if piece.frame >= slot.period or not piece.field.fits_in(framing.frame_size) {
+      fail :bad_piece(index)
+    }
+  }
+
+  if slot.pieces.sum(piece => Int(piece.field.width)) != channel.width { fail :wrong_width(index) }
+
+  for condition in slot.conditions {
+    is_repeated = slot.conditions.count(other => other.mode == condition.mode) > 1
+    if is_repeated or not can_hold(condition, channels) { fail :bad_condition(index) }
+  }
+}
+
+fn can_hold(condition: Condition, channels: [Channel]) -> Bool {
+  channel = channels.get(condition.mode) else return false
+  :mode(known) = channel.kind else return false
+  not condition.values.is_empty() and condition.values.all(value => known.has(value))
+}
