@@ -2,6 +2,7 @@
 
 import ./channels { Channel, Condition, Slot }
 import ./framing { BadFraming, Framing }
+import ./overlap { Overlap, find_overlap }
 
 // Why a layout was refused. A number is the index of the slot, unless the case says otherwise.
 pub type BadLayout =
@@ -20,6 +21,8 @@ pub type BadLayout =
   | wrong_width(Size)
   // A condition doesn't name a mode and some of its values, or names the same mode as another.
   | bad_condition(Size)
+  // One bit would have two meanings at once.
+  | overlap(Overlap)
 
 // A layout that has been checked. It never changes, so threads can share it.
 pub type Layout {
@@ -34,6 +37,7 @@ export fn Layout.new(framing: Framing, channels: [Channel], slots: [Slot]) -> La
   if framing.problem() is some(problem) { fail :bad_framing(problem) }
   for index, channel in channels { check_channel(index, channel, slots) }
   for index, slot in slots { check_slot(index, slot, framing, channels) }
+  if find_overlap(framing, slots) is some(found) { fail :overlap(found) }
 
   Layout { framing, channels, slots }
 }

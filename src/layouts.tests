@@ -61,3 +61,10 @@ test "a condition that could never hold is refused" {
     expect with_slot(Slot { ..spare, conditions }) fails :bad_condition(7)
   }
 }
+
+test "a slot on top of another is refused" {
+  expect with_slot(Slot { ..spare, pieces: [byte_of(0, 4)] }) fails :overlap(Overlap {
+    bit: 32,
+    ..,
+  })
+}
