@@ -8,7 +8,7 @@
 
 import ./bits { Field }
 import ./channels { Channel, Condition, Piece, Slot }
-import ./framing { Framing, Marker }
+import ./framing { Frame, Framing, Marker }
 
 pub const current: u32 = 0
 pub const mode: u32 = 1
@@ -58,3 +58,11 @@ pub fn byte_of(frame: u32, byte: u32) -> Piece {
 }
 
 pub fn in_mode(value: Int) -> Condition { Condition { mode, values: [value] } }
+
+pub fn at(ms: Int) -> Moment { Moment.from_ms(ms) }
+
+// Returns the frame that's sent after `count` others, with `payload` as its bytes 1 to 4.
+pub fn nth_frame(count: Int, payload: [u8; 4] = [0; 4]) -> Frame {
+  counters = u8(count / 4 % 16 * 16 + count % 4)
+  Frame { time: at(count * 48), bytes: concat([[counters], payload, [0xeb]]) }
+}

@@ -96,11 +96,11 @@ pub fn Framing.locate(self, frame: Frame) -> Position fails Defect {
   Position { cycle_start: frame.time - elapsed, cycle_number, frame: index }
 }
 
-// Counters repeat after an outage, so the times have to agree too. A counter that restarts in the
-// middle of a cycle moves the start by a whole frame or more, which half a frame's tolerance sees.
-pub fn Framing.is_same_cycle(self, a: Position, b: Position) -> Bool {
-  require @frames_per_cycle > 0
+// Returns how far apart two times may be and still count as the same, which is half a frame. A
+// counter that restarts in the middle of a cycle moves the cycle's start by a whole frame or more.
+pub fn Framing.tolerance(self) -> Duration { @cycle_duration / (2 * Int(@frames_per_cycle)) }
 
-  half_frame = @cycle_duration / (2 * Int(@frames_per_cycle))
-  a.cycle_number == b.cycle_number and (a.cycle_start - b.cycle_start).abs() <= half_frame
+// Counters repeat after an outage, so the times have to agree too.
+pub fn Position.shares_cycle_with(self, other: Position, tolerance: Duration) -> Bool {
+  @cycle_number == other.cycle_number and (@cycle_start - other.cycle_start).abs() <= tolerance
 }

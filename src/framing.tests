@@ -30,13 +30,11 @@ test "a cycle can't run off either end of time" {
 test "frames share a cycle if their numbers match and their starts are within half a frame" {
   first = Position { cycle_start: noon, cycle_number: 7, frame: 0 }
   sign = each(-1, 1)
-  expect framing.is_same_cycle(first, Position { ..first, cycle_start: noon + sign * 166_666us })
-  expect not framing.is_same_cycle(first, Position {
-    ..first,
-    cycle_start: noon + sign * 166_667us,
-  })
-
-  expect not framing.is_same_cycle(first, Position { ..first, cycle_number: 8 })
+  near = Position { ..first, cycle_start: noon + sign * 166_666us }
+  far = Position { ..first, cycle_start: noon + sign * 166_667us }
+  expect first.shares_cycle_with(near, framing.tolerance())
+  expect not first.shares_cycle_with(far, framing.tolerance())
+  expect not first.shares_cycle_with(Position { ..first, cycle_number: 8 }, framing.tolerance())
 }
 
 test "a framing that can't work is refused" {
