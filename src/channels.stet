@@ -61,3 +61,6 @@ pub fn Channel.to_value(self, raw: u64) -> Int {
 pub fn Channel.to_bits(self, value: Int) -> u64 {
   u64.wrap(value) & (u64.max_value() >> (64 - @width))
 }
+
+// Returns the first frame of the slot's period that includes `frame`.
+pub fn Slot.period_start(self, frame: Size) -> Size { frame - frame % @period }

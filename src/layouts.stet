@@ -29,6 +29,8 @@ pub type Layout {
   pub readonly framing: Framing,
   pub readonly channels: List<Channel>,
   pub readonly slots: List<Slot>,
+  // For each channel that's a mode, the index of its slot.
+  mode_slots: List<Int?>,
 }
 
 // Checks a layout, and keeps its own copy.
@@ -39,7 +41,16 @@ export fn Layout.new(framing: Framing, channels: [Channel], slots: [Slot]) -> La
   for index, slot in slots { check_slot(index, slot, framing, channels) }
   if find_overlap(framing, slots) is some(found) { fail :overlap(found) }
 
-  Layout { framing, channels, slots }
+  mode_slots = List.filled_by(channels.size, index => {
+    if channels[index].kind is not :mode(_) { return none }
+    slots.find_where(slot => slot.channel == index)
+  })
+
+  Layout { framing, channels, slots, mode_slots }
+}
+
+pub fn Layout.slot_of_mode(self, mode: u32) -> read Slot {
+  @slots[@mode_slots[mode] else panic("only a mode can be named in a condition")]
 }
 
 fn check_channel(index: Size, channel: Channel, slots: [Slot]) fails BadLayout {
