@@ -3,6 +3,7 @@
 import ./channels { Channel, Condition, Slot }
 import ./framing { BadFraming, Framing }
 import ./overlap { Overlap, find_overlap }
+import ./schedule { Turn, list_turns }
 
 // Why a layout was refused. A number is the index of the slot, unless the case says otherwise.
 pub type BadLayout =
@@ -29,6 +30,7 @@ pub type Layout {
   pub readonly framing: Framing,
   pub readonly channels: List<Channel>,
   pub readonly slots: List<Slot>,
+  pub readonly turns: List<Turn>,
   // For each channel that's a mode, the index of its slot.
   mode_slots: List<Int?>,
 }
@@ -46,7 +48,7 @@ export fn Layout.new(framing: Framing, channels: [Channel], slots: [Slot]) -> La
     slots.find_where(slot => slot.channel == index)
   })
 
-  Layout { framing, channels, slots, mode_slots }
+  Layout { framing, channels, slots, turns: list_turns(framing, slots), mode_slots }
 }
 
 pub fn Layout.slot_of_mode(self, mode: u32) -> read Slot {

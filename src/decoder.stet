@@ -1,0 +1,77 @@
+// Turns a batch of frames into timed readings and gaps.
+
+import ./channels { Reading }
+import ./cycles { CycleFrames, LocatedFrame, gather_cycles }
+import ./framing { Defect, Frame, Framing }
+import ./layouts { Layout }
+import ./samples { Reason, read_sample }
+
+// A reading that was due at `time`, or may have been, but is unavailable.
+pub data Gap { time: Moment, channel: u32, reason: Reason }
+
+// What one cycle carried. Both lists are in order of time.
+pub data Cycle {
+  start: Moment,
+  // This is 0 if there's no cycle counter.
+  number: u64,
+  readings: List<Reading>,
+  gaps: List<Gap>,
+}
+
+// The time from the end of one of a batch's cycles to the start of the next, if they don't meet.
+pub data Outage { start: Moment, end: Moment }
+
+// A frame that was left out. `frame` is its index in the batch.
+pub data Rejection { frame: Size, defect: Defect }
+
+pub data Decoded {
+  // Each cycle that had a usable frame, earliest first.
+  cycles: List<Cycle>,
+  outages: List<Outage>,
+  rejections: List<Rejection>,
+}
+
+// Decodes frames, which may be in any order. Nothing is remembered from one call to the next, so
+// keep each cycle's frames in one batch.
+export fn decode(layout: Layout, frames: [Frame]) -> Decoded {
+  var located = List<LocatedFrame>(), rejections = List<Rejection>()
+  for index, frame in frames {
+    position = layout.framing.locate(frame) catch defect {
+      rejections.push(Rejection { frame: index, defect })
+      continue
+    }
+
+    located.push(LocatedFrame { position, bytes: frame.bytes })
+  }
+
+  cycles = gather_cycles(layout.framing, located).map(cycle => decode_cycle(layout, cycle))
+  outages = find_outages(layout.framing, cycles)
+  Decoded { cycles, outages, rejections }
+}
+
+fn decode_cycle(layout: Layout, cycle: CycleFrames) -> Cycle {
+  start = cycle.anchor.cycle_start
+  var readings = List<Reading>(), gaps = List<Gap>()
+  for turn in layout.turns {
+    slot = layout.slots[turn.slot]
+    time = start + turn.delay
+    match read_sample(layout, cycle, slot, turn.first_frame) {
+      :value(value) => readings.push(Reading { time, channel: slot.channel, value })
+      :unavailable(reason) => gaps.push(Gap { time, channel: slot.channel, reason })
+      :not_sent => {}
+    }
+  }
+
+  Cycle { start, number: cycle.anchor.cycle_number, readings, gaps }
+}
+
+fn find_outages(framing: Framing, cycles: [Cycle]) -> List<Outage> {
+  var outages = List<Outage>()
+  for index in 1..cycles.size {
+    start = cycles[index - 1].start + framing.cycle_duration
+    end = cycles[index].start
+    if end - start > framing.tolerance() { outages.push(Outage { start, end }) }
+  }
+
+  outages
+}

@@ -1,0 +1,66 @@
+import ./fixtures { at, current, fuel, mode, power, temperature, thrust }
+import ./fixtures { nth_frame, small_channels, small_framing, small_slots }
+
+fn decode_small(frames: [Frame]) -> Decoded {
+  decode(Layout.new(small_framing, small_channels, small_slots), frames)
+}
+
+fn burn(cycle: Int) -> List<Frame> {
+  [
+    nth_frame(cycle * 4, [10, 2, 11, 0x01]),
+    nth_frame(cycle * 4 + 1, [12, 0xfb, 13, 0x02]),
+    nth_frame(cycle * 4 + 2, [14, 0x12, 15, 0x03]),
+    nth_frame(cycle * 4 + 3, [16, 0x34, 17, 0x04]),
+  ]
+}
+
+expect decode_small([]) == Decoded { cycles: [], outages: [], rejections: [] }
+
+test "a whole cycle gives each reading at the time of its first bit" {
+  cycle = decode_small(burn(1)).cycles[0]
+  expect cycle.start == at(192) and cycle.number == 1 and cycle.gaps.is_empty()
+  expect cycle.readings.map(reading => (reading.time, reading.channel, reading.value)) == [
+    (at(200), current, 10),
+    (at(208), mode, 2),
+    (at(216), current, 11),
+    (at(224), thrust, 0x0102),
+    (at(248), current, 12),
+    (at(256), temperature, -5),
+    (at(264), current, 13),
+    (at(296), current, 14),
+    (at(304), fuel, 0x1234),
+    (at(312), current, 15),
+    (at(320), thrust, 0x0304),
+    (at(344), current, 16),
+    (at(360), current, 17),
+  ]
+}
+
+test "a lost mode isn't taken from the cycle before" {
+  cycle = decode_small(burn(0) + burn(1)[1..]).cycles[1]
+  expect not cycle.readings.any(reading => reading.channel == thrust or reading.channel == power)
+  expect cycle.gaps.has(Gap { time: at(208), channel: mode, reason: :missing_frame })
+  expect cycle.gaps.has(Gap { time: at(320), channel: each(thrust, power), reason: :unknown_mode })
+}
+
+test "halves from two cycles with the same number aren't joined" {
+  decoded = decode_small(burn(0)[..3] + burn(16)[3..])
+  expect decoded.cycles.size == 2
+  for cycle in decoded.cycles {
+    expect not cycle.readings.any(reading => reading.channel == fuel)
+    expect cycle.gaps.has(Gap { time: cycle.start + 112ms, channel: fuel, reason: :missing_frame })
+  }
+}
+
+test "cycles that are lost whole make one outage" {
+  expect decode_small(burn(0) + burn(1) + burn(1000)).outages
+    == [Outage { start: at(384), end: at(192_000) }]
+}
+
+test "a bad frame is reported, and costs only its own readings" {
+  var frames = burn(0)
+  frames[3].bytes[5] = 0
+  decoded = decode_small(frames)
+  expect decoded.rejections == [Rejection { frame: 3, defect: :wrong_marker }]
+  expect decoded.cycles == decode_small(frames[..3]).cycles
+}
