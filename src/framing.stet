@@ -96,6 +96,21 @@ pub fn Framing.locate(self, frame: Frame) -> Position fails Defect {
   Position { cycle_start: frame.time - elapsed, cycle_number, frame: index }
 }
 
+// Returns a cycle's frames with their counters and markers, and 0 in every other bit.
+pub fn Framing.blank_cycle(self, start: Moment, number: u64) -> List<Frame> {
+  var bytes = List.filled(@frame_size, u8(0))
+  for marker in @markers { marker.field.write(edit bytes, marker.value) }
+  if @cycle_counter is some(field) { field.write(edit bytes, number & field.max_value()) }
+
+  var frames = List<Frame>()
+  for index in 0..@frames_per_cycle {
+    @frame_counter.write(edit bytes, u64(@first_count) + index)
+    frames.push(Frame { time: start + @time_until(index), bytes })
+  }
+
+  frames
+}
+
 // Returns how far apart two times may be and still count as the same, which is half a frame. A
 // counter that restarts in the middle of a cycle moves the cycle's start by a whole frame or more.
 pub fn Framing.tolerance(self) -> Duration { @cycle_duration / (2 * Int(@frames_per_cycle)) }

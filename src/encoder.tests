@@ -1,0 +1,77 @@
+import ./decoder { decode }
+import ./fixtures { at, burning, current, fuel, mode, power, relaying, temperature, thrust }
+import ./fixtures { nth_frame, small_channels, small_framing, small_slots }
+import ./timeline { Unscripted }
+
+fn small_layout() -> Layout { Layout.new(small_framing, small_channels, small_slots) }
+
+fn set(ms: Int, channel: u32, value: Int) -> Reading { Reading { time: at(ms), channel, value } }
+
+// A reading that's added to these has the index 5.
+const burn: List<Reading> = [
+  set(0, mode, burning),
+  set(0, current, 10),
+  set(0, temperature, -5),
+  set(0, fuel, 0x1234),
+  set(0, thrust, 0x0102),
+]
+
+fn rehearse(changes: List<Reading>, cycle_count: u32 = 1) -> List<Frame> {
+  encode(small_layout(), Span { start: at(0), cycle_count }, burn + changes)
+}
+
+test "each slot has the latest reading as of its first bit" {
+  expect rehearse([set(113, fuel, 0), set(105, current, 12), set(72, current, 11)]) == [
+    nth_frame(0, [10, 2, 10, 0x01]),
+    nth_frame(1, [10, 0xfb, 11, 0x02]),
+    nth_frame(2, [11, 0x12, 12, 0x01]),
+    nth_frame(3, [12, 0x34, 12, 0x02]),
+  ]
+}
+
+test "a new mode takes effect when its own slot reports it" {
+  frames = rehearse([set(17, mode, relaying), set(200, power, 99)], 2)
+  expect frames.map(frame => frame.bytes[4]) == [1, 2, 1, 2, 99, 99, 99, 99]
+}
+
+test "the cycle counter wraps around" {
+  expect rehearse([], 17)[64] == nth_frame(64, [10, 2, 10, 0x01])
+
+  span = Span { start: at(0), first_cycle: u64.max_value(), cycle_count: 2 }
+  frames = encode(small_layout(), span, burn)
+  expect frames[0].bytes[0] == 0xf0 and frames[4].bytes[0] == 0x00
+}
+
+test "a decoded cycle encodes to the same frames" {
+  frames = rehearse([set(250, current, 11), set(300, thrust, 7)], 2)
+  cycle = decode(small_layout(), frames).cycles[1]
+  span = Span { start: cycle.start, first_cycle: cycle.number, cycle_count: 1 }
+  expect encode(small_layout(), span, cycle.readings) == frames[4..]
+}
+
+test "a reading that can't be sent is refused, even if it's after the last cycle" {
+  ms = each(1, 9999)
+  expect rehearse([set(ms, 6, 0)]) fails BadRehearsal.unknown_channel(5)
+  expect rehearse([set(ms, current, each(-1, 256))]) fails :out_of_range(5)
+  expect rehearse([set(ms, temperature, each(-129, 128))]) fails :out_of_range(5)
+  expect rehearse([set(ms, mode, 3)]) fails :unlisted_mode(5)
+}
+
+test "readings at the same time have to agree" {
+  expect rehearse([set(0, current, 10)]) == rehearse([])
+  expect rehearse([set(0, current, 11)]) fails :contradiction(5)
+}
+
+test "a value that the script doesn't give is never made up" {
+  expect rehearse([set(1, mode, relaying), set(33, power, 1)]) fails :no_reading(Unscripted {
+    channel: power,
+    ..,
+  })
+
+  expect encode(small_layout(), Span { start: at(0), cycle_count: 0 }, []).is_empty()
+}
+
+test "a rehearsal can't run off the end of time" {
+  span = Span { start: at(576_460_752_303_423), cycle_count: 1 }
+  expect encode(small_layout(), span, burn) fails :too_late
+}
