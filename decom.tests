@@ -1,0 +1,92 @@
+// Compares the whole library with the model, on random layouts.
+
+import random { Rng }
+import ./src/framing { Frame }
+import ./src/model { Satellite }
+
+const cycle_count = 5
+
+fn layout_of(satellite: Satellite) -> layouts.Layout {
+  layouts.Layout.new(satellite.framing, satellite.channels, satellite.slots)
+}
+
+// Places the two modes, and then proposes more slots, keeping those that there's room for.
+fn grow_satellite(edit rng: Rng, proposals: Int) -> Satellite {
+  var satellite = Satellite.new(edit rng)
+  while satellite.slots.size < 2 { try_slot(edit satellite, edit rng) }
+  for _ in 0..proposals { try_slot(edit satellite, edit rng) }
+  satellite
+}
+
+fn try_slot(edit satellite: Satellite, edit rng: Rng) {
+  satellite.slots.push(satellite.propose_slot(edit rng))
+  if satellite.has_ambiguous_bit() { _ = satellite.slots.pop() }
+}
+
+test "a layout is refused just when some bit would have two meanings" (seed: u32) {
+  var rng = random.new(seed)
+  var satellite = grow_satellite(edit rng, 0)
+  for _ in 0..40 {
+    satellite.slots.push(satellite.propose_slot(edit rng))
+    if satellite.has_ambiguous_bit() {
+      expect layout_of(satellite) fails :overlap(_)
+      _ = satellite.slots.pop()
+    } else {
+      expect layout_of(satellite).slots == satellite.slots
+    }
+  }
+}
+
+test "rehearsal frames are the satellite's own, and decode to their script" (seed: u32) {
+  compare_rehearsal(seed)
+}
+
+test "a channel's slots for two modes can begin on the same bit" { compare_rehearsal(479) }
+
+fn compare_rehearsal(seed: u32) {
+  var rng = random.new(seed)
+  satellite = grow_satellite(edit rng, 40)
+  frame_count = cycle_count * Int(satellite.framing.frames_per_cycle)
+  measured = satellite.measure(frame_count, false, edit rng)
+  var script = measured.map(measurement => measurement.reading)
+  rng.shuffle(edit script)
+
+  layout = layout_of(satellite)
+  frames = encoder.encode(layout, encoder.Span { start: Moment.epoch(), cycle_count }, script)
+  expect frames == satellite.transmit(measured, frame_count)
+
+  arrived = List.filled(frame_count, true)
+  sent = measured.filter(measurement => satellite.fate(measurement, measured, arrived) is :reading)
+  expect decoder.decode(layout, frames).cycles.flat_map(cycle => cycle.readings)
+    == sent.map(measurement => measurement.reading).sorted_by(reading => reading.time)
+}
+
+test "a link that loses, repeats and reorders frames gives true readings and gaps" (seed: u32) {
+  var rng = random.new(seed)
+  satellite = grow_satellite(edit rng, 40)
+  per_cycle = Int(satellite.framing.frames_per_cycle)
+  measured = satellite.measure(cycle_count * per_cycle, rng.chance(0.5), edit rng)
+  sent = satellite.transmit(measured, cycle_count * per_cycle)
+
+  loss = rng.float() * 0.6
+  arrived = sent.map(_ => not rng.chance(loss))
+  var batch = List<Frame>()
+  for index, frame in sent {
+    if arrived[index] { batch.grow_by(1 + rng.below(2), frame) }
+  }
+
+  rng.shuffle(edit batch)
+  cycles = decoder.decode(layout_of(satellite), batch).cycles
+
+  // A cycle with no frames at all has no gaps of its own.
+  due = measured.sorted_by(measurement => measurement.reading.time).filter(measurement => {
+    first = measurement.first_frame / per_cycle * per_cycle
+    arrived[first..first + per_cycle].has(true)
+  })
+
+  known = due.filter(measurement => satellite.fate(measurement, measured, arrived) is :reading)
+  lost = due.filter(measurement => satellite.fate(measurement, measured, arrived) is :gap)
+  expect cycles.flat_map(cycle => cycle.readings) == known.map(measurement => measurement.reading)
+  expect cycles.flat_map(cycle => cycle.gaps).map(gap => (gap.time, gap.channel))
+    == lost.map(measurement => (measurement.reading.time, measurement.reading.channel))
+}

@@ -1,0 +1,189 @@
+// A slow model of a satellite, which works a bit at a time and calls none of the library's code.
+// Its frames have 96 bits, and a bit lasts 1 ms. Channels 0 and 1 are modes, in slots 0 and 1.
+
+import random { Rng }
+import ./bits { Field }
+import ./channels { Channel, Condition, Piece, Reading, Slot }
+import ./framing { Frame, Framing }
+
+const frame_bits = 96
+const known_modes: List<Int> = [0, 1, 2]
+
+pub data Satellite { framing: Framing, channels: List<Channel>, slots: List<Slot> }
+
+// What the satellite measured for one period of a slot. Frames count from the start of the pass.
+pub data Measurement { slot: Int, first_frame: Int, digits: List<Bool>, reading: Reading }
+
+pub type Fate = reading | gap | silence
+
+pub fn Satellite.new(edit rng: Rng) -> Satellite {
+  frame_count = [1, 2, 4, 6, 12][rng.below(5)]
+  var kinds = List.filled(2, Channel { kind: :mode(known_modes), width: 2 })
+  kinds.push(Channel { kind: :signed, width: 64 })
+  for _ in 0..4 {
+    width = u8(1 + rng.below(14))
+    kinds.push(Channel { kind: if rng.chance(0.5) { :signed } else { :unsigned }, width })
+  }
+
+  Satellite {
+    framing: Framing {
+      frame_size: frame_bits / 8,
+      frames_per_cycle: u32(frame_count),
+      cycle_duration: frame_count * frame_bits * 1ms,
+      frame_counter: Field { offset: 0, width: 4 },
+      first_count: u32(rng.below(3)),
+      cycle_counter: if rng.chance(0.5) { Field { offset: 4, width: 1 } } else { none },
+    },
+    channels: kinds,
+    slots: [],
+  }
+}
+
+// Returns a well-formed slot, which may be on top of something else.
+pub fn Satellite.propose_slot(self, edit rng: Rng) -> Slot {
+  is_mode = @slots.size < 2
+  channel = if is_mode { @slots.size } else { 2 + rng.below(@channels.size - 2) }
+  periods = [1, 2, 3, 4, 6, 12].filter(each => @framing.frames_per_cycle % each == 0)
+  period = periods[rng.below(periods.size)]
+
+  var pieces = List<Piece>(), left = Int(@channels[channel].width)
+  while left > 0 {
+    width = if rng.chance(0.4) { left } else { 1 + rng.below(left) }
+    field = Field { offset: u32(rng.below(frame_bits - width + 1)), width: u8(width) }
+    pieces.push(Piece { frame: u32(rng.below(period)), field })
+    left -= width
+  }
+
+  var conditions = List<Condition>()
+  for mode in 0..2 {
+    values = known_modes.filter(_ => rng.chance(0.4))
+    if not is_mode and not values.is_empty() {
+      conditions.push(Condition { mode: u32(mode), values })
+    }
+  }
+
+  Slot { channel: u32(channel), period: u32(period), pieces, conditions }
+}
+
+// Counts the meanings of every bit of every frame, in every pair of modes.
+pub fn Satellite.has_ambiguous_bit(self) -> Bool {
+  header_bits = if @framing.cycle_counter is none { 4 } else { 5 }
+  for frame in 0..@framing.frames_per_cycle {
+    for pair in 0..9 {
+      modes = [pair / 3, pair % 3]
+      var meanings = List.filled_by(frame_bits, bit => if bit < header_bits { 1 } else { 0 })
+      for slot in @slots {
+        if not slot.conditions.all(each => each.values.has(modes[each.mode])) { continue }
+        for piece in slot.pieces.filter(each => each.frame == frame % slot.period) {
+          for bit in 0..Int(piece.field.width) { meanings[piece.field.offset + bit] += 1 }
+        }
+      }
+
+      if meanings.any(count => count > 1) { return true }
+    }
+  }
+
+  false
+}
+
+// Makes up a value for every period of every slot. A faulty satellite also enters unlisted modes.
+pub fn Satellite.measure(
+  self,
+  frame_count: Int,
+  is_faulty: Bool,
+  edit rng: Rng,
+) -> List<Measurement> {
+  var measured = List<Measurement>()
+  for index, slot in @slots {
+    channel = @channels[slot.channel]
+    first_bits = slot.pieces.map(piece => Int(piece.frame) * frame_bits + piece.field.offset)
+    for first_frame in 0..frame_count {
+      if first_frame % slot.period != 0 { continue }
+      var digits = List.filled_by(channel.width, _ => rng.chance(0.5))
+      if index < 2 and not is_faulty and digits[0] { digits[1] = false }
+
+      // Slots for different modes can begin on the same bit, and a channel has one value at a time.
+      time = Moment.from_ms(first_frame * frame_bits + first_bits.sorted()[0])
+      twin = measured.find_where(
+        each => each.reading.channel == slot.channel and each.reading.time == time
+      )
+      if twin is some(other) { digits = measured[other].digits }
+
+      var value = if channel.kind is :signed and digits[0] { -1 } else { 0 }
+      for digit in digits {
+        value = value * 2 + (if digit { 1 } else { 0 })
+      }
+
+      reading = Reading { time, channel: slot.channel, value }
+      measured.push(Measurement { slot: index, first_frame, digits, reading })
+    }
+  }
+
+  measured
+}
+
+fn Satellite.mode_during(self, measured: [Measurement], mode: Int, frame: Int) -> Measurement {
+  measured.last_where(each => each.slot == mode and each.first_frame <= frame)
+    else panic("each mode is measured from the first frame")
+}
+
+pub fn Satellite.transmit(self, measured: [Measurement], frame_count: Int) -> List<Frame> {
+  var frames = List.filled_by(frame_count, count => {
+    var bytes = List.filled(frame_bits / 8, u8(0))
+    bytes[0] = u8((count % @framing.frames_per_cycle + @framing.first_count) * 16)
+    if @framing.cycle_counter is not none and count / @framing.frames_per_cycle % 2 == 1 {
+      bytes[0] += 8
+    }
+
+    Frame { time: Moment.from_ms(count * frame_bits), bytes }
+  })
+
+  for measurement in measured {
+    slot = @slots[measurement.slot]
+    var next_digit = 0
+    for piece in slot.pieces {
+      frame = measurement.first_frame + piece.frame
+      is_sent = slot.conditions.all(condition => {
+        condition.values.has(@mode_during(measured, condition.mode, frame).reading.value)
+      })
+
+      for bit in Int(piece.field.offset)..Int(piece.field.offset) + piece.field.width {
+        if is_sent and measurement.digits[next_digit] {
+          frames[frame].bytes[bit / 8] += u8(128 >> (bit % 8))
+        }
+
+        next_digit += 1
+      }
+    }
+  }
+
+  frames
+}
+
+// Returns what the ground should report of a measurement, given which frames arrived.
+pub fn Satellite.fate(
+  self,
+  measurement: Measurement,
+  measured: [Measurement],
+  arrived: [Bool],
+) -> Fate {
+  slot = @slots[measurement.slot]
+  var confirmed = 0, ruled_out = 0
+  for piece in slot.pieces {
+    verdicts: List<Bool?> = slot.conditions.map(condition => {
+      mode = @mode_during(measured, condition.mode, measurement.first_frame + piece.frame)
+      if @is_legible(mode, arrived) { condition.values.has(mode.reading.value) } else { none }
+    })
+
+    if verdicts.all(verdict => verdict == true) { confirmed += 1 }
+    if verdicts.any(verdict => verdict == false) { ruled_out += 1 }
+  }
+
+  if ruled_out == slot.pieces.size { return :silence }
+  if confirmed == slot.pieces.size and @is_legible(measurement, arrived) { :reading } else { :gap }
+}
+
+fn Satellite.is_legible(self, measurement: Measurement, arrived: [Bool]) -> Bool {
+  @slots[measurement.slot].pieces.all(piece => arrived[measurement.first_frame + piece.frame])
+    and (measurement.slot >= 2 or known_modes.has(measurement.reading.value))
+}
