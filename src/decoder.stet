@@ -49,6 +49,13 @@ export fn decode(layout: Layout, frames: [Frame]) -> Decoded {
   Decoded { cycles, outages, rejections }
 }
 
+// Returns whether two frames were sent in the same cycle, so that a stream can be cut into batches
+// between cycles. It fails if `decode` would reject either one.
+export fn is_same_cycle(layout: Layout, a: Frame, b: Frame) -> Bool fails Defect {
+  framing = layout.framing
+  framing.locate(a).shares_cycle_with(framing.locate(b), framing.tolerance())
+}
+
 fn decode_cycle(layout: Layout, cycle: CycleFrames) -> Cycle {
   start = cycle.anchor.cycle_start
   var readings = List<Reading>(), gaps = List<Gap>()

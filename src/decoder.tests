@@ -64,3 +64,10 @@ test "a bad frame is reported, and costs only its own readings" {
   expect decoded.rejections == [Rejection { frame: 3, defect: :wrong_marker }]
   expect decoded.cycles == decode_small(frames[..3]).cycles
 }
+
+test "a caller can tell where to cut a stream" {
+  layout = Layout.new(small_framing, small_channels, small_slots)
+  expect is_same_cycle(layout, nth_frame(3), nth_frame(0))
+  expect not is_same_cycle(layout, nth_frame(3), nth_frame(each(4, 67)))
+  expect is_same_cycle(layout, nth_frame(3), Frame { time: at(0), bytes: [] }) fails :wrong_size
+}
