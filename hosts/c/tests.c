@@ -1,0 +1,115 @@
+// Tests that data and failures pass between C and the library as the header says.
+#undef NDEBUG
+#include <assert.h>
+#include <string.h>
+
+#include "satellite.h"
+
+// Cycle 5, written out by hand.
+static uint8_t wire[4][FRAME_SIZE] = {
+  {0xeb, 0x90, 0x14, 10, BURNING, 0xab, 0xc0, 11},
+  {0xeb, 0x90, 0x15, 12, 0xf4, 0x00, 0x10, 13},
+  {0xeb, 0x90, 0x16, 14, 0x12, 0x00, 0x20, 15},
+  {0xeb, 0x90, 0x17, 16, 0x34, 0x00, 0x30, 17},
+};
+
+static decom_Frame frame(int index) {
+  return (decom_Frame){.time = index * CYCLE_MICROSECONDS / 4, .bytes = {wire[index], FRAME_SIZE, 0}};
+}
+
+static const decom_Reading *first_reading(const decom_Cycle *cycle, uint32_t channel) {
+  for (size_t i = 0; i < cycle->readings.size; i++) {
+    if (cycle->readings.data[i].channel == channel) return &cycle->readings.data[i];
+  }
+  return NULL;
+}
+
+static void test_round_trip(const decom_Layout *layout) {
+  decom_Frame batch[] = {frame(3), frame(1), frame(0), frame(2)};
+  decom_Decoded decoded = decom_decode(layout, (decom_FrameSlice){batch, COUNT(batch)});
+  assert(decoded.cycles.size == 1);
+
+  const decom_Cycle *cycle = &decoded.cycles.data[0];
+  assert(cycle->number == 5 && cycle->readings.size == 15 && cycle->gaps.size == 0);
+  assert(first_reading(cycle, TEMPERATURE)->value == -12);
+  assert(first_reading(cycle, THRUST)->value == 0xabc && !first_reading(cycle, POWER));
+  assert(first_reading(cycle, FUEL)->value == 0x1234 && first_reading(cycle, FUEL)->time == 1600000);
+
+  decom_Span span = {.start = cycle->start, .first_cycle = cycle->number, .cycle_count = 1};
+  decom_FrameListOrBadRehearsal built =
+    decom_encode(layout, &span, (decom_ReadingSlice){cycle->readings.data, cycle->readings.size});
+  assert(built.kind == decom_FrameListOrBadRehearsal_ok && built.ok.size == 4);
+  for (int i = 0; i < 4; i++) {
+    assert(built.ok.data[i].time == frame(i).time && built.ok.data[i].bytes.size == FRAME_SIZE);
+    assert(memcmp(built.ok.data[i].bytes.data, wire[i], FRAME_SIZE) == 0);
+  }
+
+  decom_drop_FrameList(&built.ok);
+  decom_drop_Decoded(&decoded);
+}
+
+static void test_counters_that_repeat(const decom_Layout *layout) {
+  decom_Frame batch[] = {frame(2), frame(3)};
+  decom_BoolOrDefect same = decom_is_same_cycle(layout, &batch[0], &batch[1]);
+  assert(same.kind == decom_BoolOrDefect_ok && same.ok);
+
+  batch[1].time += 64 * CYCLE_MICROSECONDS;
+  same = decom_is_same_cycle(layout, &batch[0], &batch[1]);
+  assert(same.kind == decom_BoolOrDefect_ok && !same.ok);
+
+  decom_Decoded decoded = decom_decode(layout, (decom_FrameSlice){batch, COUNT(batch)});
+  assert(decoded.cycles.size == 2 && decoded.outages.size == 1);
+  for (int i = 0; i < 2; i++) assert(!first_reading(&decoded.cycles.data[i], FUEL));
+  decom_drop_Decoded(&decoded);
+}
+
+static void test_short_frame(const decom_Layout *layout) {
+  decom_Frame batch[] = {frame(0), frame(1)};
+  batch[1].bytes.size--;
+  decom_Decoded decoded = decom_decode(layout, (decom_FrameSlice){batch, COUNT(batch)});
+  assert(decoded.rejections.size == 1 && decoded.rejections.data[0].frame == 1);
+  assert(decoded.rejections.data[0].defect == decom_Defect_wrong_size);
+  decom_drop_Decoded(&decoded);
+}
+
+static void test_impossible_time(const decom_Layout *layout) {
+  decom_Frame garbled = frame(0);
+  garbled.time = INT64_MAX;
+  decom_FrameSlice batch = {&garbled, 1};
+  assert(decom_TRY(NULL, decom_decode(layout, batch)) != decom_RETURNED);
+}
+
+static void test_bad_script(const decom_Layout *layout) {
+  decom_Reading too_cold = {.time = 0, .channel = TEMPERATURE, .value = -129};
+  decom_FrameListOrBadRehearsal built =
+    decom_encode(layout, &(decom_Span){.cycle_count = 1}, (decom_ReadingSlice){&too_cold, 1});
+  assert(built.kind == decom_FrameListOrBadRehearsal_failed);
+  assert(built.failed.kind == decom_BadRehearsal_out_of_range && built.failed.out_of_range == 0);
+}
+
+static void test_ambiguous_layout(void) {
+  decom_Slot ambiguous[COUNT(slots)];
+  memcpy(ambiguous, slots, sizeof slots);
+  ambiguous[6].conditions.size = 0;  // Thrust would now be sent along with power.
+
+  decom_LayoutOrBadLayout layout =
+    decom_Layout_new(&framing, (decom_ChannelSlice){channels, COUNT(channels)},
+                     (decom_SlotSlice){ambiguous, COUNT(ambiguous)});
+  assert(layout.kind == decom_LayoutOrBadLayout_failed);
+  assert(layout.failed.kind == decom_BadLayout_overlap);
+
+  decom_Overlap overlap = layout.failed.overlap;
+  assert(overlap.first.piece.slot == 5 && overlap.second.piece.slot == 6 && overlap.bit == 40);
+}
+
+int main(void) {
+  decom_LayoutOrBadLayout layout = satellite_layout();
+  assert(layout.kind == decom_LayoutOrBadLayout_ok);
+  test_round_trip(&layout.ok);
+  test_counters_that_repeat(&layout.ok);
+  test_short_frame(&layout.ok);
+  test_impossible_time(&layout.ok);
+  test_bad_script(&layout.ok);
+  test_ambiguous_layout();
+  decom_drop_Layout(&layout.ok);
+}
