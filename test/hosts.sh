@@ -15,3 +15,6 @@ dist/tests
 compile ground
 dist/ground > dist/ground.txt
 diff hosts/c/ground.expected dist/ground.txt
+
+compile load
+dist/load
