@@ -22,6 +22,8 @@ pub fn Field.max_value(self) -> u64 {
 pub fn Field.read(self, bytes: [u8]) -> u64 {
   require @fits_in(bytes.size)
 
+  claim never panics
+
   first = Int(@offset) / 8
   skipped = Int(@offset) % 8
   if skipped + @width <= 64 and bytes.be64(first) is some(word) {

@@ -14,6 +14,14 @@ pub type CycleFrames {
   pub readonly arrivals: List<Arrival>,
   tolerance: Duration,
 }
+  // Each frame is at its own counter's place, and says that it's from this cycle.
+  claim every place, arrival in @arrivals {
+    if arrival is :received(frame) {
+      frame.position.frame == place
+        and frame.position.cycle_number == @anchor.cycle_number
+        and 0s <= frame.position.cycle_start - @anchor.cycle_start <= @tolerance
+    }
+  }
 
 fn CycleFrames.new(framing: Framing, anchor: Position) -> CycleFrames {
   arrivals = List.filled(framing.frames_per_cycle, Arrival.missing)
@@ -40,6 +48,11 @@ fn CycleFrames.add(edit self, frame: LocatedFrame) {
 
 // Returns each cycle that has any of the frames, earliest first.
 pub fn gather_cycles(framing: Framing, take frames: List<LocatedFrame>) -> List<CycleFrames> {
+  // Frames whose cycles began more than half a frame apart are never put together.
+  claim every cycle in result {
+    2 * cycle.tolerance.micros() * framing.frames_per_cycle <= framing.cycle_duration.abs().micros()
+  }
+
   frames.sort_by(frame => (frame.position.cycle_number, frame.position.cycle_start))
 
   var cycles = List<CycleFrames>()

@@ -2,7 +2,7 @@
 
 import ./channels { Channel, Condition, Slot }
 import ./framing { BadFraming, Framing }
-import ./overlap { Overlap, find_overlap }
+import ./overlap { Overlap, find_overlap, is_unambiguous }
 import ./schedule { Turn, list_turns }
 
 // Why a layout was refused. A number is the index of the slot, unless the case says otherwise.
@@ -34,6 +34,10 @@ pub type Layout {
   // For each channel that's a mode, the index of its slot.
   mode_slots: List<Int?>,
 }
+  claim is_unambiguous(@framing, @slots)
+  claim every mode, found in @mode_slots {
+    found is none or found == @slots.find_where(slot => slot.channel == mode)
+  }
 
 // Checks a layout, and keeps its own copy.
 export fn Layout.new(framing: Framing, channels: [Channel], slots: [Slot]) -> Layout
@@ -52,6 +56,8 @@ export fn Layout.new(framing: Framing, channels: [Channel], slots: [Slot]) -> La
 }
 
 pub fn Layout.slot_of_mode(self, mode: u32) -> read Slot {
+  claim @slots.first_where(slot => slot.channel == mode) == result
+
   @slots[@mode_slots[mode] else panic("only a mode can be named in a condition")]
 }
 

@@ -22,9 +22,66 @@ data Occupant {
   conditions: List<Condition> = [],
 }
 
+// One bit of one frame, with the value that each mode has during that frame.
+pub data Situation { frame: u32, bit: Size, modes: Map<u32, Int> }
+
+// No bit ever has two meanings.
+pub spec fn is_unambiguous(framing: Framing, slots: [Slot]) -> Bool {
+  every situation: Situation, a: Part, b: Part {
+    if uses_bit(framing, slots, a, situation) and uses_bit(framing, slots, b, situation) { a == b }
+  }
+}
+
+spec fn uses_bit(framing: Framing, slots: [Slot], part: Part, situation: Situation) -> Bool {
+  match part {
+    :frame_counter => situation.is_in(framing.frame_counter)
+    :cycle_counter => framing.cycle_counter is some(field) and situation.is_in(field)
+    :marker(index) => framing.markers.get(index) is some(marker) and situation.is_in(marker.field)
+    :piece(id) => slots.get(id.slot) is some(slot)
+      and slot.pieces.get(id.piece) is some(piece)
+      and situation.is_in(piece.field)
+      and situation.is_on(piece.frame, slot.period)
+      and situation.meets(slot.conditions)
+  }
+}
+
+spec fn Situation.is_in(self, field: Field) -> Bool {
+  field.offset <= @bit < field.offset + field.width
+}
+
+spec fn Situation.is_on(self, frame: u32, period: u32) -> Bool {
+  period > 0 and @frame % period == frame
+}
+
+spec fn Situation.meets(self, conditions: [Condition]) -> Bool {
+  every condition in conditions {
+    @modes.get(condition.mode) is some(value) and condition.values.has(value)
+  }
+}
+
+spec fn Occupant.occupies(self, situation: Situation) -> Bool {
+  situation.is_in(@field) and situation.is_on(@frame, @period) and situation.meets(@conditions)
+}
+
 pub fn find_overlap(framing: Framing, slots: [Slot]) -> Overlap? {
+  claim if result is none { is_unambiguous(framing, slots) }
+
   var occupants = list_occupants(framing, slots)
   occupants.sort_by_int(occupant => occupant.field.offset)
+  sweep(occupants)
+}
+
+// Compares each occupant with those that begin inside it.
+fn sweep(occupants: [Occupant]) -> Overlap? {
+  proved require every i in 0..occupants.size, j in i..occupants.size {
+    occupants[i].field.offset <= occupants[j].field.offset
+  }
+
+  claim if result is none {
+    every i in 0..occupants.size, j in i + 1..occupants.size, situation: Situation {
+      not (occupants[i].occupies(situation) and occupants[j].occupies(situation))
+    }
+  }
 
   for index, first in occupants {
     for second in occupants[index + 1..] {
@@ -39,6 +96,12 @@ pub fn find_overlap(framing: Framing, slots: [Slot]) -> Overlap? {
 }
 
 fn list_occupants(framing: Framing, slots: [Slot]) -> List<Occupant> {
+  claim every situation: Situation, part: Part {
+    if uses_bit(framing, slots, part, situation) {
+      any occupant in result { occupant.part == part and occupant.occupies(situation) }
+    }
+  }
+
   var occupants: List<Occupant> = [Occupant { part: :frame_counter, field: framing.frame_counter }]
   if framing.cycle_counter is some(field) {
     occupants.push(Occupant { part: :cycle_counter, field })
@@ -66,12 +129,20 @@ fn list_occupants(framing: Framing, slots: [Slot]) -> List<Occupant> {
 // This is the Chinese remainder theorem. Both periods divide the cycle, so if the two ever meet,
 // they meet in every cycle.
 fn share_a_frame(a: Occupant, b: Occupant) -> Bool {
+  claim every situation: Situation {
+    if situation.is_on(a.frame, a.period) and situation.is_on(b.frame, b.period) { result }
+  }
+
   step = Int(a.period).gcd(b.period)
   a.frame % step == b.frame % step
 }
 
 // Returns whether the two need different values of some mode.
 fn are_exclusive(these: [Condition], those: [Condition]) -> Bool {
+  claim every situation: Situation {
+    if situation.meets(these) and situation.meets(those) { not result }
+  }
+
   these.any(
     a => those.any(b => a.mode == b.mode and not a.values.any(value => b.values.has(value)))
   )

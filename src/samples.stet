@@ -2,6 +2,7 @@
 
 import ./channels { Condition, Slot }
 import ./cycles { CycleFrames }
+import ./evidence { is_confirmed, is_ruled_out, joined_bits, legible_value, verdict }
 import ./layouts { Layout }
 
 // Why a value is unavailable.
@@ -23,6 +24,22 @@ type Presence = present | absent | unknown
 
 // `first_frame` is where this turn of the slot's period begins in the cycle.
 pub fn read_sample(layout: Layout, cycle: CycleFrames, slot: Slot, first_frame: Size) -> Outcome {
+  spec was_sent = every piece in slot.pieces {
+    is_confirmed(layout, cycle, slot.conditions, first_frame + piece.frame)
+  }
+
+  // There's a value just when every piece came, in modes that are known to be the slot's.
+  claim (result is :value(_))
+    == (was_sent and legible_value(layout, cycle, slot, first_frame) is not none)
+  claim if result is :value(value) { value == legible_value(layout, cycle, slot, first_frame) }
+
+  // Otherwise there's a gap, unless known modes rule out every piece.
+  claim if result is :not_sent {
+    every piece in slot.pieces {
+      is_ruled_out(layout, cycle, slot.conditions, first_frame + piece.frame)
+    }
+  }
+
   var has_present = false, has_absent = false
   for piece in slot.pieces {
     match presence(layout, cycle, slot.conditions, first_frame + piece.frame) {
@@ -41,10 +58,13 @@ pub fn read_sample(layout: Layout, cycle: CycleFrames, slot: Slot, first_frame: 
 
 // One condition that's known to be false rules a slot out, even if another is unknown.
 fn presence(layout: Layout, cycle: CycleFrames, conditions: [Condition], frame: Size) -> Presence {
+  claim (result is :present) == is_confirmed(layout, cycle, conditions, frame)
+  claim (result is :absent) == is_ruled_out(layout, cycle, conditions, frame)
+
   var is_known = true
   for condition in conditions {
-    match mode_in_frame(layout, cycle, condition.mode, frame) {
-      some(value) => if not condition.values.has(value) { return :absent }
+    match test_condition(layout, cycle, condition, frame) {
+      some(holds) => if not holds { return :absent }
       none => is_known = false
     }
   }
@@ -54,25 +74,34 @@ fn presence(layout: Layout, cycle: CycleFrames, conditions: [Condition], frame: 
 
 // A mode's sample governs just the period that it's sent in, so an older one never stands in for
 // it.
-fn mode_in_frame(layout: Layout, cycle: CycleFrames, mode: u32, frame: Size) -> Int? {
-  slot = layout.slot_of_mode(mode)
+fn test_condition(layout: Layout, cycle: CycleFrames, condition: Condition, frame: Size) -> Bool? {
+  claim result == verdict(layout, cycle, condition, frame)
+
+  slot = layout.slot_of_mode(condition.mode)
   :value(value) = assemble(layout, cycle, slot, slot.period_start(frame)) else return none
-  value
+  condition.values.has(value)
 }
 
 fn assemble(layout: Layout, cycle: CycleFrames, slot: Slot, first_frame: Size) -> Outcome {
+  claim match result {
+    :value(number) => legible_value(layout, cycle, slot, first_frame) == number
+    :unavailable(_) => legible_value(layout, cycle, slot, first_frame) is none
+    :not_sent => false
+  }
+
   var raw: u64 = 0
-  channel = layout.channels[slot.channel]
-  var bits_left = Int(channel.width)
-  for piece in slot.pieces {
-    bits_left -= piece.field.width
+  for index, piece in slot.pieces {
+    invariant raw == joined_bits(cycle, slot.pieces[..index], first_frame)
+
     match cycle.arrivals[first_frame + piece.frame] {
-      :received(frame) => raw |= piece.field.read(frame.bytes) << bits_left
+      // The pieces have at most 64 bits in all, so this is a shift, but one that may be by 64.
+      :received(frame) => raw = raw.rotate_left(piece.field.width) | piece.field.read(frame.bytes)
       :missing => return :unavailable(:missing_frame)
       :conflicting => return :unavailable(:conflicting_frames)
     }
   }
 
+  channel = layout.channels[slot.channel]
   value = channel.to_value(raw)
   if channel.is_unlisted_mode(value) { :unavailable(:unlisted_mode(value)) } else { :value(value) }
 }

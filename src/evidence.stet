@@ -1,0 +1,65 @@
+// The terms that the decoder's claims use, for what a cycle's frames show. None of this is built.
+
+import ./channels { Channel, Condition, Piece, Slot }
+import ./cycles { CycleFrames }
+import ./layouts { Layout }
+
+// The number in a slot's bits, if every piece came and it isn't an unlisted mode.
+pub spec fn legible_value(
+  layout: Layout,
+  cycle: CycleFrames,
+  slot: Slot,
+  first_frame: Int,
+) -> Int? {
+  channel = try layout.channels.get(slot.channel)
+  if not has_every_piece(cycle, slot.pieces, first_frame) { return none }
+
+  value = as_number(channel, joined_bits(cycle, slot.pieces, first_frame))
+  if channel.kind is :mode(listed) and not listed.has(value) { none } else { value }
+}
+
+// Whether a condition holds in a frame, or none if the mode for that frame's period isn't legible.
+pub spec fn verdict(layout: Layout, cycle: CycleFrames, condition: Condition, frame: Int) -> Bool? {
+  slot = try layout.slots.first_where(each => each.channel == condition.mode)
+  if slot.period == 0 { return none }
+  condition.values.has(try legible_value(layout, cycle, slot, frame - frame % slot.period))
+}
+
+pub spec fn is_confirmed(
+  layout: Layout,
+  cycle: CycleFrames,
+  conditions: [Condition],
+  frame: Int,
+) -> Bool {
+  every condition in conditions { verdict(layout, cycle, condition, frame) == true }
+}
+
+pub spec fn is_ruled_out(
+  layout: Layout,
+  cycle: CycleFrames,
+  conditions: [Condition],
+  frame: Int,
+) -> Bool {
+  any condition in conditions { verdict(layout, cycle, condition, frame) == false }
+}
+
+pub spec fn has_every_piece(cycle: CycleFrames, pieces: [Piece], first_frame: Int) -> Bool {
+  every piece in pieces {
+    cycle.arrivals.get(first_frame + piece.frame) is some(:received(_))
+  }
+}
+
+// This only has a meaning if every piece came.
+pub spec fn joined_bits(cycle: CycleFrames, pieces: [Piece], first_frame: Int) -> u64 {
+  last = pieces.last() else return 0
+  some(:received(frame)) = cycle.arrivals.get(first_frame + last.frame) else return 0
+  if not last.field.fits_in(frame.bytes.size) { return 0 }
+
+  earlier = joined_bits(cycle, pieces[..pieces.size - 1], first_frame)
+  earlier.rotate_left(last.field.width) | last.field.read(frame.bytes)
+}
+
+spec fn as_number(channel: Channel, raw: u64) -> Int {
+  if channel.kind is not :signed or not 1 <= channel.width <= 64 { return Int(raw) }
+  Int.wrap(raw <<% (64 - channel.width)) >> (64 - channel.width)
+}
