@@ -48,9 +48,12 @@ fn CycleFrames.add(edit self, frame: LocatedFrame) {
 
 // Returns each cycle that has any of the frames, earliest first.
 pub fn gather_cycles(framing: Framing, take frames: List<LocatedFrame>) -> List<CycleFrames> {
+  require framing.frames_per_cycle > 0
+
   // Frames whose cycles began more than half a frame apart are never put together.
   claim every cycle in result {
     2 * cycle.tolerance.micros() * framing.frames_per_cycle <= framing.cycle_duration.abs().micros()
+      and cycle.tolerance == framing.tolerance()
   }
 
   frames.sort_by(frame => (frame.position.cycle_number, frame.position.cycle_start))

@@ -2,6 +2,7 @@
 
 import ./channels { Reading }
 import ./cycles { CycleFrames, LocatedFrame, gather_cycles }
+import ./evidence { shown_value }
 import ./framing { Defect, Frame, Framing }
 import ./layouts { Layout }
 import ./samples { Reason, read_sample }
@@ -57,6 +58,16 @@ export fn is_same_cycle(layout: Layout, a: Frame, b: Frame) -> Bool fails Defect
 }
 
 fn decode_cycle(layout: Layout, cycle: CycleFrames) -> Cycle {
+  // Controllers are never given a number that this cycle's own frames don't show.
+  claim every reading in result.readings {
+    any turn in layout.turns {
+      layout.slots.get(turn.slot) is some(source)
+        and reading.channel == source.channel
+        and reading.time == result.start + turn.delay
+        and reading.value == shown_value(layout, cycle, source, turn.first_frame)
+    }
+  }
+
   start = cycle.anchor.cycle_start
   var readings = List<Reading>(), gaps = List<Gap>()
   for turn in layout.turns {

@@ -4,6 +4,15 @@ import ./channels { Channel, Condition, Piece, Slot }
 import ./cycles { CycleFrames }
 import ./layouts { Layout }
 
+// A slot's value, if it's legible and the modes confirm that each of its pieces was sent.
+pub spec fn shown_value(layout: Layout, cycle: CycleFrames, slot: Slot, first_frame: Int) -> Int? {
+  was_sent = every piece in slot.pieces {
+    is_confirmed(layout, cycle, slot.conditions, first_frame + piece.frame)
+  }
+
+  if was_sent { legible_value(layout, cycle, slot, first_frame) } else { none }
+}
+
 // The number in a slot's bits, if every piece came and it isn't an unlisted mode.
 pub spec fn legible_value(
   layout: Layout,
@@ -43,7 +52,7 @@ pub spec fn is_ruled_out(
   any condition in conditions { verdict(layout, cycle, condition, frame) == false }
 }
 
-pub spec fn has_every_piece(cycle: CycleFrames, pieces: [Piece], first_frame: Int) -> Bool {
+spec fn has_every_piece(cycle: CycleFrames, pieces: [Piece], first_frame: Int) -> Bool {
   every piece in pieces {
     cycle.arrivals.get(first_frame + piece.frame) is some(:received(_))
   }

@@ -2,7 +2,7 @@
 
 import ./channels { Condition, Slot }
 import ./cycles { CycleFrames }
-import ./evidence { is_confirmed, is_ruled_out, joined_bits, legible_value, verdict }
+import ./evidence { is_confirmed, is_ruled_out, joined_bits, legible_value, shown_value, verdict }
 import ./layouts { Layout }
 
 // Why a value is unavailable.
@@ -24,14 +24,9 @@ type Presence = present | absent | unknown
 
 // `first_frame` is where this turn of the slot's period begins in the cycle.
 pub fn read_sample(layout: Layout, cycle: CycleFrames, slot: Slot, first_frame: Size) -> Outcome {
-  spec was_sent = every piece in slot.pieces {
-    is_confirmed(layout, cycle, slot.conditions, first_frame + piece.frame)
-  }
-
   // There's a value just when every piece came, in modes that are known to be the slot's.
-  claim (result is :value(_))
-    == (was_sent and legible_value(layout, cycle, slot, first_frame) is not none)
-  claim if result is :value(value) { value == legible_value(layout, cycle, slot, first_frame) }
+  spec shown = shown_value(layout, cycle, slot, first_frame)
+  claim if result is :value(value) { shown == value } else { shown is none }
 
   // Otherwise there's a gap, unless known modes rule out every piece.
   claim if result is :not_sent {
