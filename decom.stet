@@ -1,5 +1,26 @@
-// Decodes and encodes cycles of rotating telemetry frames, for a ground program in C.
+// Decodes and encodes cycles of rotating telemetry frames, for a ground program in C. It calls
+// these functions with a layout that it got from `Layout.new`.
 
-import ./src/decoder
-import ./src/encoder
-import ./src/layouts
+import ./src/channels { Reading }
+import ./src/decoder { Decoded }
+import ./src/encoder { Span }
+import ./src/framing { Defect, Frame }
+import ./src/layouts { Layout }
+import ./src/timeline { BadRehearsal }
+
+// Decodes frames, which may be in any order. Nothing is remembered from one call to the next, so
+// keep each cycle's frames in one batch.
+export fn decode(layout: Layout, frames: [Frame]) -> Decoded { decoder.decode(layout, frames) }
+
+// Returns whether two frames were sent in the same cycle, so that a stream can be cut into batches
+// between cycles. It fails if `decode` would reject either one.
+export fn is_same_cycle(layout: Layout, a: Frame, b: Frame) -> Bool fails Defect {
+  decoder.is_same_cycle(layout, a, b)
+}
+
+// Builds whole cycles from readings, which may be in any order. Each slot gets its channel's latest
+// reading as of the slot's first bit, so a script only has to say when a value changes.
+export fn encode(layout: Layout, span: Span, readings: [Reading]) -> List<Frame>
+    fails BadRehearsal {
+  encoder.encode(layout, span, readings)
+}

@@ -1,13 +1,12 @@
-// Compares the whole library with the model, on random layouts.
+// Compares the whole library with the model, on random
 
 import random { Rng }
-import ./src/framing { Frame }
 import ./src/model { Satellite }
 
 const cycle_count = 5
 
-fn layout_of(satellite: Satellite) -> layouts.Layout {
-  layouts.Layout.new(satellite.framing, satellite.channels, satellite.slots)
+fn layout_of(satellite: Satellite) -> Layout {
+  Layout.new(satellite.framing, satellite.channels, satellite.slots)
 }
 
 // Places the two modes, and then proposes more slots, keeping those that there's room for.
@@ -52,12 +51,12 @@ fn compare_rehearsal(seed: u32) {
   rng.shuffle(edit script)
 
   layout = layout_of(satellite)
-  frames = encoder.encode(layout, encoder.Span { start: Moment.epoch(), cycle_count }, script)
+  frames = encode(layout, Span { start: Moment.epoch(), cycle_count }, script)
   expect frames == satellite.transmit(measured, frame_count)
 
   arrived = List.filled(frame_count, true)
   sent = measured.filter(measurement => satellite.fate(measurement, measured, arrived) is :reading)
-  expect decoder.decode(layout, frames).cycles.flat_map(cycle => cycle.readings)
+  expect decode(layout, frames).cycles.flat_map(cycle => cycle.readings)
     == sent.map(measurement => measurement.reading).sorted_by(reading => reading.time)
 }
 
@@ -76,7 +75,7 @@ test "a link that loses, repeats and reorders frames gives true readings and gap
   }
 
   rng.shuffle(edit batch)
-  cycles = decoder.decode(layout_of(satellite), batch).cycles
+  cycles = decode(layout_of(satellite), batch).cycles
 
   // A cycle with no frames at all has no gaps of its own.
   due = measured.sorted_by(measurement => measurement.reading.time).filter(measurement => {

@@ -32,9 +32,7 @@ pub data Decoded {
   rejections: List<Rejection>,
 }
 
-// Decodes frames, which may be in any order. Nothing is remembered from one call to the next, so
-// keep each cycle's frames in one batch.
-export fn decode(layout: Layout, frames: [Frame]) -> Decoded {
+pub fn decode(layout: Layout, frames: [Frame]) -> Decoded {
   var located = List<LocatedFrame>(), rejections = List<Rejection>()
   for index, frame in frames {
     position = layout.framing.locate(frame) catch defect {
@@ -50,9 +48,7 @@ export fn decode(layout: Layout, frames: [Frame]) -> Decoded {
   Decoded { cycles, outages, rejections }
 }
 
-// Returns whether two frames were sent in the same cycle, so that a stream can be cut into batches
-// between cycles. It fails if `decode` would reject either one.
-export fn is_same_cycle(layout: Layout, a: Frame, b: Frame) -> Bool fails Defect {
+pub fn is_same_cycle(layout: Layout, a: Frame, b: Frame) -> Bool fails Defect {
   framing = layout.framing
   framing.locate(a).shares_cycle_with(framing.locate(b), framing.tolerance())
 }

@@ -14,10 +14,7 @@ pub data Span {
   cycle_count: u32,
 }
 
-// Builds whole cycles from readings, which may be in any order. Each slot gets its channel's latest
-// reading as of the slot's first bit, so a script only has to say when a value changes.
-export fn encode(layout: Layout, span: Span, readings: [Reading]) -> List<Frame>
-    fails BadRehearsal {
+pub fn encode(layout: Layout, span: Span, readings: [Reading]) -> List<Frame> fails BadRehearsal {
   framing = layout.framing
   if not framing.can_time(span.start.micros(), span.cycle_count) { fail :too_late }
 
