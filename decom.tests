@@ -89,3 +89,26 @@ test "a link that loses, repeats and reorders frames gives true readings and gap
   expect cycles.flat_map(cycle => cycle.gaps).map(gap => (gap.time, gap.channel))
     == lost.map(measurement => (measurement.reading.time, measurement.reading.channel))
 }
+
+test "each frame of noise is rejected or put in a cycle" (seed: u32, times: List<Moment>) {
+  var rng = random.new(seed)
+  layout = layout_of(grow_satellite(edit rng, 20))
+  noise = times.map(time => Frame { time, bytes: rng.bytes(if rng.chance(0.9) { 12 } else { 13 }) })
+  decoded = decode(layout, noise)
+  for index, frame in noise {
+    is_rejected = decoded.rejections.any(rejection => rejection.frame == index)
+    expect is_rejected or decoded.cycles.any(cycle => {
+      cycle.start <= frame.time < cycle.start + layout.framing.cycle_duration
+    })
+  }
+}
+
+test "any slot is refused or usable" (seed: u32, channel: channels.Channel, slot: channels.Slot) {
+  var rng = random.new(seed)
+  var satellite = grow_satellite(edit rng, 0)
+  frames = satellite.transmit(satellite.measure(12, true, edit rng), 12)
+  satellite.channels[2] = channel
+  satellite.slots.push(slot)
+  layout = layout_of(satellite) catch _ { return }
+  expect decode(layout, frames).rejections.is_empty()
+}

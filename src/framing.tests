@@ -50,3 +50,19 @@ test "a framing that can't work is refused" {
   marker = Marker { field: Field { offset: 0, width: 8 }, value: 256 }
   expect Framing { ..framing, markers: [marker] }.problem() == :bad_marker(0)
 }
+
+test "the last bit of the largest and slowest cycle has a time" {
+  most = u32.max_value()
+  longest = (1 << 60) * 1us
+  huge = Framing { ..framing, frame_size: most, frames_per_cycle: most, cycle_duration: longest }
+  expect huge.time_until(most - 1, Int(most) * 8 - 1) == longest - 1us
+}
+
+test "the fastest cycles are still told apart" {
+  fast = Framing { ..framing, cycle_duration: 3us }
+  frames = fast.blank_cycle(noon, 0) + fast.blank_cycle(noon + 3us, 0)
+  first = fast.locate(frames[0])
+  for index, frame in frames {
+    expect first.shares_cycle_with(fast.locate(frame), fast.tolerance()) == (index < 3)
+  }
+}
