@@ -103,12 +103,24 @@ test "each frame of noise is rejected or put in a cycle" (seed: u32, times: List
   }
 }
 
-test "any slot is refused or usable" (seed: u32, channel: channels.Channel, slot: channels.Slot) {
+type Typo = channel(u32) | period(u32) | frame(u32) | offset(u32) | width(u8) | mode(u32)
+
+test "a slot with a typo is refused, or else is safe to decode" (seed: u32, typo: Typo) {
   var rng = random.new(seed)
   var satellite = grow_satellite(edit rng, 0)
   frames = satellite.transmit(satellite.measure(12, true, edit rng), 12)
-  satellite.channels[2] = channel
+  var slot = satellite.propose_slot(edit rng)
+  match typo {
+    :channel(channel) => slot.channel = channel
+    :period(period) => slot.period = period
+    :frame(frame) => slot.pieces[0].frame = frame
+    :offset(offset) => slot.pieces[0].field.offset = offset
+    :width(width) => slot.pieces[0].field.width = width
+    :mode(mode) => slot.conditions.push(channels.Condition { mode, values: [0] })
+  }
+
   satellite.slots.push(slot)
   layout = layout_of(satellite) catch _ { return }
+  expect not satellite.has_ambiguous_bit()
   expect decode(layout, frames).rejections.is_empty()
 }
