@@ -41,7 +41,7 @@ With 17,277 slots, [load.c](hosts/c/load.c) decodes 100 MiB of frames in about 2
 
 ## What's proved
 - **No accepted layout gives a bit two meanings** in any frame and any combination of modes, counting its counters and markers.
-- **Each reading comes from the frames of one cycle.** They have the same cycle number, and put the cycle's start within half a frame of each other. With time stamps as good as those above, frames of two real cycles never pass that test, even if their counters match.
+- **Each reading comes from the frames of one cycle.** They have the same cycle number, and put the cycle's start within half a frame of each other. With time stamps as good as those above, frames of cycles that really began a frame or more apart never pass that test, even if their counters match.
 - **A slot gives a value just when** all of its pieces came, all of the modes that it depends on are known and match, and it isn't itself an unlisted mode. A mode is known only if its own bits came, for that period of that cycle, and hold a listed value. Otherwise the slot is unavailable, unless known modes rule out all of it.
 
 ## What's only tested
