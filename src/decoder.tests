@@ -71,3 +71,22 @@ test "a caller can tell where to cut a stream" {
   expect not is_same_cycle(layout, nth_frame(3), nth_frame(each(4, 67)))
   expect is_same_cycle(layout, nth_frame(3), Frame { time: at(0), bytes: [] }) fails :wrong_size
 }
+
+fn delayed(frames: [Frame], delay: Duration) -> List<Frame> {
+  frames.map(frame => Frame { ..frame, time: frame.time + delay })
+}
+
+test "a caller and the decoder draw the line between cycles at the same half frame" {
+  layout = Layout.new(small_framing, small_channels, small_slots)
+  error = each(-1, 1) * each(0us, 24ms, 24_001us, 48ms)
+  frames = [nth_frame(0)] + delayed([nth_frame(1)], error)
+  is_same = error.abs() <= 24ms
+  expect is_same_cycle(layout, frames[0], frames[1]) == is_same
+  expect decode(layout, frames).cycles.size == if is_same { 1 } else { 2 }
+}
+
+test "an outage is more than half a frame between two cycles" {
+  expect decode_small(burn(0) + delayed(burn(1), each(-48ms, 0us, 1us, 24ms))).outages.is_empty()
+  expect decode_small(burn(0) + delayed(burn(1), 24_001us)).outages
+    == [Outage { start: at(192), end: at(216) + 1us }]
+}

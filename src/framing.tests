@@ -66,3 +66,30 @@ test "the fastest cycles are still told apart" {
     expect first.shares_cycle_with(fast.locate(frame), fast.tolerance()) == (index < 3)
   }
 }
+
+test "every bit of a cycle counter is written, and tells cycles apart" {
+  counter = Field { offset: 16, width: 64 }
+  wide = Framing { ..framing, frame_size: 10, cycle_counter: counter }
+  number = u64(1) << each(0..64)
+  frame = Frame { time: noon, bytes: concat([[0xeb, 0x01], number.be_bytes()]) }
+  expect wide.blank_cycle(noon, number)[0] == frame
+  expect wide.locate(frame).cycle_number == number
+
+  zeroth = wide.locate(wide.blank_cycle(noon, 0)[0])
+  expect not zeroth.shares_cycle_with(wide.locate(frame), wide.tolerance())
+}
+
+test "every marker is written, and every bit of each has to be right" {
+  more = [
+    Marker { field: Field { offset: 16, width: 3 }, value: 0b101 },
+    Marker { field: Field { offset: 19, width: 13 }, value: 0x0123 },
+  ]
+
+  marked = Framing { ..framing, frame_size: 4, markers: framing.markers + more }
+  var frame = Frame { time: noon, bytes: [0xeb, 0x71, 0xa1, 0x23] }
+  expect marked.blank_cycle(noon, 7)[0] == frame
+  expect marked.locate(frame) succeeds
+
+  frame.bytes[each(0, 2, 3)] ^= u8(1) << each(0..8)
+  expect marked.locate(frame) fails :wrong_marker
+}
