@@ -1,6 +1,8 @@
-// Compares the whole library with the model, on random
+// Compares the whole library with the model, on random layouts.
 
 import random { Rng }
+import ./src/bits { Field }
+import ./src/channels { Condition, Piece, Slot }
 import ./src/model { Satellite }
 
 const cycle_count = 5
@@ -37,21 +39,40 @@ test "a layout is refused just when some bit would have two meanings" (seed: u32
 }
 
 test "rehearsal frames are the satellite's own, and decode to their script" (seed: u32) {
-  compare_rehearsal(seed)
-}
-
-test "a channel's slots for two modes can begin on the same bit" { compare_rehearsal(479) }
-
-fn compare_rehearsal(seed: u32) {
   var rng = random.new(seed)
   satellite = grow_satellite(edit rng, 40)
+  compare_rehearsal(satellite, edit rng)
+}
+
+test "a channel's slots for two modes can begin on the same bit" (seed: u32) {
+  var rng = random.new(seed)
+  var satellite = Satellite.new(edit rng)
+  satellite.slots = [
+    plain_slot(satellite, 0, 0),
+    plain_slot(satellite, 1, 2),
+    Slot { ..plain_slot(satellite, 3, 4), conditions: [Condition { mode: 0, values: [0] }] },
+    Slot { ..plain_slot(satellite, 3, 4), conditions: [Condition { mode: 0, values: [1] }] },
+  ]
+
+  compare_rehearsal(satellite, edit rng)
+}
+
+// Returns a slot that's sent whole in every frame, after `skipped` bits of the payload.
+fn plain_slot(satellite: Satellite, channel: u32, skipped: Int) -> Slot {
+  offset = u32(satellite.payload_offset + skipped)
+  field = Field { offset, width: satellite.channels[channel].width }
+  Slot { channel, pieces: [Piece { frame: 0, field }] }
+}
+
+fn compare_rehearsal(satellite: Satellite, edit rng: Rng) {
   frame_count = cycle_count * Int(satellite.framing.frames_per_cycle)
   measured = satellite.measure(frame_count, false, edit rng)
   var script = measured.map(measurement => measurement.reading)
   rng.shuffle(edit script)
 
   layout = layout_of(satellite)
-  frames = encode(layout, Span { start: Moment.epoch(), cycle_count }, script)
+  span = Span { start: Moment.epoch(), first_cycle: satellite.first_cycle, cycle_count }
+  frames = encode(layout, span, script)
   expect frames == satellite.transmit(measured, frame_count)
 
   arrived = List.filled(frame_count, true)
@@ -92,8 +113,20 @@ test "a link that loses, repeats and reorders frames gives true readings and gap
 
 test "each frame of noise is rejected or put in a cycle" (seed: u32, times: List<Moment>) {
   var rng = random.new(seed)
-  layout = layout_of(grow_satellite(edit rng, 20))
-  noise = times.map(time => Frame { time, bytes: rng.bytes(if rng.chance(0.9) { 12 } else { 13 }) })
+  satellite = grow_satellite(edit rng, 20)
+  layout = layout_of(satellite)
+
+  // Noise seldom has the right markers and a possible counter, so half of it is in the payload.
+  blanks = satellite.transmit([], 12)
+  noise = times.map(time => {
+    var bytes = rng.bytes(layout.framing.frame_size + (if rng.chance(0.9) { 0 } else { 1 }))
+    if rng.chance(0.5) { return Frame { time, bytes } }
+
+    var frame = Frame { ..blanks[rng.below(12)], time }
+    for _ in 0..50 { satellite.garble_payload(edit frame, edit rng) }
+    frame
+  })
+
   decoded = decode(layout, noise)
   for index, frame in noise {
     is_rejected = decoded.rejections.any(rejection => rejection.frame == index)
@@ -116,7 +149,7 @@ test "a slot with a typo is refused, or else is safe to decode" (seed: u32, typo
     :frame(frame) => slot.pieces[0].frame = frame
     :offset(offset) => slot.pieces[0].field.offset = offset
     :width(width) => slot.pieces[0].field.width = width
-    :mode(mode) => slot.conditions.push(channels.Condition { mode, values: [0] })
+    :mode(mode) => slot.conditions.push(Condition { mode, values: [0] })
   }
 
   satellite.slots.push(slot)

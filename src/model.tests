@@ -1,15 +1,23 @@
 // A slow model of a satellite, which works a bit at a time and calls none of the library's code.
-// Its frames have 96 bits, and a bit lasts 1 ms. Channels 0 and 1 are modes, in slots 0 and 1.
+// A bit lasts 1 ms. Channels 0 and 1 are modes, in slots 0 and 1.
 
 import random { Rng }
 import ./bits { Field }
 import ./channels { Channel, Condition, Piece, Reading, Slot }
-import ./framing { Frame, Framing }
+import ./framing { Frame, Framing, Marker }
 
-const frame_bits = 96
+// How many bits a frame has for slots, at least. The counters and markers are around them.
+const payload_bits = 88
 const known_modes: List<Int> = [0, 1, 2]
 
-pub data Satellite { framing: Framing, channels: List<Channel>, slots: List<Slot> }
+pub data Satellite {
+  framing: Framing,
+  channels: List<Channel>,
+  slots: List<Slot>,
+  payload_offset: Int,
+  // The number of the pass's first cycle, before the counter cuts it down.
+  first_cycle: u64,
+}
 
 // What the satellite measured for one period of a slot. Frames count from the start of the pass.
 pub data Measurement { slot: Int, first_frame: Int, digits: List<Bool>, reading: Reading }
@@ -25,19 +33,56 @@ pub fn Satellite.new(edit rng: Rng) -> Satellite {
     kinds.push(Channel { kind: if rng.chance(0.5) { :signed } else { :unsigned }, width })
   }
 
+  // The frame counter, the cycle counter, the payload and up to three markers, in any order.
+  var widths: List<Int> = [pick_width(4, edit rng), pick_width(1, edit rng), payload_bits]
+  for _ in 0..rng.below(4) { widths.push(pick_width(1, edit rng)) }
+  var order = List.filled_by(widths.size, index => index)
+  rng.shuffle(edit order)
+  var fields = widths.map(width => Field { offset: 0, width: u8(width) }), offset = 0
+  for index in order {
+    fields[index].offset = u32(offset)
+    offset += widths[index]
+  }
+
+  highest_count = (1 << min(widths[0], 32)) - frame_count
   Satellite {
     framing: Framing {
-      frame_size: frame_bits / 8,
+      frame_size: u32(widths.sum().ceil_div(8)),
       frames_per_cycle: u32(frame_count),
-      cycle_duration: frame_count * frame_bits * 1ms,
-      frame_counter: Field { offset: 0, width: 4 },
-      first_count: u32(rng.below(3)),
-      cycle_counter: if rng.chance(0.5) { Field { offset: 4, width: 1 } } else { none },
+      cycle_duration: frame_count * widths.sum().round_up(8) * 1ms,
+      frame_counter: fields[0],
+      first_count: u32([0, 1, rng.between(0, highest_count), highest_count][rng.below(4)]),
+      cycle_counter: if rng.chance(0.7) { fields[1] } else { none },
+      markers: fields[3..].map(field => Marker { field, value: rng.next() >> (64 - field.width) }),
     },
     channels: kinds,
     slots: [],
+    payload_offset: fields[2].offset,
+    // Half of the passes begin just before the counter wraps around.
+    first_cycle: if rng.chance(0.5) { rng.next() } else { u64.max_value() - u64(rng.below(3)) },
   }
 }
+
+// Half of the widths are narrow, so that counters repeat within a pass.
+fn pick_width(least: Int, edit rng: Rng) -> Int {
+  [least, least + 1, rng.between(least, 64), 64][rng.below(4)]
+}
+
+fn Satellite.frame_bits(self) -> Int { Int(@framing.frame_size) * 8 }
+
+// Returns the counters and markers of the frame that's sent after `count` others.
+fn Satellite.header(self, count: Int) -> List<(Field, u64)> {
+  per_cycle = Int(@framing.frames_per_cycle)
+  var header = @framing.markers.map(marker => (marker.field, marker.value))
+  header.push((@framing.frame_counter, u64(count % per_cycle + @framing.first_count)))
+  if @framing.cycle_counter is some(field) {
+    header.push((field, @first_cycle +% u64(count / per_cycle)))
+  }
+
+  header
+}
+
+fn flip_bit(edit frame: Frame, bit: Int) { frame.bytes[bit / 8] ^= u8(128 >> (bit % 8)) }
 
 // Returns a well-formed slot, which may be on top of something else.
 pub fn Satellite.propose_slot(self, edit rng: Rng) -> Slot {
@@ -49,7 +94,13 @@ pub fn Satellite.propose_slot(self, edit rng: Rng) -> Slot {
   var pieces = List<Piece>(), left = Int(@channels[channel].width)
   while left > 0 {
     width = if rng.chance(0.4) { left } else { 1 + rng.below(left) }
-    field = Field { offset: u32(rng.below(frame_bits - width + 1)), width: u8(width) }
+    anywhere = rng.between(0, @frame_bits() - width)
+    in_payload = @payload_offset + rng.between(0, payload_bits - width)
+    field = Field {
+      offset: u32(if rng.chance(0.1) { anywhere } else { in_payload }),
+      width: u8(width),
+    }
+
     pieces.push(Piece { frame: u32(rng.below(period)), field })
     left -= width
   }
@@ -67,11 +118,15 @@ pub fn Satellite.propose_slot(self, edit rng: Rng) -> Slot {
 
 // Counts the meanings of every bit of every frame, in every pair of modes.
 pub fn Satellite.has_ambiguous_bit(self) -> Bool {
-  header_bits = if @framing.cycle_counter is none { 4 } else { 5 }
+  var header_meanings = List.filled(@frame_bits(), 0)
+  for (field, _) in @header(0) {
+    for bit in 0..Int(field.width) { header_meanings[field.offset + bit] += 1 }
+  }
+
   for frame in 0..@framing.frames_per_cycle {
     for pair in 0..9 {
       modes = [pair / 3, pair % 3]
-      var meanings = List.filled_by(frame_bits, bit => if bit < header_bits { 1 } else { 0 })
+      var meanings = copy header_meanings
       for slot in @slots {
         if not slot.conditions.all(each => each.values.has(modes[each.mode])) { continue }
         for piece in slot.pieces.filter(each => each.frame == frame % slot.period) {
@@ -96,14 +151,14 @@ pub fn Satellite.measure(
   var measured = List<Measurement>()
   for index, slot in @slots {
     channel = @channels[slot.channel]
-    first_bits = slot.pieces.map(piece => Int(piece.frame) * frame_bits + piece.field.offset)
+    first_bits = slot.pieces.map(piece => Int(piece.frame) * @frame_bits() + piece.field.offset)
     for first_frame in 0..frame_count {
       if first_frame % slot.period != 0 { continue }
       var digits = List.filled_by(channel.width, _ => rng.chance(0.5))
       if index < 2 and not is_faulty and digits[0] { digits[1] = false }
 
       // Slots for different modes can begin on the same bit, and a channel has one value at a time.
-      time = Moment.from_ms(first_frame * frame_bits + first_bits.sorted()[0])
+      time = Moment.from_ms(first_frame * @frame_bits() + first_bits.sorted()[0])
       twin = measured.find_where(
         each => each.reading.channel == slot.channel and each.reading.time == time
       )
@@ -129,13 +184,17 @@ fn Satellite.mode_during(self, measured: [Measurement], mode: Int, frame: Int) -
 
 pub fn Satellite.transmit(self, measured: [Measurement], frame_count: Int) -> List<Frame> {
   var frames = List.filled_by(frame_count, count => {
-    var bytes = List.filled(frame_bits / 8, u8(0))
-    bytes[0] = u8((count % @framing.frames_per_cycle + @framing.first_count) * 16)
-    if @framing.cycle_counter is not none and count / @framing.frames_per_cycle % 2 == 1 {
-      bytes[0] += 8
+    time = Moment.from_ms(count * @frame_bits())
+    var frame = Frame { time, bytes: List.filled(@framing.frame_size, u8(0)) }
+    for (field, value) in @header(count) {
+      for place in 0..Int(field.width) {
+        if (value >> place) % 2 == 1 {
+          flip_bit(edit frame, field.offset + (field.width - 1 - place))
+        }
+      }
     }
 
-    Frame { time: Moment.from_ms(count * frame_bits), bytes }
+    frame
   })
 
   for measurement in measured {
@@ -148,16 +207,18 @@ pub fn Satellite.transmit(self, measured: [Measurement], frame_count: Int) -> Li
       })
 
       for bit in Int(piece.field.offset)..Int(piece.field.offset) + piece.field.width {
-        if is_sent and measurement.digits[next_digit] {
-          frames[frame].bytes[bit / 8] += u8(128 >> (bit % 8))
-        }
-
+        if is_sent and measurement.digits[next_digit] { flip_bit(edit frames[frame], bit) }
         next_digit += 1
       }
     }
   }
 
   frames
+}
+
+// Flips one bit that's neither a counter's nor a marker's.
+pub fn Satellite.garble_payload(self, edit frame: Frame, edit rng: Rng) {
+  flip_bit(edit frame, @payload_offset + rng.below(payload_bits))
 }
 
 // Returns what the ground should report of a measurement, given which frames arrived.
