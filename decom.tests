@@ -71,7 +71,7 @@ fn compare_rehearsal(satellite: Satellite, edit rng: Rng) {
   rng.shuffle(edit script)
 
   layout = layout_of(satellite)
-  span = Span { start: Moment.epoch(), first_cycle: satellite.first_cycle, cycle_count }
+  span = Span { start: satellite.start, first_cycle: satellite.first_cycle, cycle_count }
   frames = encode(layout, span, script)
   expect frames == satellite.transmit(measured, frame_count)
 

@@ -1,5 +1,5 @@
 // A slow model of a satellite, which works a bit at a time and calls none of the library's code.
-// A bit lasts 1 ms. Channels 0 and 1 are modes, in slots 0 and 1.
+// Channels 0 and 1 are modes, in slots 0 and 1.
 
 import random { Rng }
 import ./bits { Field }
@@ -15,6 +15,8 @@ pub data Satellite {
   channels: List<Channel>,
   slots: List<Slot>,
   payload_offset: Int,
+  // When the pass begins.
+  start: Moment,
   // The number of the pass's first cycle, before the counter cuts it down.
   first_cycle: u64,
 }
@@ -44,12 +46,14 @@ pub fn Satellite.new(edit rng: Rng) -> Satellite {
     offset += widths[index]
   }
 
+  // In microseconds. A bit may last much less than one, and seldom lasts a whole number of them.
+  longest_frame = [2, 100, 1_000_000, 1 << 50][rng.below(4)]
   highest_count = (1 << min(widths[0], 32)) - frame_count
   Satellite {
     framing: Framing {
       frame_size: u32(widths.sum().ceil_div(8)),
       frames_per_cycle: u32(frame_count),
-      cycle_duration: frame_count * widths.sum().round_up(8) * 1ms,
+      cycle_duration: rng.between(frame_count, frame_count * longest_frame) * 1us,
       frame_counter: fields[0],
       first_count: u32([0, 1, rng.between(0, highest_count), highest_count][rng.below(4)]),
       cycle_counter: if rng.chance(0.7) { fields[1] } else { none },
@@ -58,6 +62,7 @@ pub fn Satellite.new(edit rng: Rng) -> Satellite {
     channels: kinds,
     slots: [],
     payload_offset: fields[2].offset,
+    start: Moment.epoch() + rng.between(-(1 << 58), 1 << 58) * 1us,
     // Half of the passes begin just before the counter wraps around.
     first_cycle: if rng.chance(0.5) { rng.next() } else { u64.max_value() - u64(rng.below(3)) },
   }
@@ -69,6 +74,12 @@ fn pick_width(least: Int, edit rng: Rng) -> Int {
 }
 
 fn Satellite.frame_bits(self) -> Int { Int(@framing.frame_size) * 8 }
+
+// Returns when the bit that's sent after `count` others begins, rounded down to a microsecond.
+fn Satellite.time_of_bit(self, count: Int) -> Moment {
+  bits_per_cycle = @frame_bits() * @framing.frames_per_cycle
+  @start + Int(i128(count) * @framing.cycle_duration.micros() / bits_per_cycle) * 1us
+}
 
 // Returns the counters and markers of the frame that's sent after `count` others.
 fn Satellite.header(self, count: Int) -> List<(Field, u64)> {
@@ -157,8 +168,8 @@ pub fn Satellite.measure(
       var digits = List.filled_by(channel.width, _ => rng.chance(0.5))
       if index < 2 and not is_faulty and digits[0] { digits[1] = false }
 
-      // Slots for different modes can begin on the same bit, and a channel has one value at a time.
-      time = Moment.from_ms(first_frame * @frame_bits() + first_bits.sorted()[0])
+      // Two slots can begin in the same microsecond, and a channel has one value at a time.
+      time = @time_of_bit(first_frame * @frame_bits() + first_bits.sorted()[0])
       twin = measured.find_where(
         each => each.reading.channel == slot.channel and each.reading.time == time
       )
@@ -184,7 +195,7 @@ fn Satellite.mode_during(self, measured: [Measurement], mode: Int, frame: Int) -
 
 pub fn Satellite.transmit(self, measured: [Measurement], frame_count: Int) -> List<Frame> {
   var frames = List.filled_by(frame_count, count => {
-    time = Moment.from_ms(count * @frame_bits())
+    time = @time_of_bit(count * @frame_bits())
     var frame = Frame { time, bytes: List.filled(@framing.frame_size, u8(0)) }
     for (field, value) in @header(count) {
       for place in 0..Int(field.width) {
