@@ -3,7 +3,8 @@
 import random { Rng }
 import ./src/bits { Field }
 import ./src/channels { Condition, Piece, Slot }
-import ./src/model { Satellite }
+import ./src/link { Reception }
+import ./src/model { Delivery, Satellite }
 
 const cycle_count = 5
 
@@ -75,40 +76,38 @@ fn compare_rehearsal(satellite: Satellite, edit rng: Rng) {
   frames = encode(layout, span, script)
   expect frames == satellite.transmit(measured, frame_count)
 
-  arrived = List.filled(frame_count, true)
-  sent = measured.filter(measurement => satellite.fate(measurement, measured, arrived) is :reading)
+  intact = List.filled(frame_count, Delivery.intact)
+  sent = measured.filter(measurement => satellite.fate(measurement, measured, intact) is :reading)
   expect decode(layout, frames).cycles.flat_map(cycle => cycle.readings)
     == sent.map(measurement => measurement.reading).sorted_by(reading => reading.time)
 }
 
-test "a link that loses, repeats and reorders frames gives true readings and gaps" (seed: u32) {
+test "a bad link gives true readings, gaps, outages and rejections" (seed: u32) {
   var rng = random.new(seed)
   satellite = grow_satellite(edit rng, 40)
-  per_cycle = Int(satellite.framing.frames_per_cycle)
-  measured = satellite.measure(cycle_count * per_cycle, rng.chance(0.5), edit rng)
-  sent = satellite.transmit(measured, cycle_count * per_cycle)
+  frame_count = cycle_count * Int(satellite.framing.frames_per_cycle)
+  measured = satellite.measure(frame_count, rng.chance(0.5), edit rng)
+  reception = Reception.new(satellite, satellite.transmit(measured, frame_count), edit rng)
+  expect decode(layout_of(satellite), reception.batch()) == reception.report(measured)
+}
 
-  loss = rng.float() * 0.6
-  arrived = sent.map(_ => not rng.chance(loss))
-  var batch = List<Frame>()
-  for index, frame in sent {
-    if arrived[index] { batch.grow_by(1 + rng.below(2), frame) }
+test "a stream that's cut where `is_same_cycle` says decodes as it does whole" (seed: u32) {
+  var rng = random.new(seed)
+  satellite = grow_satellite(edit rng, 10)
+  frame_count = cycle_count * Int(satellite.framing.frames_per_cycle)
+  sent = satellite.transmit(satellite.measure(frame_count, true, edit rng), frame_count)
+  layout = layout_of(satellite)
+  stream = Reception.new(satellite, sent, edit rng).usable_frames_in_order()
+
+  var batches = List<List<Frame>>()
+  for index, frame in stream {
+    if index == 0 or not is_same_cycle(layout, stream[index - 1], frame) { batches.push([]) }
+    batches[batches.size - 1].push(frame)
   }
 
-  rng.shuffle(edit batch)
-  cycles = decode(layout_of(satellite), batch).cycles
-
-  // A cycle with no frames at all has no gaps of its own.
-  due = measured.sorted_by(measurement => measurement.reading.time).filter(measurement => {
-    first = measurement.first_frame / per_cycle * per_cycle
-    arrived[first..first + per_cycle].has(true)
-  })
-
-  known = due.filter(measurement => satellite.fate(measurement, measured, arrived) is :reading)
-  lost = due.filter(measurement => satellite.fate(measurement, measured, arrived) is :gap)
-  expect cycles.flat_map(cycle => cycle.readings) == known.map(measurement => measurement.reading)
-  expect cycles.flat_map(cycle => cycle.gaps).map(gap => (gap.time, gap.channel))
-    == lost.map(measurement => (measurement.reading.time, measurement.reading.channel))
+  cycles = decode(layout, stream).cycles
+  expect batches.size == cycles.size
+  expect batches.flat_map(batch => decode(layout, batch).cycles) == cycles
 }
 
 test "each frame of noise is rejected or put in a cycle" (seed: u32, times: List<Moment>) {

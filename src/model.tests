@@ -5,6 +5,7 @@ import random { Rng }
 import ./bits { Field }
 import ./channels { Channel, Condition, Piece, Reading, Slot }
 import ./framing { Frame, Framing, Marker }
+import ./samples { Reason }
 
 // How many bits a frame has for slots, at least. The counters and markers are around them.
 const payload_bits = 88
@@ -24,7 +25,10 @@ pub data Satellite {
 // What the satellite measured for one period of a slot. Frames count from the start of the pass.
 pub data Measurement { slot: Int, first_frame: Int, digits: List<Bool>, reading: Reading }
 
-pub type Fate = reading | gap | silence
+// What became of a frame. It's disputed if it came twice, and the copies differ.
+pub type Delivery = intact | lost | disputed
+
+pub type Fate = reading | gap(Reason) | silence
 
 pub fn Satellite.new(edit rng: Rng) -> Satellite {
   frame_count = [1, 2, 4, 6, 12][rng.below(5)]
@@ -93,7 +97,7 @@ fn Satellite.header(self, count: Int) -> List<(Field, u64)> {
   header
 }
 
-fn flip_bit(edit frame: Frame, bit: Int) { frame.bytes[bit / 8] ^= u8(128 >> (bit % 8)) }
+pub fn flip_bit(edit frame: Frame, bit: Int) { frame.bytes[bit / 8] ^= u8(128 >> (bit % 8)) }
 
 // Returns a well-formed slot, which may be on top of something else.
 pub fn Satellite.propose_slot(self, edit rng: Rng) -> Slot {
@@ -232,19 +236,19 @@ pub fn Satellite.garble_payload(self, edit frame: Frame, edit rng: Rng) {
   flip_bit(edit frame, @payload_offset + rng.below(payload_bits))
 }
 
-// Returns what the ground should report of a measurement, given which frames arrived.
+// Returns what the ground should report of a measurement, given what became of each frame.
 pub fn Satellite.fate(
   self,
   measurement: Measurement,
   measured: [Measurement],
-  arrived: [Bool],
+  deliveries: [Delivery],
 ) -> Fate {
   slot = @slots[measurement.slot]
   var confirmed = 0, ruled_out = 0
   for piece in slot.pieces {
     verdicts: List<Bool?> = slot.conditions.map(condition => {
       mode = @mode_during(measured, condition.mode, measurement.first_frame + piece.frame)
-      if @is_legible(mode, arrived) { condition.values.has(mode.reading.value) } else { none }
+      if @flaw(mode, deliveries) is none { condition.values.has(mode.reading.value) } else { none }
     })
 
     if verdicts.all(verdict => verdict == true) { confirmed += 1 }
@@ -252,10 +256,21 @@ pub fn Satellite.fate(
   }
 
   if ruled_out == slot.pieces.size { return :silence }
-  if confirmed == slot.pieces.size and @is_legible(measurement, arrived) { :reading } else { :gap }
+  if confirmed + ruled_out < slot.pieces.size { return :gap(:unknown_mode) }
+  if ruled_out > 0 { return :gap(:mode_changed) }
+  if @flaw(measurement, deliveries) is some(reason) { :gap(reason) } else { :reading }
 }
 
-fn Satellite.is_legible(self, measurement: Measurement, arrived: [Bool]) -> Bool {
-  @slots[measurement.slot].pieces.all(piece => arrived[measurement.first_frame + piece.frame])
-    and (measurement.slot >= 2 or known_modes.has(measurement.reading.value))
+// Returns why a measurement's own bits can't be used, if they can't.
+fn Satellite.flaw(self, measurement: Measurement, deliveries: [Delivery]) -> Reason? {
+  for piece in @slots[measurement.slot].pieces {
+    match deliveries[measurement.first_frame + piece.frame] {
+      :intact => {}
+      :lost => return :missing_frame
+      :disputed => return :conflicting_frames
+    }
+  }
+
+  value = measurement.reading.value
+  if measurement.slot < 2 and not known_modes.has(value) { :unlisted_mode(value) } else { none }
 }
