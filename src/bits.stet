@@ -1,5 +1,7 @@
 // Reads and writes runs of bits, which needn't line up with bytes.
 
+part proofs/bits
+
 // A run of bits in a frame. Bit 0 is the highest bit of the first byte, and a number's highest bit
 // comes first.
 pub data Field { offset: u32, width: u8 }
@@ -19,14 +21,28 @@ pub fn Field.max_value(self) -> u64 {
   u64.max_value() >> (max_width - @width)
 }
 
+pub spec fn bit_at(bytes: [u8], index: Int) -> Bool {
+  0 <= index < bytes.size * 8 and has_bit(bytes[index / 8], 7 - index % 8)
+}
+
+// The field's bits are the binary digits of `value`.
+pub spec fn Field.holds(self, bytes: [u8], value: u64) -> Bool {
+  every place in 0..64 {
+    has_bit(value, place) == (place < @width and bit_at(bytes, @offset + @width - 1 - place))
+  }
+}
+
 pub fn Field.read(self, bytes: [u8]) -> u64 {
   require @fits_in(bytes.size)
 
   claim never panics
+  claim @holds(bytes, result)
 
   first = Int(@offset) / 8
   skipped = Int(@offset) % 8
   if skipped + @width <= 64 and bytes.be64(first) is some(word) {
+    proof word_has_the_bits_of_its_bytes(bytes, first, word)
+    proof shift_right_moves_bits(word <<% skipped, 64 - @width)
     return (word <<% skipped) >> (64 - @width)
   }
 
@@ -34,7 +50,14 @@ pub fn Field.read(self, bytes: [u8]) -> u64 {
   last = (@end() - 1) / 8
   used_of_last = @end() - last * 8
   var value: u64 = 0
-  for byte in bytes[first..last] { value = (value <<% 8) | u64(byte) }
+  for count, byte in bytes[first..last] {
+    invariant every place in 0..min(count * 8, 64) {
+      has_bit(value, place) == bit_at(bytes, (first + count) * 8 - 1 - place)
+    }
+
+    value = (value <<% 8) | u64(byte)
+  }
+
   ((value <<% used_of_last) | (u64(bytes[last]) >> (8 - used_of_last))) & @max_value()
 }
 
@@ -42,8 +65,24 @@ pub fn Field.read(self, bytes: [u8]) -> u64 {
 pub fn Field.write(self, edit bytes: [u8], value: u64) {
   require @fits_in(bytes.size) and value <= @max_value()
 
+  claim @holds(bytes, value)
+  claim every bit in 0..bytes.size * 8 {
+    @offset <= bit < @offset + @width or bit_at(bytes, bit) == bit_at(old bytes, bit)
+  }
+
+  proof high_bits_are_clear(value, @width)
   var rest = value, end = @end()
   while end > @offset {
+    invariant every place in 0..64 { has_bit(rest, place) == has_bit(value, place + @end() - end) }
+    invariant every bit in 0..bytes.size * 8 {
+      bit_at(bytes, bit)
+        == if end <= bit < @end() {
+          has_bit(value, @end() - 1 - bit)
+        } else {
+          bit_at(old bytes, bit)
+        }
+    }
+
     at = (end - 1) / 8
     count = end - max(at * 8, Int(@offset))
     shift = (at + 1) * 8 - end
@@ -52,4 +91,23 @@ pub fn Field.write(self, edit bytes: [u8], value: u64) {
     rest >>= count
     end -= count
   }
+}
+
+// A field reads back what was written to it, and a field beside it reads what it did before.
+pub proof fn write_reads_back(field: Field, other: Field, bytes: [u8], value: u64) {
+  require field.fits_in(bytes.size), other.fits_in(bytes.size), value <= field.max_value()
+
+  spec after = field.written(bytes, value)
+  claim field.read(after) == value
+  claim if field.end() <= other.offset or other.end() <= field.offset {
+    other.read(after) == other.read(bytes)
+  }
+}
+
+fn Field.written(self, bytes: [u8], value: u64) -> List<u8> {
+  require @fits_in(bytes.size) and value <= @max_value()
+
+  var after = copy bytes
+  @write(edit after, value)
+  after
 }

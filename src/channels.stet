@@ -46,7 +46,20 @@ pub fn Channel.is_valid(self) -> Bool {
   }
 }
 
-pub fn Channel.has_room_for(self, value: Int) -> Bool { @to_value(@to_bits(value)) == value }
+pub fn Channel.has_room_for(self, value: Int) -> Bool {
+  claim result == @can_carry(value)
+
+  @to_value(@to_bits(value)) == value
+}
+
+// The value is in the range of the channel's bits.
+pub spec fn Channel.can_carry(self, value: Int) -> Bool {
+  if @kind is :signed {
+    -(1 << @width) <= 2 * value < 1 << @width
+  } else {
+    0 <= value < 1 << @width
+  }
+}
 
 pub fn Channel.is_unlisted_mode(self, value: Int) -> Bool {
   @kind is :mode(values) and not values.has(value)
