@@ -1,6 +1,7 @@
 // What every frame has in common, and how a frame says where it belongs.
 
 import ./bits { Field }
+import ./origins { defect_of, frame_delay, is_at_most_half_frame, is_position_of }
 
 // A frame as the radio link delivers it. `time` is when its first bit began.
 pub data Frame { time: Moment, bytes: List<u8> }
@@ -66,6 +67,10 @@ fn Framing.can_hold(self, field: Field, value: u64) -> Bool {
 
 // Returns how long after its cycle's start a bit of a frame begins, rounded down.
 pub fn Framing.time_until(self, frame: Int, bit: Int = 0) -> Duration {
+  claim if 0 <= frame < @frames_per_cycle and bit == 0 {
+    result.micros() == frame_delay(self, frame)
+  }
+
   frame_bits = i128(@frame_size) * 8
   bits_before = frame * frame_bits + bit
   Int(bits_before * @cycle_duration.micros() / (frame_bits * @frames_per_cycle)) * 1us
@@ -81,6 +86,9 @@ pub fn Framing.can_time(self, start: Int, cycle_count: u32) -> Bool {
 fn is_moment(micros: Int) -> Bool { Moment.checked_from_micros(micros) is not none }
 
 pub fn Framing.locate(self, frame: Frame) -> Position fails Defect {
+  claim if succeeds { is_position_of(self, frame, result) }
+  claim if fails defect { defect_of(self, frame) == defect }
+
   bytes = frame.bytes
   if bytes.size != @frame_size { fail :wrong_size }
   if @markers.any(marker => marker.field.read(bytes) != marker.value) { fail :wrong_marker }
@@ -113,7 +121,15 @@ pub fn Framing.blank_cycle(self, start: Moment, number: u64) -> List<Frame> {
 
 // Returns how far apart two times may be and still count as the same, which is half a frame. A
 // counter that restarts in the middle of a cycle moves the cycle's start by a whole frame or more.
-pub fn Framing.tolerance(self) -> Duration { @cycle_duration / (2 * Int(@frames_per_cycle)) }
+pub fn Framing.tolerance(self) -> Duration {
+  claim if @cycle_duration >= 0s {
+    every time: Duration {
+      (time <= result) == is_at_most_half_frame(self, time.micros())
+    }
+  }
+
+  @cycle_duration / (2 * Int(@frames_per_cycle))
+}
 
 // Counters repeat after an outage, so the times have to agree too.
 pub fn Position.shares_cycle_with(self, other: Position, tolerance: Duration) -> Bool {
