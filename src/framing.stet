@@ -51,7 +51,19 @@ pub data Position {
   frame: u32,
 }
 
+pub spec fn Framing.is_well_formed(self) -> Bool {
+  1 <= @frames_per_cycle <= @cycle_duration.micros()
+    and @frame_counter.fits_in(@frame_size)
+    and @first_count + @frames_per_cycle <= 1 << @frame_counter.width
+    and (if @cycle_counter is some(field) { field.fits_in(@frame_size) })
+    and every marker in @markers {
+      marker.field.fits_in(@frame_size) and marker.value < 1 << marker.field.width
+    }
+}
+
 pub fn Framing.problem(self) -> BadFraming? {
+  claim (result is none) == @is_well_formed()
+
   if @frames_per_cycle == 0 { return :no_frames }
   if @cycle_duration.micros() < @frames_per_cycle { return :too_fast }
 

@@ -4,6 +4,7 @@ import ./channels { Channel, Condition, Slot }
 import ./framing { BadFraming, Framing }
 import ./overlap { Overlap, find_overlap, is_unambiguous }
 import ./schedule { Turn, list_turns }
+import ./shapes { is_well_formed, is_well_formed_channel, is_well_formed_slot }
 
 // Why a layout was refused. A number is the index of the slot, unless the case says otherwise.
 pub type BadLayout =
@@ -34,6 +35,7 @@ pub type Layout {
   // For each channel that's a mode, the index of its slot.
   mode_slots: List<Int?>,
 }
+  claim is_well_formed(@framing, @channels, @slots)
   claim is_unambiguous(@framing, @slots)
   claim every mode, found in @mode_slots {
     found is none or found == @slots.find_where(slot => slot.channel == mode)
@@ -42,6 +44,12 @@ pub type Layout {
 // Checks a layout, and keeps its own copy.
 export fn Layout.new(framing: Framing, channels: [Channel], slots: [Slot]) -> Layout
     fails BadLayout {
+  // A layout that's well formed is only ever refused for an overlap.
+  claim if is_well_formed(framing, channels, slots) { succeeds or fails :overlap(_) }
+  claim if succeeds {
+    result.framing == framing and result.channels == channels and result.slots == slots
+  }
+
   if framing.problem() is some(problem) { fail :bad_framing(problem) }
   for index, channel in channels { check_channel(index, channel, slots) }
   for index, slot in slots { check_slot(index, slot, framing, channels) }
@@ -62,6 +70,8 @@ pub fn Layout.slot_of_mode(self, mode: u32) -> read Slot {
 }
 
 fn check_channel(index: Size, channel: Channel, slots: [Slot]) fails BadLayout {
+  claim succeeds == is_well_formed_channel(index, channel, slots)
+
   if not channel.is_valid() { fail :bad_channel(index) }
   if channel.kind is not :mode(_) { return }
 
@@ -71,6 +81,8 @@ fn check_channel(index: Size, channel: Channel, slots: [Slot]) fails BadLayout {
 }
 
 fn check_slot(index: Size, slot: Slot, framing: Framing, channels: [Channel]) fails BadLayout {
+  claim succeeds == is_well_formed_slot(slot, framing, channels)
+
   channel = channels.get(slot.channel) else fail :unknown_channel(index)
   if slot.period == 0 or framing.frames_per_cycle % slot.period != 0 { fail :bad_period(index) }
 
