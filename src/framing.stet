@@ -1,7 +1,7 @@
 // What every frame has in common, and how a frame says where it belongs.
 
 import ./bits { Field }
-import ./origins { defect_of, frame_delay, is_at_most_half_frame, is_position_of }
+import ./origins { bit_delay, defect_of, frame_delay, is_at_most_half_frame, is_position_of }
 
 // A frame as the radio link delivers it. `time` is when its first bit began.
 pub data Frame { time: Moment, bytes: List<u8> }
@@ -79,6 +79,10 @@ fn Framing.can_hold(self, field: Field, value: u64) -> Bool {
 
 // Returns how long after its cycle's start a bit of a frame begins, rounded down.
 pub fn Framing.time_until(self, frame: Int, bit: Int = 0) -> Duration {
+  claim if 0 <= frame < @frames_per_cycle and 0 <= bit < @frame_size * 8 {
+    result.micros() == bit_delay(self, frame, bit)
+  }
+
   claim if 0 <= frame < @frames_per_cycle and bit == 0 {
     result.micros() == frame_delay(self, frame)
   }

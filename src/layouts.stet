@@ -3,7 +3,7 @@
 import ./channels { Channel, Condition, Slot }
 import ./framing { BadFraming, Framing }
 import ./overlap { Overlap, find_overlap, is_unambiguous }
-import ./schedule { Turn, list_turns }
+import ./schedule { Turn, is_schedule, list_turns }
 import ./shapes { is_well_formed, is_well_formed_channel, is_well_formed_slot }
 
 // Why a layout was refused. A number is the index of the slot, unless the case says otherwise.
@@ -37,6 +37,7 @@ pub type Layout {
 }
   claim is_well_formed(@framing, @channels, @slots)
   claim is_unambiguous(@framing, @slots)
+  claim is_schedule(@framing, @slots, @turns)
   claim every mode, found in @mode_slots {
     found is none or found == @slots.find_where(slot => slot.channel == mode)
   }

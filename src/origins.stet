@@ -43,6 +43,13 @@ pub spec fn frame_delay(framing: Framing, place: Int) -> Int {
   place * framing.cycle_duration.micros() / framing.frames_per_cycle
 }
 
+// How long after its cycle's start a bit of a frame begins, rounded down.
+pub spec fn bit_delay(framing: Framing, place: Int, bit: Int) -> Int {
+  bits_per_cycle = framing.frames_per_cycle * framing.frame_size * 8
+  if bits_per_cycle == 0 { return 0 }
+  (place * framing.frame_size * 8 + bit) * framing.cycle_duration.micros() / bits_per_cycle
+}
+
 pub spec fn is_at_most_half_frame(framing: Framing, micros: Int) -> Bool {
   2 * micros * framing.frames_per_cycle <= framing.cycle_duration.micros()
 }

@@ -86,6 +86,7 @@ fn assemble(layout: Layout, cycle: CycleFrames, slot: Slot, first_frame: Size) -
 
   var raw: u64 = 0
   for index, piece in slot.pieces {
+    // `raw` has the bits of the pieces so far.
     invariant raw == joined_bits(cycle, slot.pieces[..index], first_frame)
 
     match cycle.arrivals[first_frame + piece.frame] {

@@ -1,7 +1,8 @@
 // Lists the turns that a layout's slots take in a cycle.
 
-import ./channels { Slot }
+import ./channels { Piece, Slot }
 import ./framing { Framing }
+import ./origins { bit_delay }
 
 // One period of one slot.
 pub data Turn {
@@ -12,11 +13,83 @@ pub data Turn {
   delay: Duration,
 }
 
+// The list has each period of each slot once, with its own time, earliest first.
+pub spec fn is_schedule(framing: Framing, slots: [Slot], turns: [Turn]) -> Bool {
+  (every turn in turns { is_turn(framing, slots, turn) })
+    and has_every_turn(framing, slots, turns)
+    and has_no_repeats(turns)
+    and every i in 0..turns.size, j in i..turns.size { turns[i].delay <= turns[j].delay }
+}
+
+spec fn has_every_turn(framing: Framing, slots: [Slot], turns: [Turn]) -> Bool {
+  every index, slot in slots, frame in 0..framing.frames_per_cycle {
+    if begins_period(slot, frame) { has_turn(turns, index, frame) }
+  }
+}
+
+spec fn has_no_repeats(turns: [Turn]) -> Bool {
+  every i in 0..turns.size, j in 0..turns.size {
+    i == j or turns[i].slot != turns[j].slot or turns[i].first_frame != turns[j].first_frame
+  }
+}
+
+pub spec fn is_turn(framing: Framing, slots: [Slot], turn: Turn) -> Bool {
+  slot = slots.get(turn.slot) else return false
+  begins_period(slot, turn.first_frame)
+    and turn.first_frame + slot.period <= framing.frames_per_cycle
+    and is_delay_of(framing, slot, turn.first_frame, turn.delay)
+}
+
+pub spec fn has_turn(turns: [Turn], slot: Int, first_frame: Int) -> Bool {
+  any turn in turns { turn.slot == slot and turn.first_frame == first_frame }
+}
+
+pub spec fn begins_period(slot: Slot, frame: Int) -> Bool {
+  slot.period > 0 and frame % slot.period == 0
+}
+
+// The delay is that of the piece that's sent first.
+pub spec fn is_delay_of(framing: Framing, slot: Slot, first_frame: Int, delay: Duration) -> Bool {
+  any first in slot.pieces {
+    delay.micros() == bit_delay(framing, first_frame + first.frame, first.field.offset)
+      and every piece in slot.pieces { not is_sent_before(piece, first) }
+  }
+}
+
+spec fn is_sent_before(a: Piece, b: Piece) -> Bool {
+  a.frame < b.frame or (a.frame == b.frame and a.field.offset < b.field.offset)
+}
+
+spec fn fits_in_period(framing: Framing, slot: Slot) -> Bool {
+  every piece in slot.pieces {
+    piece.frame < slot.period and piece.field.fits_in(framing.frame_size)
+  }
+}
+
 // Returns every turn of a cycle, earliest first.
 pub fn list_turns(framing: Framing, slots: [Slot]) -> List<Turn> {
+  proved require every slot in slots {
+    slot.period > 0
+      and framing.frames_per_cycle % slot.period == 0
+      and fits_in_period(framing, slot)
+  }
+
+  claim is_schedule(framing, slots, result)
+
   var turns = List<Turn>()
   for index, slot in slots {
+    invariant has_every_turn(framing, slots[..index], turns) and has_no_repeats(turns)
+    invariant every turn in turns { is_turn(framing, slots, turn) and turn.slot < index }
+
     for count in 0..Int(framing.frames_per_cycle / slot.period) {
+      invariant every turn in turns {
+        turn.slot < index or (turn.slot == index and turn.first_frame < count * slot.period)
+      }
+
+      invariant every frame in 0..count * slot.period {
+        if begins_period(slot, frame) { has_turn(turns, index, frame) }
+      }
+
       first_frame = count * slot.period
       turns.push(Turn { slot: index, first_frame, delay: delay_of(framing, slot, first_frame) })
     }
@@ -27,6 +100,10 @@ pub fn list_turns(framing: Framing, slots: [Slot]) -> List<Turn> {
 }
 
 pub fn delay_of(framing: Framing, slot: Slot, first_frame: Size) -> Duration {
+  claim if fits_in_period(framing, slot) and first_frame + slot.period <= framing.frames_per_cycle {
+    is_delay_of(framing, slot, first_frame, result)
+  }
+
   first = slot.pieces.min_by(piece => (piece.frame, piece.field.offset))
     else panic("a checked slot has a piece")
 
