@@ -5,6 +5,7 @@ import ./cycles { CycleFrames, LocatedFrame, gather_cycles }
 import ./evidence { shown_value }
 import ./framing { Defect, Frame, Framing }
 import ./layouts { Layout }
+import ./reports { are_gaps_of, are_readings_of, is_lost, value_of }
 import ./samples { Reason, read_sample }
 
 // A reading that was due at `time`, or may have been, but is unavailable.
@@ -64,12 +65,21 @@ fn decode_cycle(layout: Layout, cycle: CycleFrames) -> Cycle {
     }
   }
 
+  claim result.start == cycle.anchor.cycle_start and result.number == cycle.anchor.cycle_number
+  claim are_readings_of(layout, cycle, layout.turns, result.readings)
+  claim are_gaps_of(layout, cycle, layout.turns, result.gaps)
+
   start = cycle.anchor.cycle_start
   var readings = List<Reading>(), gaps = List<Gap>()
-  for turn in layout.turns {
+  for index, turn in layout.turns {
+    invariant are_readings_of(layout, cycle, layout.turns[..index], readings)
+
     slot = layout.slots[turn.slot]
     time = start + turn.delay
-    match read_sample(layout, cycle, slot, turn.first_frame) {
+    outcome = read_sample(layout, cycle, slot, turn.first_frame)
+    prove value_of(layout, cycle, turn) == shown_value(layout, cycle, slot, turn.first_frame)
+    prove is_lost(layout, cycle, turn) == (outcome is :unavailable(_))
+    match outcome {
       :value(value) => readings.push(Reading { time, channel: slot.channel, value })
       :unavailable(reason) => gaps.push(Gap { time, channel: slot.channel, reason })
       :not_sent => {}

@@ -29,14 +29,21 @@ pub fn read_sample(layout: Layout, cycle: CycleFrames, slot: Slot, first_frame: 
   claim if result is :value(value) { shown == value } else { shown is none }
 
   // Otherwise there's a gap, unless known modes rule out every piece.
-  claim if result is :not_sent {
-    every piece in slot.pieces {
+  claim (result is :not_sent)
+    == (not slot.pieces.is_empty() and every piece in slot.pieces {
       is_ruled_out(layout, cycle, slot.conditions, first_frame + piece.frame)
-    }
-  }
+    })
 
   var has_present = false, has_absent = false
-  for piece in slot.pieces {
+  for index, piece in slot.pieces {
+    invariant has_present == any done in slot.pieces[..index] {
+      not is_ruled_out(layout, cycle, slot.conditions, first_frame + done.frame)
+    }
+
+    invariant has_absent == any done in slot.pieces[..index] {
+      not is_confirmed(layout, cycle, slot.conditions, first_frame + done.frame)
+    }
+
     match presence(layout, cycle, slot.conditions, first_frame + piece.frame) {
       :present => has_present = true
       :absent => has_absent = true
