@@ -6,11 +6,21 @@ import ./src/decoder { Decoded }
 import ./src/encoder { Span }
 import ./src/framing { Defect, Frame }
 import ./src/layouts { Layout }
+import ./src/reports { are_cycles_of, are_rejections_of, is_shown_by }
 import ./src/timeline { BadRehearsal }
 
 // Decodes frames, which may be in any order. Nothing is remembered from one call to the next, so
 // keep each cycle's frames in one batch.
-export fn decode(layout: Layout, frames: [Frame]) -> Decoded { decoder.decode(layout, frames) }
+export fn decode(layout: Layout, frames: [Frame]) -> Decoded {
+  // Every frame is either rejected for its own defect, or put in the one cycle that it's from.
+  claim are_rejections_of(layout.framing, frames, result.rejections)
+  claim are_cycles_of(layout.framing, frames, result.cycles)
+
+  // A cycle's readings and gaps are just what the caller's frames from that cycle show.
+  claim every cycle in result.cycles { is_shown_by(layout, frames, cycle) }
+
+  decoder.decode(layout, frames)
+}
 
 // Returns whether two frames were sent in the same cycle, so that a stream can be cut into batches
 // between cycles. It fails if `decode` would reject either one.

@@ -34,7 +34,7 @@ pub spec fn CycleFrames.is_backed_by(self, frames: [LocatedFrame]) -> Bool {
     }
 }
 
-spec fn CycleFrames.has_conflict(self, place: Int, frames: [LocatedFrame]) -> Bool {
+pub spec fn CycleFrames.has_conflict(self, place: Int, frames: [LocatedFrame]) -> Bool {
   any a in frames, b in frames {
     @spans(a.position)
       and @spans(b.position)

@@ -1,11 +1,17 @@
 // Turns a batch of frames into timed readings and gaps.
 
+part proofs/decoder
+
 import ./channels { Reading }
 import ./cycles { CycleFrames, LocatedFrame, gather_cycles }
 import ./evidence { shown_value }
 import ./framing { Defect, Frame, Framing }
 import ./layouts { Layout }
-import ./reports { are_gaps_of, are_readings_of, is_lost, value_of }
+import ./origins { defect_of, is_at_most_half_frame, is_position_of, origin_of }
+import ./reports { are_arrivals_of, are_cycles_of, are_gaps_of, are_readings_of, are_rejections_of }
+import ./reports {
+  gives_start_of, is_at, is_from, is_lost, is_shown_by, is_shown_through, value_of,
+}
 import ./samples { Reason, read_sample }
 
 // A reading that was due at `time`, or may have been, but is unavailable.
@@ -34,6 +40,10 @@ pub data Decoded {
 }
 
 pub fn decode(layout: Layout, frames: [Frame]) -> Decoded {
+  claim are_cycles_of(layout.framing, frames, result.cycles)
+  claim every cycle in result.cycles { is_shown_by(layout, frames, cycle) }
+  claim are_rejections_of(layout.framing, frames, result.rejections)
+
   var located = List<LocatedFrame>(), rejections = List<Rejection>()
   for index, frame in frames {
     position = layout.framing.locate(frame) catch defect {
@@ -44,7 +54,16 @@ pub fn decode(layout: Layout, frames: [Frame]) -> Decoded {
     located.push(LocatedFrame { position, bytes: frame.bytes })
   }
 
-  cycles = gather_cycles(layout.framing, located).map(cycle => decode_cycle(layout, cycle))
+  spec usable = located
+  gathered = gather_cycles(layout.framing, located)
+  cycles = gathered.map(cycle => decode_cycle(layout, cycle))
+  proof cycles_are_the_batchs(layout.framing, frames, usable, gathered, cycles)
+  prove every index, cycle in cycles {
+    is_shown_through(layout, frames, gathered[index], cycle)
+  } by {
+    arrivals_are_the_batchs(layout.framing, frames, usable, gathered[index], cycle)
+  }
+
   outages = find_outages(layout.framing, cycles)
   Decoded { cycles, outages, rejections }
 }

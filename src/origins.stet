@@ -8,6 +8,7 @@ import ./framing { Defect, Frame, Framing, Position }
 pub spec data Origin { cycle_start: Int, cycle_number: u64, place: Int }
 
 pub spec fn origin_of(framing: Framing, frame: Frame) -> Origin {
+  opaque
   place = number_in(framing.frame_counter, frame.bytes) - framing.first_count
   Origin {
     cycle_start: frame.time.micros() - frame_delay(framing, place),
@@ -22,6 +23,7 @@ pub spec fn origin_of(framing: Framing, frame: Frame) -> Origin {
 
 // Why a frame can't be used, or none if it can.
 pub spec fn defect_of(framing: Framing, frame: Frame) -> Defect? {
+  opaque
   if frame.bytes.size != framing.frame_size { return :wrong_size }
   if any marker in framing.markers { number_in(marker.field, frame.bytes) != marker.value } {
     return :wrong_marker

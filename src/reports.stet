@@ -1,11 +1,94 @@
 // The terms that claims use for what the decoder should report of a batch. None of this is built.
 
 import ./channels { Reading }
-import ./cycles { CycleFrames }
-import ./decoder { Gap }
+import ./cycles { Arrival, CycleFrames }
+import ./decoder { Cycle, Gap, Rejection }
 import ./evidence { is_ruled_out, shown_value }
+import ./framing { Frame, Framing }
 import ./layouts { Layout }
+import ./origins { defect_of, is_at_most_half_frame, origin_of }
 import ./schedule { Turn }
+
+// Each frame that can't be used is listed once, in order and with its defect, and no other is.
+pub spec fn are_rejections_of(framing: Framing, frames: [Frame], rejections: [Rejection]) -> Bool {
+  (every rejection in rejections {
+    frames.get(rejection.frame) is some(frame) and defect_of(framing, frame) == rejection.defect
+  })
+    and (every index, frame in frames {
+      defect_of(framing, frame) is none or any rejection in rejections { rejection.frame == index }
+    })
+    and every i in 1..rejections.size { rejections[i - 1].frame < rejections[i].frame }
+}
+
+// Each usable frame is from just one of the cycles, which are in order. Each cycle begins when the
+// earliest of its frames says.
+pub spec fn are_cycles_of(framing: Framing, frames: [Frame], cycles: [Cycle]) -> Bool {
+  (every frame in frames {
+    defect_of(framing, frame) is not none or any cycle in cycles { is_from(framing, frame, cycle) }
+  })
+    and (every frame in frames, i in 0..cycles.size, j in 0..cycles.size {
+      if is_from(framing, frame, cycles[i]) and is_from(framing, frame, cycles[j]) { i == j }
+    })
+    and (every cycle in cycles {
+      any frame in frames { gives_start_of(framing, frame, cycle) }
+    })
+    and every i in 0..cycles.size, j in i..cycles.size { cycles[i].start <= cycles[j].start }
+}
+
+// The frame is usable, has the cycle's number, and puts its start at most half a frame late.
+pub spec fn is_from(framing: Framing, frame: Frame, cycle: Cycle) -> Bool {
+  origin = origin_of(framing, frame)
+  defect_of(framing, frame) is none
+    and origin.cycle_number == cycle.number
+    and origin.cycle_start >= cycle.start.micros()
+    and is_at_most_half_frame(framing, origin.cycle_start - cycle.start.micros())
+}
+
+pub spec fn gives_start_of(framing: Framing, frame: Frame, cycle: Cycle) -> Bool {
+  is_from(framing, frame, cycle) and origin_of(framing, frame).cycle_start == cycle.start.micros()
+}
+
+// The cycle's readings and gaps are just what the batch's frames from that cycle show.
+pub spec fn is_shown_by(layout: Layout, frames: [Frame], cycle: Cycle) -> Bool {
+  any gathered: CycleFrames { is_shown_through(layout, frames, gathered, cycle) }
+}
+
+pub spec fn is_shown_through(
+  layout: Layout,
+  frames: [Frame],
+  gathered: CycleFrames,
+  cycle: Cycle,
+) -> Bool {
+  gathered.anchor.cycle_start == cycle.start
+    and are_arrivals_of(layout.framing, frames, cycle, gathered.arrivals)
+    and are_readings_of(layout, gathered, layout.turns, cycle.readings)
+    and are_gaps_of(layout, gathered, layout.turns, cycle.gaps)
+}
+
+// Each place in the cycle has the bytes that the batch has for it, if there are any and they agree.
+pub spec fn are_arrivals_of(
+  framing: Framing,
+  frames: [Frame],
+  cycle: Cycle,
+  arrivals: [Arrival],
+) -> Bool {
+  arrivals.size == framing.frames_per_cycle and every place, arrival in arrivals {
+    match arrival {
+      :missing => every frame in frames { not is_at(framing, frame, cycle, place) }
+      :received(kept) => (any frame in frames { is_at(framing, frame, cycle, place) })
+        and every frame in frames {
+          if is_at(framing, frame, cycle, place) { frame.bytes == kept.bytes }
+        }
+      :conflicting => any a in frames, b in frames {
+        is_at(framing, a, cycle, place) and is_at(framing, b, cycle, place) and a.bytes != b.bytes
+      }
+    }
+  }
+}
+
+pub spec fn is_at(framing: Framing, frame: Frame, cycle: Cycle, place: Int) -> Bool {
+  is_from(framing, frame, cycle) and origin_of(framing, frame).place == place
+}
 
 // There's one reading for each turn whose value the frames show, and no other.
 pub spec fn are_readings_of(
