@@ -6,7 +6,8 @@ import ./src/decoder { Decoded }
 import ./src/encoder { Span }
 import ./src/framing { Defect, Frame }
 import ./src/layouts { Layout }
-import ./src/reports { are_cycles_of, are_rejections_of, is_shown_by }
+import ./src/origins { are_of_one_cycle, defect_of }
+import ./src/reports { are_cycles_of, are_outages_of, are_rejections_of, is_shown_by }
 import ./src/timeline { BadRehearsal }
 
 // Decodes frames, which may be in any order. Nothing is remembered from one call to the next, so
@@ -18,6 +19,7 @@ export fn decode(layout: Layout, frames: [Frame]) -> Decoded {
 
   // A cycle's readings and gaps are just what the caller's frames from that cycle show.
   claim every cycle in result.cycles { is_shown_by(layout, frames, cycle) }
+  claim are_outages_of(layout.framing, result.cycles, result.outages)
 
   decoder.decode(layout, frames)
 }
@@ -25,6 +27,9 @@ export fn decode(layout: Layout, frames: [Frame]) -> Decoded {
 // Returns whether two frames were sent in the same cycle, so that a stream can be cut into batches
 // between cycles. It fails if `decode` would reject either one.
 export fn is_same_cycle(layout: Layout, a: Frame, b: Frame) -> Bool fails Defect {
+  claim succeeds == (defect_of(layout.framing, a) is none and defect_of(layout.framing, b) is none)
+  claim if succeeds { result == are_of_one_cycle(layout.framing, a, b) }
+
   decoder.is_same_cycle(layout, a, b)
 }
 

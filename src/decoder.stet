@@ -7,10 +7,10 @@ import ./cycles { CycleFrames, LocatedFrame, gather_cycles }
 import ./evidence { shown_value }
 import ./framing { Defect, Frame, Framing }
 import ./layouts { Layout }
-import ./origins { defect_of, is_at_most_half_frame, is_position_of, origin_of }
-import ./reports { are_arrivals_of, are_cycles_of, are_gaps_of, are_readings_of, are_rejections_of }
+import ./origins { defect_of, is_at_most_half_frame, is_position_of }
 import ./reports {
-  gives_start_of, is_at, is_from, is_lost, is_shown_by, is_shown_through, value_of,
+  are_arrivals_of, are_cycles_of, are_gaps_of, are_outages_of, are_readings_of, are_rejections_of,
+  is_from, is_late, is_lost, is_shown_by, is_shown_through, value_of,
 }
 import ./samples { Reason, read_sample }
 
@@ -43,6 +43,7 @@ pub fn decode(layout: Layout, frames: [Frame]) -> Decoded {
   claim are_cycles_of(layout.framing, frames, result.cycles)
   claim every cycle in result.cycles { is_shown_by(layout, frames, cycle) }
   claim are_rejections_of(layout.framing, frames, result.rejections)
+  claim are_outages_of(layout.framing, result.cycles, result.outages)
 
   var located = List<LocatedFrame>(), rejections = List<Rejection>()
   for index, frame in frames {
@@ -109,10 +110,16 @@ fn decode_cycle(layout: Layout, cycle: CycleFrames) -> Cycle {
 }
 
 fn find_outages(framing: Framing, cycles: [Cycle]) -> List<Outage> {
+  claim if framing.is_well_formed() { are_outages_of(framing, cycles, result) }
+
   var outages = List<Outage>()
   for index in 1..cycles.size {
     start = cycles[index - 1].start + framing.cycle_duration
     end = cycles[index].start
+    prove if framing.is_well_formed() {
+      (end - start > framing.tolerance()) == is_late(framing, cycles, index)
+    }
+
     if end - start > framing.tolerance() { outages.push(Outage { start, end }) }
   }
 

@@ -2,7 +2,7 @@
 
 import ./channels { Reading }
 import ./cycles { Arrival, CycleFrames }
-import ./decoder { Cycle, Gap, Rejection }
+import ./decoder { Cycle, Gap, Outage, Rejection }
 import ./evidence { is_ruled_out, shown_value }
 import ./framing { Frame, Framing }
 import ./layouts { Layout }
@@ -33,6 +33,25 @@ pub spec fn are_cycles_of(framing: Framing, frames: [Frame], cycles: [Cycle]) ->
       any frame in frames { gives_start_of(framing, frame, cycle) }
     })
     and every i in 0..cycles.size, j in i..cycles.size { cycles[i].start <= cycles[j].start }
+}
+
+// There's an outage wherever more than half a frame passes between two cycles, and nowhere else.
+pub spec fn are_outages_of(framing: Framing, cycles: [Cycle], outages: [Outage]) -> Bool {
+  late = range_list(1, cycles.size).filter(index => is_late(framing, cycles, index))
+  outages.size == late.size and every index, outage in outages {
+    outage.start.micros() == start_of(cycles, late[index] - 1) + framing.cycle_duration.micros()
+      and outage.end.micros() == start_of(cycles, late[index])
+  }
+}
+
+pub spec fn is_late(framing: Framing, cycles: [Cycle], index: Int) -> Bool {
+  opaque
+  due = start_of(cycles, index - 1) + framing.cycle_duration.micros()
+  not is_at_most_half_frame(framing, start_of(cycles, index) - due)
+}
+
+spec fn start_of(cycles: [Cycle], index: Int) -> Int {
+  if cycles.get(index) is some(cycle) { cycle.start.micros() } else { 0 }
 }
 
 // The frame is usable, has the cycle's number, and puts its start at most half a frame late.
