@@ -1,0 +1,114 @@
+// Rules that tie the exported calls to each other, and to what the satellite really sent.
+
+part proofs/proved
+
+import ./decom { decode, is_same_cycle }
+import ./src/decoder { Cycle }
+import ./src/framing { Frame, Framing }
+import ./src/layouts { Layout }
+import ./src/origins { are_of_one_cycle, defect_of, is_at_most_half_frame, origin_of }
+import ./src/reports { are_cycles_of, gives_start_of, is_from, is_late }
+
+// Two frames decode as one cycle just when `is_same_cycle` says so.
+pub proof fn is_same_cycle_agrees_with_decode(layout: Layout, a: Frame, b: Frame) {
+  claim if is_same_cycle(layout, a, b) returns is_same and decode(layout, [a, b]) returns decoded {
+    decoded.cycles.size == if is_same { 1 } else { 2 }
+  }
+
+  if decode(layout, [a, b]) returns decoded {
+    count_cycles_of_pair(layout.framing, a, b, decoded.cycles)
+  }
+}
+
+// However many frames there are, `is_same_cycle` never parts two that `decode` puts together.
+pub proof fn no_cut_splits_a_cycle(layout: Layout, frames: [Frame], a: Frame, b: Frame) {
+  claim if decode(layout, frames) returns decoded {
+    every cycle in decoded.cycles {
+      if is_from(layout.framing, a, cycle) and is_from(layout.framing, b, cycle) {
+        is_same_cycle(layout, a, b)
+      }
+    }
+  }
+}
+
+// `began` has the time when each frame's cycle really began. Cycles began a frame or more apart,
+// and each usable frame has its cycle's number and a time stamp that's under a quarter of a frame
+// off.
+spec fn is_well_stamped(framing: Framing, frames: [Frame], began: [Int]) -> Bool {
+  began.size == frames.size
+    and (every index, frame in frames {
+      defect_of(framing, frame) is not none
+        or is_close(framing, origin_of(framing, frame).cycle_start, began[index])
+    })
+    and every i, a in frames, j, b in frames {
+      if defect_of(framing, a) is none and defect_of(framing, b) is none {
+        if began[i] == began[j] {
+          origin_of(framing, a).cycle_number == origin_of(framing, b).cycle_number
+        } else {
+          is_a_frame_or_more(framing, max(began[i] - began[j], began[j] - began[i]))
+        }
+      }
+    }
+}
+
+spec fn is_close(framing: Framing, a: Int, b: Int) -> Bool {
+  4 * max(a - b, b - a) * framing.frames_per_cycle < framing.cycle_duration.micros()
+}
+
+spec fn is_a_frame_or_more(framing: Framing, micros: Int) -> Bool {
+  micros * framing.frames_per_cycle >= framing.cycle_duration.micros()
+}
+
+// With good time stamps, no real cycle is split and no two are mixed, even if their counters match.
+pub proof fn decoded_cycles_are_the_real_ones(
+  layout: Layout,
+  frames: [Frame],
+  began: [Int],
+  i: Size,
+  j: Size,
+) {
+  require is_well_stamped(layout.framing, frames, began), i < frames.size, j < frames.size
+  require defect_of(layout.framing, frames[i]) is none, defect_of(layout.framing, frames[j]) is none
+
+  claim is_same_cycle(layout, frames[i], frames[j]) == (began[i] == began[j])
+  claim if decode(layout, frames) returns decoded {
+    every cycle in decoded.cycles {
+      if is_from(layout.framing, frames[i], cycle) {
+        is_from(layout.framing, frames[j], cycle) == (began[i] == began[j])
+      }
+    }
+  }
+
+  if decode(layout, frames) returns decoded {
+    real_cycle_is_not_split(layout.framing, frames, began, decoded.cycles, i, j)
+  }
+}
+
+// With good time stamps, jitter is never an outage, and a silence of a frame or more always is.
+pub proof fn outages_are_the_real_ones(
+  layout: Layout,
+  frames: [Frame],
+  began: [Int],
+  i: Size,
+  j: Size,
+  index: Size,
+) {
+  require is_well_stamped(layout.framing, frames, began), i < frames.size, j < frames.size
+
+  spec framing = layout.framing
+  spec silence = began[j] - began[i] - framing.cycle_duration.micros()
+  claim if decode(layout, frames) returns decoded
+      and 1 <= index < decoded.cycles.size
+      and is_from(framing, frames[i], decoded.cycles[index - 1])
+      and is_from(framing, frames[j], decoded.cycles[index]) {
+    if is_late(framing, decoded.cycles, index) {
+      silence > 0
+    } else {
+      not is_a_frame_or_more(framing, silence)
+    }
+  }
+
+  if decode(layout, frames) returns decoded {
+    silence_is_judged_rightly(framing, frames, began, decoded.cycles, i, j, index)
+  }
+}
