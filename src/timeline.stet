@@ -1,6 +1,7 @@
 // What each channel's value is at any time in a rehearsal.
 
 import ./channels { Channel, Reading }
+import ./scripts { fits_channel, is_consistent, is_sendable, latest_reading, scripted_value }
 
 // The channel that had to be sent at `time`, before any of its readings.
 pub data Unscripted { channel: u32, time: Moment }
@@ -18,14 +19,44 @@ pub type BadRehearsal =
   | too_late
 
 // A channel keeps each reading's value until its next reading.
-pub type Timeline { by_channel: List<List<Reading>> }
+pub type Timeline { pub readonly script: ProofOnly<List<Reading>>, by_channel: List<List<Reading>> }
+  claim is_consistent(@script) and are_histories(@by_channel, @script)
+  claim every reading in @script { is_filed(@by_channel, reading) }
+
+// Each list is in order of time, and has only the script's readings of its own channel.
+spec fn are_histories(by_channel: [List<Reading>], script: [Reading]) -> Bool {
+  (every channel, history in by_channel, reading in history {
+    reading.channel == channel and script.has(reading)
+  })
+    and every history in by_channel, i in 0..history.size, j in i..history.size {
+      history[i].time < history[j].time or history[i] == history[j]
+    }
+}
+
+spec fn is_filed(by_channel: [List<Reading>], reading: Reading) -> Bool {
+  by_channel.get(reading.channel) is some(history) and history.has(reading)
+}
 
 pub fn Timeline.new(channels: [Channel], readings: [Reading]) -> Timeline fails BadRehearsal {
+  claim succeeds == is_sendable(channels, readings)
+  claim if succeeds { result.script == readings }
+
   var order = List.filled_by(readings.size, index => index)
   order.sort_by_int(index => readings[index].time.micros())
 
+  prove every index in 0..readings.size { order.has(index) }
+
   var by_channel = List.filled(channels.size, List<Reading>())
-  for index in order {
+  for count, index in order {
+    invariant by_channel.size == channels.size and are_histories(by_channel, readings)
+    invariant every done in order[..count] {
+      fits_channel(channels, readings[done]) and is_filed(by_channel, readings[done])
+    }
+
+    invariant every history in by_channel, filed in history, later in order[count..] {
+      filed.time <= readings[later].time
+    }
+
     reading = readings[index]
     channel = channels.get(reading.channel) else fail :unknown_channel(index)
     if not channel.has_room_for(reading.value) { fail :out_of_range(index) }
@@ -39,10 +70,13 @@ pub fn Timeline.new(channels: [Channel], readings: [Reading]) -> Timeline fails 
     history.push(reading)
   }
 
-  Timeline { by_channel }
+  Timeline { script: proof_only(readings), by_channel }
 }
 
 pub fn Timeline.value_at(self, channel: u32, time: Moment) -> Int fails BadRehearsal {
+  spec scripted = scripted_value(@script, channel, time.micros())
+  claim if succeeds { scripted == result } else { scripted is none }
+
   history = @by_channel[channel]
   count = history.partition_point(reading => reading.time <= time)
   if count == 0 { fail :no_reading(Unscripted { channel, time }) }

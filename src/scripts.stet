@@ -1,0 +1,42 @@
+// The terms that claims use for what a rehearsal's script says. None of this is built.
+
+import ./channels { Channel, Reading }
+
+// Every reading fits its channel, and no two give a channel different values at once.
+pub spec fn is_sendable(channels: [Channel], script: [Reading]) -> Bool {
+  (every reading in script { fits_channel(channels, reading) }) and is_consistent(script)
+}
+
+pub spec fn fits_channel(channels: [Channel], reading: Reading) -> Bool {
+  channel = channels.get(reading.channel) else return false
+  channel.can_carry(reading.value)
+    and if channel.kind is :mode(listed) { listed.has(reading.value) }
+}
+
+pub spec fn is_consistent(script: [Reading]) -> Bool {
+  every a in script, b in script {
+    a.channel != b.channel or a.time != b.time or a.value == b.value
+  }
+}
+
+// The value of the channel's latest reading as of a time, which is in microseconds.
+pub spec fn scripted_value(script: [Reading], channel: u32, time: Int) -> Int? {
+  opaque
+  latest_reading(script, channel, time)?.value
+}
+
+pub spec fn latest_reading(script: [Reading], channel: u32, time: Int) -> Reading? {
+  claim if result is some(latest) { script.has(latest) and is_made_by(latest, channel, time) }
+  claim every reading in script {
+    if is_made_by(reading, channel, time) { result is some(latest) and reading.time <= latest.time }
+  }
+
+  last = try script.last()
+  earlier = latest_reading(script[..script.size - 1], channel, time)
+  if not is_made_by(last, channel, time) { return earlier }
+  if earlier is some(other) and other.time > last.time { other } else { last }
+}
+
+spec fn is_made_by(reading: Reading, channel: u32, time: Int) -> Bool {
+  reading.channel == channel and reading.time.micros() <= time
+}
