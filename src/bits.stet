@@ -21,12 +21,21 @@ pub fn Field.max_value(self) -> u64 {
   u64.max_value() >> (max_width - @width)
 }
 
+pub spec fn Field.is_apart_from(self, other: Field) -> Bool {
+  @offset + @width <= other.offset or other.offset + other.width <= @offset
+}
+
+pub spec fn Field.low_bits_of(self, word: u64) -> u64 {
+  if 1 <= @width <= 64 { word & (u64.max_value() >> (64 - @width)) } else { 0 }
+}
+
 pub spec fn bit_at(bytes: [u8], index: Int) -> Bool {
   0 <= index < bytes.size * 8 and has_bit(bytes[index / 8], 7 - index % 8)
 }
 
 // The field's bits are the binary digits of `value`.
 pub spec fn Field.holds(self, bytes: [u8], value: u64) -> Bool {
+  opaque
   every place in 0..64 {
     has_bit(value, place) == (place < @width and bit_at(bytes, @offset + @width - 1 - place))
   }
@@ -70,6 +79,10 @@ pub fn Field.write(self, edit bytes: [u8], value: u64) {
     @offset <= bit < @offset + @width or bit_at(bytes, bit) == bit_at(old bytes, bit)
   }
 
+  claim every other: Field, kept: u64 {
+    if @is_apart_from(other) and other.holds(old bytes, kept) { other.holds(bytes, kept) }
+  }
+
   proof high_bits_are_clear(value, @width)
   var rest = value, end = @end()
   while end > @offset {
@@ -99,9 +112,7 @@ pub proof fn write_reads_back(field: Field, other: Field, bytes: [u8], value: u6
 
   spec after = field.written(bytes, value)
   claim field.read(after) == value
-  claim if field.end() <= other.offset or other.end() <= field.offset {
-    other.read(after) == other.read(bytes)
-  }
+  claim if field.is_apart_from(other) { other.read(after) == other.read(bytes) }
 }
 
 fn Field.written(self, bytes: [u8], value: u64) -> List<u8> {

@@ -1,7 +1,9 @@
 // What every frame has in common, and how a frame says where it belongs.
 
 import ./bits { Field }
-import ./origins { bit_delay, defect_of, frame_delay, is_at_most_half_frame, is_position_of }
+import ./origins {
+  bit_delay, defect_of, frame_delay, is_at_most_half_frame, is_in_time, is_position_of,
+}
 
 // A frame as the radio link delivers it. `time` is when its first bit began.
 pub data Frame { time: Moment, bytes: List<u8> }
@@ -120,15 +122,55 @@ pub fn Framing.locate(self, frame: Frame) -> Position fails Defect {
   Position { cycle_start: frame.time - elapsed, cycle_number, frame: index }
 }
 
+// No two of the counters and markers share a bit.
+pub spec fn Framing.has_separate_fields(self) -> Bool {
+  (if @cycle_counter is some(field) { field.is_apart_from(@frame_counter) })
+    and (every marker in @markers { @is_clear_of_counters(marker.field) })
+    and every i, a in @markers, j, b in @markers { i == j or a.field.is_apart_from(b.field) }
+}
+
+pub spec fn Framing.is_clear_of_counters(self, field: Field) -> Bool {
+  field.is_apart_from(@frame_counter)
+    and if @cycle_counter is some(other) { field.is_apart_from(other) }
+}
+
+// The frame has the time, size, counters and markers for its place in a cycle.
+pub spec fn Framing.is_framed(self, frame: Frame, start: Int, number: u64, place: Int) -> Bool {
+  frame.time.micros() == start + frame_delay(self, place)
+    and frame.bytes.size == @frame_size
+    and @frame_counter.holds(frame.bytes, u64.wrap(@first_count + place))
+    and @has_fixed_fields(frame.bytes, number)
+}
+
+// These are the fields that are the same throughout a cycle.
+pub spec fn Framing.has_fixed_fields(self, bytes: [u8], number: u64) -> Bool {
+  (every marker in @markers { marker.field.holds(bytes, marker.value) })
+    and if @cycle_counter is some(field) { field.holds(bytes, field.low_bits_of(number)) }
+}
+
 // Returns a cycle's frames with their counters and markers, and 0 in every other bit.
 pub fn Framing.blank_cycle(self, start: Moment, number: u64) -> List<Frame> {
+  proved require @is_well_formed() and @has_separate_fields()
+  proved require is_in_time(start.micros() + @cycle_duration.micros())
+
+  claim result.size == @frames_per_cycle
+  claim every place, frame in result { @is_framed(frame, start.micros(), number, place) }
+
   var bytes = List.filled(@frame_size, u8(0))
-  for marker in @markers { marker.field.write(edit bytes, marker.value) }
+  for count, marker in @markers {
+    invariant every done in 0..count { @markers[done].field.holds(bytes, @markers[done].value) }
+
+    marker.field.write(edit bytes, marker.value)
+  }
+
   if @cycle_counter is some(field) { field.write(edit bytes, number & field.max_value()) }
 
   var frames = List<Frame>()
   for index in 0..@frames_per_cycle {
+    invariant @has_fixed_fields(bytes, number)
+
     @frame_counter.write(edit bytes, u64(@first_count) + index)
+    prove 0 <= frame_delay(self, index) <= @cycle_duration.micros()
     frames.push(Frame { time: start + @time_until(index), bytes })
   }
 

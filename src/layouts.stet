@@ -2,7 +2,7 @@
 
 import ./channels { Channel, Condition, Slot }
 import ./framing { BadFraming, Framing }
-import ./overlap { Overlap, find_overlap, is_unambiguous }
+import ./overlap { Overlap, find_overlap, header_fields_are_separate, is_unambiguous }
 import ./schedule { Turn, is_schedule, list_turns }
 import ./shapes { is_well_formed, is_well_formed_channel, is_well_formed_slot }
 
@@ -36,7 +36,7 @@ pub type Layout {
   mode_slots: List<Int?>,
 }
   claim is_well_formed(@framing, @channels, @slots)
-  claim is_unambiguous(@framing, @slots)
+  claim is_unambiguous(@framing, @slots) and @framing.has_separate_fields()
   claim is_schedule(@framing, @slots, @turns)
   claim every mode, found in @mode_slots {
     found is none or found == @slots.find_where(slot => slot.channel == mode)
@@ -55,6 +55,7 @@ export fn Layout.new(framing: Framing, channels: [Channel], slots: [Slot]) -> La
   for index, channel in channels { check_channel(index, channel, slots) }
   for index, slot in slots { check_slot(index, slot, framing, channels) }
   if find_overlap(framing, slots) is some(found) { fail :overlap(found) }
+  proof header_fields_are_separate(framing, slots)
 
   mode_slots = List.filled_by(channels.size, index => {
     if channels[index].kind is not :mode(_) { return none }

@@ -1,5 +1,7 @@
 // Finds two parts of a layout that would use one bit at the same time.
 
+part proofs/overlap
+
 import ./bits { Field }
 import ./channels { Condition, Slot }
 import ./framing { Framing }
@@ -22,8 +24,8 @@ data Occupant {
   conditions: List<Condition> = [],
 }
 
-// One bit of one frame, with the value that each mode has during that frame.
-pub data Situation { frame: u32, bit: Size, modes: Map<u32, Int> }
+// One bit of one frame, with the value that each mode has during that frame, by channel.
+pub spec data Situation { frame: u32, bit: Int, modes: List<Int> }
 
 // No bit ever has two meanings.
 pub spec fn is_unambiguous(framing: Framing, slots: [Slot]) -> Bool {
