@@ -6,8 +6,10 @@ import ./src/decoder { Decoded }
 import ./src/encoder { Span }
 import ./src/framing { Defect, Frame }
 import ./src/layouts { Layout }
-import ./src/origins { are_of_one_cycle, defect_of }
+import ./src/origins { are_of_one_cycle, defect_of, is_in_time }
+import ./src/rehearsals { Rehearsal }
 import ./src/reports { are_cycles_of, are_outages_of, are_rejections_of, is_shown_by }
+import ./src/scripts { is_sendable }
 import ./src/timeline { BadRehearsal }
 
 // Decodes frames, which may be in any order. Nothing is remembered from one call to the next, so
@@ -37,5 +39,11 @@ export fn is_same_cycle(layout: Layout, a: Frame, b: Frame) -> Bool fails Defect
 // reading as of the slot's first bit, so a script only has to say when a value changes.
 export fn encode(layout: Layout, span: Span, readings: [Reading]) -> List<Frame>
     fails BadRehearsal {
+  spec rehearsal = Rehearsal { layout, span, script: readings }
+  spec is_possible =
+    is_sendable(layout.channels, readings) and is_in_time(rehearsal.scene(span.cycle_count).start)
+  claim if succeeds { is_possible and rehearsal.consists_of(result) }
+  claim if is_possible and rehearsal.scene(0).sets_every_slot() { succeeds }
+
   encoder.encode(layout, span, readings)
 }

@@ -1,9 +1,18 @@
 // Builds the frames that the satellite would send, for rehearsals.
 
-import ./channels { Condition, Reading }
+part proofs/encoder
+
+import ./bits { Field }
+import ./channels { Channel, Condition, Reading, Slot }
 import ./framing { Frame }
 import ./layouts { Layout }
-import ./schedule { Turn, delay_of }
+import ./origins { is_in_time }
+import ./overlap { PieceId, is_sent, piece_is_apart }
+import ./rehearsals { Rehearsal, Scene, bits_of_piece, width_from }
+import ./schedule {
+  Turn, begins_period, delay_is_in_cycle, delay_of, has_turn, is_turn, slot_delay,
+}
+import ./scripts { is_sendable, scripted_value }
 import ./timeline { BadRehearsal, Timeline }
 
 // Which cycles to build.
@@ -15,33 +24,88 @@ pub data Span {
 }
 
 pub fn encode(layout: Layout, span: Span, readings: [Reading]) -> List<Frame> fails BadRehearsal {
+  spec rehearsal = Rehearsal { layout, span, script: readings }
+  spec is_possible =
+    is_sendable(layout.channels, readings) and is_in_time(rehearsal.scene(span.cycle_count).start)
+  claim if succeeds { is_possible and rehearsal.consists_of(result) }
+  claim if is_possible and rehearsal.scene(0).sets_every_slot() { succeeds }
+
   framing = layout.framing
   if not framing.can_time(span.start.micros(), span.cycle_count) { fail :too_late }
 
   timeline = Timeline.new(layout.channels, readings)
   var frames = List<Frame>()
   for count in 0..Int(span.cycle_count) {
+    invariant frames.size == count * framing.frames_per_cycle
+    invariant every index, frame in frames { rehearsal.has_at(index, frame) }
+
     start = span.start + framing.cycle_duration * count
-    var cycle = framing.blank_cycle(start, span.first_cycle +% u64(count))
-    for turn in layout.turns { write_turn(layout, timeline, start, turn, edit cycle) }
+    cycle = encode_cycle(layout, timeline, start, span.first_cycle +% u64(count))
+    prove every place, frame in cycle { rehearsal.has(count, place, frame) }
     frames.append(cycle)
   }
 
   frames
 }
 
+fn encode_cycle(layout: Layout, timeline: Timeline, start: Moment, number: u64) -> List<Frame>
+    fails BadRehearsal {
+  proved require ends_in_time(layout, start)
+
+  spec scene = scene_at(layout, timeline, start)
+  claim if scene.sets_every_slot() { succeeds }
+  claim if succeeds {
+    result.size == layout.framing.frames_per_cycle and every place, frame in result {
+      layout.framing.is_framed(frame, scene.start, number, place)
+        and scene.has_payload(place, frame.bytes)
+    }
+  }
+
+  var cycle = layout.framing.blank_cycle(start, number)
+  for turn in layout.turns {
+    invariant every place, frame in cycle {
+      layout.framing.is_framed(frame, scene.start, number, place)
+    }
+
+    write_turn(layout, timeline, start, turn, edit cycle)
+  }
+
+  proof turns_fill_the_cycle(scene, cycle)
+  cycle
+}
+
 // If a mode changes partway through a split value, only some of its pieces are sent.
 fn write_turn(layout: Layout, timeline: Timeline, start: Moment, turn: Turn, edit cycle: [Frame])
     fails BadRehearsal {
+  proved require is_turn(layout.framing, layout.slots, turn) and ends_in_time(layout, start)
+  proved require cycle.size == layout.framing.frames_per_cycle
+
+  spec scene = scene_at(layout, timeline, start)
+  claim if scene.sets_every_slot() { succeeds }
+  claim if succeeds { is_written(scene, cycle, turn) }
+  claim every place, frame in cycle { is_kept(scene, place, (old cycle)[place], frame) }
+
   slot = layout.slots[turn.slot]
   channel = layout.channels[slot.channel]
   var bits_left = Int(channel.width)
-  for piece in slot.pieces {
+  for index, piece in slot.pieces {
+    invariant bits_left == width_from(slot, index) and bits_left <= channel.width
+    invariant has_pieces_of(scene, cycle, turn, index)
+
     bits_left -= piece.field.width
     frame = turn.first_frame + piece.frame
+    prove frame % slot.period == piece.frame
+    proof sample_is_in_cycle(scene, frame, slot)
     if slot.conditions.all(condition => holds(layout, timeline, start, condition, frame)) {
-      raw = channel.to_bits(timeline.value_at(slot.channel, start + turn.delay))
+      value = timeline.value_at(slot.channel, start + turn.delay)
+      prove scene.sample(frame, slot) == value
+      proof piece_is_cut_rightly(channel, slot, index, value, bits_left)
+
+      spec before = cycle[frame]
+      raw = channel.to_bits(value)
       piece.field.write(edit cycle[frame].bytes, (raw >> bits_left) & piece.field.max_value())
+      spec id = PieceId { slot: turn.slot, piece: index }
+      proof nothing_is_spoiled(scene, u32(frame), before, cycle[frame], id)
     }
   }
 }
@@ -55,7 +119,18 @@ fn holds(
   condition: Condition,
   frame: Size,
 ) -> Bool fails BadRehearsal {
+  proved require frame < layout.framing.frames_per_cycle and ends_in_time(layout, start)
+
+  spec scene = scene_at(layout, timeline, start)
+  claim if scene.sets_every_slot() { succeeds }
+  claim if succeeds {
+    scene.mode_during(frame, condition.mode) is some(value)
+      and result == condition.values.has(value)
+  }
+
   slot = layout.slot_of_mode(condition.mode)
+  proof sample_is_in_cycle(scene, frame, slot)
   time = start + delay_of(layout.framing, slot, slot.period_start(frame))
+  prove scene.mode_during(frame, condition.mode) == scene.sample(frame, slot)
   condition.values.has(timeline.value_at(condition.mode, time))
 }

@@ -47,6 +47,16 @@ spec fn uses_bit(framing: Framing, slots: [Slot], part: Part, situation: Situati
   }
 }
 
+// The piece has some bits, and is sent in this frame in these modes.
+pub spec fn is_sent(slots: [Slot], frame: u32, modes: [Int], slot: Int, piece: Int) -> Bool {
+  situation = Situation { frame, bit: 0, modes }
+  slots.get(slot) is some(owner)
+    and owner.pieces.get(piece) is some(found)
+    and found.field.width > 0
+    and situation.is_on(found.frame, owner.period)
+    and situation.meets(owner.conditions)
+}
+
 spec fn Situation.is_in(self, field: Field) -> Bool {
   field.offset <= @bit < field.offset + field.width
 }

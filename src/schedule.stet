@@ -37,7 +37,7 @@ pub spec fn is_turn(framing: Framing, slots: [Slot], turn: Turn) -> Bool {
   slot = slots.get(turn.slot) else return false
   begins_period(slot, turn.first_frame)
     and turn.first_frame + slot.period <= framing.frames_per_cycle
-    and is_delay_of(framing, slot, turn.first_frame, turn.delay)
+    and turn.delay.micros() == slot_delay(framing, slot, turn.first_frame)
 }
 
 pub spec fn has_turn(turns: [Turn], slot: Int, first_frame: Int) -> Bool {
@@ -48,12 +48,12 @@ pub spec fn begins_period(slot: Slot, frame: Int) -> Bool {
   slot.period > 0 and frame % slot.period == 0
 }
 
-// The delay is that of the piece that's sent first.
-pub spec fn is_delay_of(framing: Framing, slot: Slot, first_frame: Int, delay: Duration) -> Bool {
-  any first in slot.pieces {
-    delay.micros() == bit_delay(framing, first_frame + first.frame, first.field.offset)
-      and every piece in slot.pieces { not is_sent_before(piece, first) }
-  }
+// The microseconds from a cycle's start to the piece that's sent first in a period of the slot.
+pub spec fn slot_delay(framing: Framing, slot: Slot, first_frame: Int) -> Int {
+  opaque
+  first = slot.pieces.first_where(each => not slot.pieces.any(other => is_sent_before(other, each)))
+    else return 0
+  bit_delay(framing, first_frame + first.frame, first.field.offset)
 }
 
 spec fn is_sent_before(a: Piece, b: Piece) -> Bool {
@@ -101,11 +101,19 @@ pub fn list_turns(framing: Framing, slots: [Slot]) -> List<Turn> {
 
 pub fn delay_of(framing: Framing, slot: Slot, first_frame: Size) -> Duration {
   claim if fits_in_period(framing, slot) and first_frame + slot.period <= framing.frames_per_cycle {
-    is_delay_of(framing, slot, first_frame, result)
+    result.micros() == slot_delay(framing, slot, first_frame)
   }
 
   first = slot.pieces.min_by(piece => (piece.frame, piece.field.offset))
     else panic("a checked slot has a piece")
 
   framing.time_until(first_frame + first.frame, first.field.offset)
+}
+
+// A slot's bits all begin inside their cycle.
+pub proof fn delay_is_in_cycle(framing: Framing, slot: Slot, first_frame: Int) {
+  require framing.is_well_formed(), fits_in_period(framing, slot)
+  require 0 <= first_frame, first_frame + slot.period <= framing.frames_per_cycle
+
+  claim 0 <= slot_delay(framing, slot, first_frame) <= framing.cycle_duration.micros()
 }
