@@ -1,13 +1,25 @@
 // Rules that tie the exported calls to each other, and to what the satellite really sent.
 
-part proofs/proved
+part proofs/proved, proofs/readback
 
 import ./decom { decode, is_same_cycle }
+import ./src/bits { Field }
+import ./src/channels { Channel, Condition, Reading, Slot }
+import ./src/cycles { CycleFrames }
 import ./src/decoder { Cycle }
+import ./src/evidence {
+  as_number, has_every_piece, is_confirmed, is_ruled_out, joined_bits, legible_value, shown_value,
+  verdict,
+}
 import ./src/framing { Frame, Framing }
 import ./src/layouts { Layout }
-import ./src/origins { are_of_one_cycle, defect_of, is_at_most_half_frame, origin_of }
+import ./src/origins {
+  are_of_one_cycle, defect_of, held_number_is_read, is_at_most_half_frame, number_in, origin_of,
+}
+import ./src/rehearsals { Rehearsal, Scene, bits_of_piece, width_from }
 import ./src/reports { are_cycles_of, gives_start_of, is_from, is_late }
+import ./src/schedule { begins_period }
+import ./src/scripts { is_sendable }
 
 // Two frames decode as one cycle just when `is_same_cycle` says so.
 pub proof fn is_same_cycle_agrees_with_decode(layout: Layout, a: Frame, b: Frame) {

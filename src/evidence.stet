@@ -52,7 +52,7 @@ pub spec fn is_ruled_out(
   any condition in conditions { verdict(layout, cycle, condition, frame) == false }
 }
 
-spec fn has_every_piece(cycle: CycleFrames, pieces: [Piece], first_frame: Int) -> Bool {
+pub spec fn has_every_piece(cycle: CycleFrames, pieces: [Piece], first_frame: Int) -> Bool {
   every piece in pieces {
     cycle.arrivals.get(first_frame + piece.frame) is some(:received(_))
   }
@@ -68,7 +68,7 @@ pub spec fn joined_bits(cycle: CycleFrames, pieces: [Piece], first_frame: Int) -
   earlier.rotate_left(last.field.width) | last.field.read(frame.bytes)
 }
 
-spec fn as_number(channel: Channel, raw: u64) -> Int {
+pub spec fn as_number(channel: Channel, raw: u64) -> Int {
   if channel.kind is not :signed or not 1 <= channel.width <= 64 { return Int(raw) }
   Int.wrap(raw <<% (64 - channel.width)) >> (64 - channel.width)
 }

@@ -78,3 +78,9 @@ pub spec fn is_position_of(framing: Framing, frame: Frame, position: Position) -
 pub spec fn number_in(field: Field, bytes: [u8]) -> u64 {
   if field.fits_in(bytes.size) { field.read(bytes) } else { 0 }
 }
+
+pub proof fn held_number_is_read(field: Field, bytes: [u8], value: u64) {
+  require field.fits_in(bytes.size), field.holds(bytes, value), bytes.size <= u32.max_value()
+
+  claim number_in(field, bytes) == value
+}

@@ -63,6 +63,11 @@ pub spec fn Scene.is_due(self, place: Int, slot: Slot, index: Int) -> Bool {
   slot.period > 0 and place % slot.period == piece.frame and @allows(place, slot.conditions)
 }
 
+// The script's modes allow every piece of the slot's period that begins at `first_frame`.
+pub spec fn Scene.sends_all(self, first_frame: Int, slot: Slot) -> Bool {
+  every piece in slot.pieces { @allows(first_frame + piece.frame, slot.conditions) }
+}
+
 // The script's modes meet all of the conditions during a frame.
 pub spec fn Scene.allows(self, place: Int, conditions: [Condition]) -> Bool {
   every condition in conditions {
