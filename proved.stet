@@ -1,12 +1,13 @@
 // Rules that tie the exported calls to each other, and to what the satellite really sent.
 
-part proofs/proved, proofs/readback
+part proofs/proved, proofs/readback, proofs/rehearsal
 
-import ./decom { decode, is_same_cycle }
+import ./decom { decode, encode, is_same_cycle }
 import ./src/bits { Field }
 import ./src/channels { Channel, Condition, Reading, Slot }
 import ./src/cycles { CycleFrames }
-import ./src/decoder { Cycle }
+import ./src/decoder { Cycle, Decoded }
+import ./src/encoder { Span }
 import ./src/evidence {
   as_number, has_every_piece, is_confirmed, is_ruled_out, joined_bits, legible_value, shown_value,
   verdict,
@@ -14,12 +15,16 @@ import ./src/evidence {
 import ./src/framing { Frame, Framing }
 import ./src/layouts { Layout }
 import ./src/origins {
-  are_of_one_cycle, defect_of, held_number_is_read, is_at_most_half_frame, number_in, origin_of,
+  are_of_one_cycle, defect_of, held_number_is_read, is_at_most_half_frame, is_in_time, number_in,
+  origin_of,
 }
 import ./src/rehearsals { Rehearsal, Scene, bits_of_piece, width_from }
-import ./src/reports { are_cycles_of, gives_start_of, is_from, is_late }
-import ./src/schedule { begins_period }
-import ./src/scripts { is_sendable }
+import ./src/reports {
+  are_arrivals_of, are_cycles_of, are_rejections_of, gives_start_of, is_from, is_late, is_shown_by,
+  is_shown_through, value_of,
+}
+import ./src/schedule { Turn, begins_period, delay_is_in_cycle, is_turn }
+import ./src/scripts { is_sendable, scripted_value }
 
 // Two frames decode as one cycle just when `is_same_cycle` says so.
 pub proof fn is_same_cycle_agrees_with_decode(layout: Layout, a: Frame, b: Frame) {
@@ -122,5 +127,32 @@ pub proof fn outages_are_the_real_ones(
 
   if decode(layout, frames) returns decoded {
     silence_is_judged_rightly(framing, frames, began, decoded.cycles, i, j, index)
+  }
+}
+
+// The reading has the value of its channel's latest reading in the script, as of its own time.
+spec fn is_scripted(script: [Reading], reading: Reading) -> Bool {
+  scripted_value(script, reading.channel, reading.time.micros()) == reading.value
+}
+
+// However a rehearsal's frames are lost, repeated or reordered, none is rejected, and controllers
+// are only given the script's values.
+pub proof fn rehearsal_shows_only_its_script(
+  layout: Layout,
+  span: Span,
+  script: [Reading],
+  batch: [Frame],
+) {
+  claim if encode(layout, span, script) returns frames
+      and batch.all(frame => frames.has(frame))
+      and decode(layout, batch) returns decoded {
+    decoded.rejections.is_empty()
+      and every cycle in decoded.cycles, reading in cycle.readings { is_scripted(script, reading) }
+  }
+
+  if encode(layout, span, script) returns frames
+      and batch.all(frame => frames.has(frame))
+      and decode(layout, batch) returns decoded {
+    batch_is_the_scripts(Rehearsal { layout, span, script }, frames, batch, decoded)
   }
 }

@@ -162,7 +162,7 @@ proof fn modes_are_the_scripts(scene: Scene, gathered: CycleFrames, slot: Slot, 
 }
 
 // A slot that the frames show has the script's value.
-pub proof fn shown_value_is_the_scripts(
+proof fn shown_value_is_the_scripts(
   scene: Scene,
   gathered: CycleFrames,
   slot: Slot,
