@@ -20,8 +20,8 @@ import ./src/origins {
 }
 import ./src/rehearsals { Rehearsal, Scene, bits_of_piece, width_from }
 import ./src/reports {
-  are_arrivals_of, are_cycles_of, are_rejections_of, gives_start_of, is_from, is_late, is_shown_by,
-  is_shown_through, value_of,
+  are_arrivals_of, are_cycles_of, are_rejections_of, channel_of, gives_start_of, is_at, is_from,
+  is_late, is_lost, is_shown_by, is_shown_through, value_of,
 }
 import ./src/schedule { Turn, begins_period, delay_is_in_cycle, is_turn }
 import ./src/scripts { is_sendable, scripted_value }
@@ -154,5 +154,54 @@ pub proof fn rehearsal_shows_only_its_script(
       and batch.all(frame => frames.has(frame))
       and decode(layout, batch) returns decoded {
     batch_is_the_scripts(Rehearsal { layout, span, script }, frames, batch, decoded)
+  }
+}
+
+// If every frame comes, each of a rehearsal's cycles is decoded at its own time, and is complete.
+pub proof fn rehearsal_shows_all_that_it_sent(
+  layout: Layout,
+  span: Span,
+  script: [Reading],
+  count: Size,
+) {
+  require count < span.cycle_count
+
+  spec rehearsal = Rehearsal { layout, span, script }
+  spec scene = rehearsal.scene(count)
+  claim if encode(layout, span, script) returns frames and decode(layout, frames) returns decoded {
+    any cycle in decoded.cycles {
+      cycle.start.micros() == scene.start and is_complete(scene, cycle)
+    }
+  }
+
+  if encode(layout, span, script) returns frames and decode(layout, frames) returns decoded {
+    rehearsed_cycle_is_decoded(rehearsal, frames, decoded.cycles, count)
+  }
+}
+
+// Each turn that was sent has a reading, and the only gaps are where a mode changed partway.
+spec fn is_complete(scene: Scene, cycle: Cycle) -> Bool {
+  (every turn in scene.layout.turns {
+    not is_wholly_sent(scene, turn) or any reading in cycle.readings {
+      reading.time == cycle.start + turn.delay and reading.channel == channel_of(scene.layout, turn)
+    }
+  })
+    and every gap in cycle.gaps {
+      any turn in scene.layout.turns {
+        is_partly_sent(scene, turn)
+          and gap.time == cycle.start + turn.delay
+          and gap.channel == channel_of(scene.layout, turn)
+      }
+    }
+}
+
+spec fn is_wholly_sent(scene: Scene, turn: Turn) -> Bool {
+  scene.layout.slots.get(turn.slot) is some(slot) and scene.sends_all(turn.first_frame, slot)
+}
+
+spec fn is_partly_sent(scene: Scene, turn: Turn) -> Bool {
+  slot = scene.layout.slots.get(turn.slot) else return false
+  not scene.sends_all(turn.first_frame, slot) and any piece in slot.pieces {
+    scene.allows(turn.first_frame + piece.frame, slot.conditions)
   }
 }

@@ -182,3 +182,27 @@ proof fn shown_value_is_the_scripts(
     sent_value_is_legible(scene, gathered, slot, first_frame)
   }
 }
+
+// If all of the frames came, only the script's own modes can keep a value from being shown.
+proof fn sent_turn_is_shown(scene: Scene, gathered: CycleFrames, turn: Turn) {
+  require is_drawn_from(scene, gathered), is_whole(scene, gathered)
+  require is_sendable(scene.layout.channels, scene.script), scene.layout.turns.has(turn)
+
+  claim if is_wholly_sent(scene, turn) { value_of(scene.layout, gathered, turn) is not none }
+  claim if is_lost(scene.layout, gathered, turn) { is_partly_sent(scene, turn) }
+
+  spec slot = scene.layout.slots[turn.slot]
+  prove every piece in slot.pieces {
+    place = turn.first_frame + piece.frame
+    is_confirmed(scene.layout, gathered, slot.conditions, place)
+        == scene.allows(place, slot.conditions)
+      and is_ruled_out(scene.layout, gathered, slot.conditions, place)
+        != scene.allows(place, slot.conditions)
+  } by {
+    modes_are_the_scripts(scene, gathered, slot, turn.first_frame + piece.frame)
+  }
+
+  if scene.sends_all(turn.first_frame, slot) {
+    sent_value_is_legible(scene, gathered, slot, turn.first_frame)
+  }
+}

@@ -179,3 +179,87 @@ proof fn batch_is_the_scripts(
     readings_are_the_scripts(rehearsal, frames, batch, cycle)
   }
 }
+
+// Each place of the cycle has just one of the frames.
+proof fn gathered_is_whole(
+  rehearsal: Rehearsal,
+  frames: [Frame],
+  cycle: Cycle,
+  gathered: CycleFrames,
+) {
+  spec framing = rehearsal.layout.framing
+
+  require is_built(rehearsal, frames), any frame in frames { gives_start_of(framing, frame, cycle) }
+  require are_arrivals_of(framing, frames, cycle, gathered.arrivals)
+
+  claim is_whole(scene_of(rehearsal, cycle), gathered)
+
+  spec anchor = anchor_of(framing, frames, cycle)
+  spec count = anchor / framing.frames_per_cycle
+  spec first = count * framing.frames_per_cycle
+  prove 0 <= anchor < frames.size and gives_start_of(framing, frames[anchor], cycle)
+  prove every index, frame in frames, place in 0..framing.frames_per_cycle {
+    is_at(framing, frame, cycle, place) == (index == first + place)
+  } by {
+    frames_of_a_cycle_agree(rehearsal, frames, cycle, anchor, index)
+    frame_is_placed(rehearsal, frames, index)
+  }
+
+  prove every place, arrival in gathered.arrivals { arrival is :received(_) } by {
+    prove is_at(framing, frames[first + place], cycle, place)
+  }
+}
+
+proof fn cycle_is_complete(rehearsal: Rehearsal, frames: [Frame], cycle: Cycle) {
+  spec layout = rehearsal.layout
+
+  require is_built(rehearsal, frames), is_shown_by(layout, frames, cycle)
+  require any frame in frames { gives_start_of(layout.framing, frame, cycle) }
+
+  spec scene = scene_of(rehearsal, cycle)
+  claim is_complete(scene, cycle)
+
+  prove every gathered: CycleFrames {
+    if is_shown_through(layout, frames, gathered, cycle) { is_complete(scene, cycle) }
+  } by {
+    gathered_is_the_scenes(rehearsal, frames, frames, cycle, gathered)
+    gathered_is_whole(rehearsal, frames, cycle, gathered)
+    prove every turn in layout.turns {
+      (if is_wholly_sent(scene, turn) { value_of(layout, gathered, turn) is not none })
+        and if is_lost(layout, gathered, turn) { is_partly_sent(scene, turn) }
+    } by {
+      sent_turn_is_shown(scene, gathered, turn)
+    }
+  }
+}
+
+proof fn rehearsed_cycle_is_decoded(
+  rehearsal: Rehearsal,
+  frames: [Frame],
+  cycles: [Cycle],
+  count: Int,
+) {
+  spec layout = rehearsal.layout
+
+  require is_built(rehearsal, frames), 0 <= count < rehearsal.span.cycle_count
+  require are_cycles_of(layout.framing, frames, cycles)
+  require every cycle in cycles { is_shown_by(layout, frames, cycle) }
+
+  spec scene = rehearsal.scene(count)
+  claim any cycle in cycles {
+    cycle.start.micros() == scene.start and is_complete(scene, cycle)
+  }
+
+  spec first = count * layout.framing.frames_per_cycle
+  frame_is_placed(rehearsal, frames, first)
+  if cycles.first_where(each => is_from(layout.framing, frames[first], each)) is some(cycle) {
+    frames_of_a_cycle_agree(
+      rehearsal,
+      frames,
+      cycle,
+      anchor_of(layout.framing, frames, cycle),
+      first,
+    )
+    cycle_is_complete(rehearsal, frames, cycle)
+  }
+}
