@@ -15,6 +15,9 @@ import ./src/timeline { BadRehearsal }
 // Decodes frames, which may be in any order. Nothing is remembered from one call to the next, so
 // keep each cycle's frames in one batch.
 export fn decode(layout: Layout, frames: [Frame]) -> Decoded {
+  // A panic would abort the ground program.
+  claim never panics
+
   // Every frame is either rejected for its own defect, or put in the one cycle that it's from.
   claim are_rejections_of(layout.framing, frames, result.rejections)
   claim are_cycles_of(layout.framing, frames, result.cycles)
@@ -29,6 +32,7 @@ export fn decode(layout: Layout, frames: [Frame]) -> Decoded {
 // Returns whether two frames were sent in the same cycle, so that a stream can be cut into batches
 // between cycles. It fails if `decode` would reject either one.
 export fn is_same_cycle(layout: Layout, a: Frame, b: Frame) -> Bool fails Defect {
+  claim never panics
   claim succeeds == (defect_of(layout.framing, a) is none and defect_of(layout.framing, b) is none)
   claim if succeeds { result == are_of_one_cycle(layout.framing, a, b) }
 

@@ -23,6 +23,13 @@ pub type CycleFrames {
     }
   }
 
+// The cycle and each of its frames have the framing's sizes.
+pub spec fn CycleFrames.fits(self, framing: Framing) -> Bool {
+  @arrivals.size == framing.frames_per_cycle and every arrival in @arrivals {
+    if arrival is :received(frame) { frame.bytes.size == framing.frame_size }
+  }
+}
+
 // All that the cycle holds came from these frames, even its start.
 pub spec fn CycleFrames.is_backed_by(self, frames: [LocatedFrame]) -> Bool {
   (any frame in frames { frame.position == @anchor })
@@ -97,6 +104,10 @@ fn CycleFrames.add(edit self, frame: LocatedFrame) {
 // Returns each cycle that has any of the frames, earliest first.
 pub fn gather_cycles(framing: Framing, take frames: List<LocatedFrame>) -> List<CycleFrames> {
   require framing.frames_per_cycle > 0
+  proved require framing.cycle_duration >= 0s
+  proved require every frame in frames { frame.position.frame < framing.frames_per_cycle }
+
+  claim never panics
 
   // Frames whose cycles began more than half a frame apart are never put together.
   claim every cycle in result {
@@ -123,9 +134,6 @@ pub fn gather_cycles(framing: Framing, take frames: List<LocatedFrame>) -> List<
   }
 
   frames.sort_by(frame => (frame.position.cycle_number, frame.position.cycle_start))
-  prove every i in 0..frames.size, j in i..frames.size {
-    are_in_order(frames[i].position, frames[j].position)
-  }
 
   var cycles = List<CycleFrames>()
   for index, frame in frames {

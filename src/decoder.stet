@@ -40,6 +40,7 @@ pub data Decoded {
 }
 
 pub fn decode(layout: Layout, frames: [Frame]) -> Decoded {
+  claim never panics
   claim are_cycles_of(layout.framing, frames, result.cycles)
   claim every cycle in result.cycles { is_shown_by(layout, frames, cycle) }
   claim are_rejections_of(layout.framing, frames, result.rejections)
@@ -57,6 +58,8 @@ pub fn decode(layout: Layout, frames: [Frame]) -> Decoded {
 
   spec usable = located
   gathered = gather_cycles(layout.framing, located)
+  prove every each in usable { each.bytes.size == layout.framing.frame_size }
+  prove every cycle in gathered { cycle.fits(layout.framing) }
   cycles = gathered.map(cycle => decode_cycle(layout, cycle))
   proof cycles_are_the_batchs(layout.framing, frames, usable, gathered, cycles)
   prove every index, cycle in cycles {
@@ -75,6 +78,10 @@ pub fn is_same_cycle(layout: Layout, a: Frame, b: Frame) -> Bool fails Defect {
 }
 
 fn decode_cycle(layout: Layout, cycle: CycleFrames) -> Cycle {
+  proved require cycle.fits(layout.framing)
+
+  claim never panics
+
   // Controllers are never given a number that this cycle's own frames don't show.
   claim every reading in result.readings {
     any turn in layout.turns {

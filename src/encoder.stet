@@ -120,6 +120,7 @@ fn holds(
   frame: Size,
 ) -> Bool fails BadRehearsal {
   proved require frame < layout.framing.frames_per_cycle and ends_in_time(layout, start)
+  proved require layout.is_mode(condition.mode)
 
   spec scene = scene_at(layout, timeline, start)
   claim if scene.sets_every_slot() { succeeds }

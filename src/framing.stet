@@ -81,13 +81,11 @@ fn Framing.can_hold(self, field: Field, value: u64) -> Bool {
 
 // Returns how long after its cycle's start a bit of a frame begins, rounded down.
 pub fn Framing.time_until(self, frame: Int, bit: Int = 0) -> Duration {
-  claim if 0 <= frame < @frames_per_cycle and 0 <= bit < @frame_size * 8 {
-    result.micros() == bit_delay(self, frame, bit)
-  }
+  proved require 0 <= frame < @frames_per_cycle and 0 <= bit < @frame_size * 8
 
-  claim if 0 <= frame < @frames_per_cycle and bit == 0 {
-    result.micros() == frame_delay(self, frame)
-  }
+  claim never panics
+  claim result.micros() == bit_delay(self, frame, bit)
+  claim if bit == 0 { result.micros() == frame_delay(self, frame) }
 
   frame_bits = i128(@frame_size) * 8
   bits_before = frame * frame_bits + bit
@@ -104,6 +102,9 @@ pub fn Framing.can_time(self, start: Int, cycle_count: u32) -> Bool {
 fn is_moment(micros: Int) -> Bool { Moment.checked_from_micros(micros) is not none }
 
 pub fn Framing.locate(self, frame: Frame) -> Position fails Defect {
+  proved require @is_well_formed()
+
+  claim never panics
   claim if succeeds { is_position_of(self, frame, result) }
   claim if fails defect { defect_of(self, frame) == defect }
 
@@ -203,7 +204,7 @@ pub proof fn cycles_are_told_apart(
   b: Frame,
   b_start: Moment,
 ) {
-  require framing.frames_per_cycle > 0
+  require framing.is_well_formed()
   require (b_start - a_start).micros() * framing.frames_per_cycle >= framing.cycle_duration.micros()
 
   claim if framing.try_locate(a) is some(first)
@@ -219,6 +220,8 @@ pub proof fn cycles_are_told_apart(
 }
 
 fn Framing.try_locate(self, frame: Frame) -> Position? {
+  proved require @is_well_formed()
+
   @locate(frame) catch _ { none }
 }
 

@@ -38,8 +38,12 @@ pub type Layout {
   claim is_well_formed(@framing, @channels, @slots)
   claim is_unambiguous(@framing, @slots) and @framing.has_separate_fields()
   claim is_schedule(@framing, @slots, @turns)
-  claim every mode, found in @mode_slots {
-    found is none or found == @slots.find_where(slot => slot.channel == mode)
+  claim @mode_slots.size == @channels.size and every mode, found in @mode_slots {
+    if @channels[mode].kind is :mode(_) {
+      found == @slots.find_where(slot => slot.channel == mode)
+    } else {
+      found is none
+    }
   }
 
 // Checks a layout, and keeps its own copy.
@@ -65,7 +69,14 @@ export fn Layout.new(framing: Framing, channels: [Channel], slots: [Slot]) -> La
   Layout { framing, channels, slots, turns: list_turns(framing, slots), mode_slots }
 }
 
+pub spec fn Layout.is_mode(self, channel: u32) -> Bool {
+  @channels.get(channel) is some(found) and found.kind is :mode(_)
+}
+
 pub fn Layout.slot_of_mode(self, mode: u32) -> read Slot {
+  proved require @is_mode(mode)
+
+  claim never panics
   claim @slots.first_where(slot => slot.channel == mode) == result
 
   @slots[@mode_slots[mode] else panic("only a mode can be named in a condition")]

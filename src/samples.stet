@@ -22,8 +22,16 @@ pub type Outcome = value(Int) | unavailable(Reason) | not_sent
 
 type Presence = present | absent | unknown
 
+spec fn has_period_at(layout: Layout, slot: Slot, first_frame: Int) -> Bool {
+  layout.slots.has(slot) and first_frame + slot.period <= layout.framing.frames_per_cycle
+}
+
 // `first_frame` is where this turn of the slot's period begins in the cycle.
 pub fn read_sample(layout: Layout, cycle: CycleFrames, slot: Slot, first_frame: Size) -> Outcome {
+  proved require cycle.fits(layout.framing) and has_period_at(layout, slot, first_frame)
+
+  claim never panics
+
   // There's a value just when every piece came, in modes that are known to be the slot's.
   spec shown = shown_value(layout, cycle, slot, first_frame)
   claim if result is :value(value) { shown == value } else { shown is none }
@@ -60,6 +68,10 @@ pub fn read_sample(layout: Layout, cycle: CycleFrames, slot: Slot, first_frame: 
 
 // One condition that's known to be false rules a slot out, even if another is unknown.
 fn presence(layout: Layout, cycle: CycleFrames, conditions: [Condition], frame: Size) -> Presence {
+  proved require cycle.fits(layout.framing) and frame < layout.framing.frames_per_cycle
+  proved require every condition in conditions { layout.is_mode(condition.mode) }
+
+  claim never panics
   claim (result is :present) == is_confirmed(layout, cycle, conditions, frame)
   claim (result is :absent) == is_ruled_out(layout, cycle, conditions, frame)
 
@@ -77,6 +89,10 @@ fn presence(layout: Layout, cycle: CycleFrames, conditions: [Condition], frame: 
 // A mode's sample governs just the period that it's sent in, so an older one never stands in for
 // it.
 fn test_condition(layout: Layout, cycle: CycleFrames, condition: Condition, frame: Size) -> Bool? {
+  proved require cycle.fits(layout.framing) and frame < layout.framing.frames_per_cycle
+  proved require layout.is_mode(condition.mode)
+
+  claim never panics
   claim result == verdict(layout, cycle, condition, frame)
 
   slot = layout.slot_of_mode(condition.mode)
@@ -85,6 +101,9 @@ fn test_condition(layout: Layout, cycle: CycleFrames, condition: Condition, fram
 }
 
 fn assemble(layout: Layout, cycle: CycleFrames, slot: Slot, first_frame: Size) -> Outcome {
+  proved require cycle.fits(layout.framing) and has_period_at(layout, slot, first_frame)
+
+  claim never panics
   claim match result {
     :value(number) => legible_value(layout, cycle, slot, first_frame) == number
     :unavailable(_) => legible_value(layout, cycle, slot, first_frame) is none
@@ -95,6 +114,9 @@ fn assemble(layout: Layout, cycle: CycleFrames, slot: Slot, first_frame: Size) -
   for index, piece in slot.pieces {
     // `raw` has the bits of the pieces so far.
     invariant raw == joined_bits(cycle, slot.pieces[..index], first_frame)
+    invariant every place in slot.pieces[..index].sum(done => Int(done.field.width))..64 {
+      not has_bit(raw, place)
+    }
 
     match cycle.arrivals[first_frame + piece.frame] {
       // The pieces have at most 64 bits in all, so this is a shift, but one that may be by 64.
@@ -105,6 +127,7 @@ fn assemble(layout: Layout, cycle: CycleFrames, slot: Slot, first_frame: Size) -
   }
 
   channel = layout.channels[slot.channel]
+  prove channel.kind is :signed or not has_bit(raw, 63)
   value = channel.to_value(raw)
   if channel.is_unlisted_mode(value) { :unavailable(:unlisted_mode(value)) } else { :value(value) }
 }

@@ -100,9 +100,10 @@ pub fn list_turns(framing: Framing, slots: [Slot]) -> List<Turn> {
 }
 
 pub fn delay_of(framing: Framing, slot: Slot, first_frame: Size) -> Duration {
-  claim if fits_in_period(framing, slot) and first_frame + slot.period <= framing.frames_per_cycle {
-    result.micros() == slot_delay(framing, slot, first_frame)
-  }
+  proved require fits_in_period(framing, slot)
+    and first_frame + slot.period <= framing.frames_per_cycle
+
+  claim result.micros() == slot_delay(framing, slot, first_frame)
 
   first = slot.pieces.min_by(piece => (piece.frame, piece.field.offset))
     else panic("a checked slot has a piece")
