@@ -43,6 +43,8 @@ export fn is_same_cycle(layout: Layout, a: Frame, b: Frame) -> Bool fails Defect
 // reading as of the slot's first bit, so a script only has to say when a value changes.
 export fn encode(layout: Layout, span: Span, readings: [Reading]) -> List<Frame>
     fails BadRehearsal {
+  claim never panics
+
   spec rehearsal = Rehearsal { layout, span, script: readings }
   spec is_possible =
     is_sendable(layout.channels, readings) and is_in_time(rehearsal.scene(span.cycle_count).start)

@@ -74,6 +74,7 @@ pub fn Field.read(self, bytes: [u8]) -> u64 {
 pub fn Field.write(self, edit bytes: [u8], value: u64) {
   require @fits_in(bytes.size) and value <= @max_value()
 
+  claim never panics
   claim @holds(bytes, value)
   claim every bit in 0..bytes.size * 8 {
     @offset <= bit < @offset + @width or bit_at(bytes, bit) == bit_at(old bytes, bit)

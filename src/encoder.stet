@@ -24,6 +24,8 @@ pub data Span {
 }
 
 pub fn encode(layout: Layout, span: Span, readings: [Reading]) -> List<Frame> fails BadRehearsal {
+  claim never panics
+
   spec rehearsal = Rehearsal { layout, span, script: readings }
   spec is_possible =
     is_sendable(layout.channels, readings) and is_in_time(rehearsal.scene(span.cycle_count).start)
@@ -50,7 +52,9 @@ pub fn encode(layout: Layout, span: Span, readings: [Reading]) -> List<Frame> fa
 
 fn encode_cycle(layout: Layout, timeline: Timeline, start: Moment, number: u64) -> List<Frame>
     fails BadRehearsal {
-  proved require ends_in_time(layout, start)
+  proved require is_ready(layout, timeline, start)
+
+  claim never panics
 
   spec scene = scene_at(layout, timeline, start)
   claim if scene.sets_every_slot() { succeeds }
@@ -77,8 +81,11 @@ fn encode_cycle(layout: Layout, timeline: Timeline, start: Moment, number: u64) 
 // If a mode changes partway through a split value, only some of its pieces are sent.
 fn write_turn(layout: Layout, timeline: Timeline, start: Moment, turn: Turn, edit cycle: [Frame])
     fails BadRehearsal {
-  proved require is_turn(layout.framing, layout.slots, turn) and ends_in_time(layout, start)
+  proved require is_turn(layout.framing, layout.slots, turn) and is_ready(layout, timeline, start)
   proved require cycle.size == layout.framing.frames_per_cycle
+  proved require every frame in cycle { frame.bytes.size == layout.framing.frame_size }
+
+  claim never panics
 
   spec scene = scene_at(layout, timeline, start)
   claim if scene.sets_every_slot() { succeeds }
@@ -119,8 +126,10 @@ fn holds(
   condition: Condition,
   frame: Size,
 ) -> Bool fails BadRehearsal {
-  proved require frame < layout.framing.frames_per_cycle and ends_in_time(layout, start)
+  proved require frame < layout.framing.frames_per_cycle and is_ready(layout, timeline, start)
   proved require layout.is_mode(condition.mode)
+
+  claim never panics
 
   spec scene = scene_at(layout, timeline, start)
   claim if scene.sets_every_slot() { succeeds }

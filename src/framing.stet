@@ -154,6 +154,7 @@ pub fn Framing.blank_cycle(self, start: Moment, number: u64) -> List<Frame> {
   proved require @is_well_formed() and @has_separate_fields()
   proved require is_in_time(start.micros() + @cycle_duration.micros())
 
+  claim never panics
   claim result.size == @frames_per_cycle
   claim every place, frame in result { @is_framed(frame, start.micros(), number, place) }
 

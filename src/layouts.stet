@@ -49,6 +49,8 @@ pub type Layout {
 // Checks a layout, and keeps its own copy.
 export fn Layout.new(framing: Framing, channels: [Channel], slots: [Slot]) -> Layout
     fails BadLayout {
+  claim never panics
+
   // A layout that's well formed is only ever refused for an overlap.
   claim if is_well_formed(framing, channels, slots) { succeeds or fails :overlap(_) }
   claim if succeeds {

@@ -76,6 +76,9 @@ spec fn Occupant.occupies(self, situation: Situation) -> Bool {
 }
 
 pub fn find_overlap(framing: Framing, slots: [Slot]) -> Overlap? {
+  proved require every slot in slots { slot.period > 0 }
+
+  claim never panics
   claim if result is none { is_unambiguous(framing, slots) }
 
   var occupants = list_occupants(framing, slots)
@@ -89,6 +92,9 @@ fn sweep(occupants: [Occupant]) -> Overlap? {
     occupants[i].field.offset <= occupants[j].field.offset
   }
 
+  proved require every occupant in occupants { occupant.period > 0 }
+
+  claim never panics
   claim if result is none {
     every i in 0..occupants.size, j in i + 1..occupants.size, situation: Situation {
       not (occupants[i].occupies(situation) and occupants[j].occupies(situation))
@@ -108,6 +114,10 @@ fn sweep(occupants: [Occupant]) -> Overlap? {
 }
 
 fn list_occupants(framing: Framing, slots: [Slot]) -> List<Occupant> {
+  claim if every slot in slots { slot.period > 0 } {
+    every occupant in result { occupant.period > 0 }
+  }
+
   claim every situation: Situation, part: Part {
     if uses_bit(framing, slots, part, situation) {
       any occupant in result { occupant.part == part and occupant.occupies(situation) }

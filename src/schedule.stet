@@ -70,10 +70,12 @@ spec fn fits_in_period(framing: Framing, slot: Slot) -> Bool {
 pub fn list_turns(framing: Framing, slots: [Slot]) -> List<Turn> {
   proved require every slot in slots {
     slot.period > 0
+      and not slot.pieces.is_empty()
       and framing.frames_per_cycle % slot.period == 0
       and fits_in_period(framing, slot)
   }
 
+  claim never panics
   claim is_schedule(framing, slots, result)
 
   var turns = List<Turn>()
@@ -102,7 +104,9 @@ pub fn list_turns(framing: Framing, slots: [Slot]) -> List<Turn> {
 pub fn delay_of(framing: Framing, slot: Slot, first_frame: Size) -> Duration {
   proved require fits_in_period(framing, slot)
     and first_frame + slot.period <= framing.frames_per_cycle
+  proved require not slot.pieces.is_empty()
 
+  claim never panics
   claim result.micros() == slot_delay(framing, slot, first_frame)
 
   first = slot.pieces.min_by(piece => (piece.frame, piece.field.offset))

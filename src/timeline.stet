@@ -37,9 +37,16 @@ spec fn is_filed(by_channel: [List<Reading>], reading: Reading) -> Bool {
   by_channel.get(reading.channel) is some(history) and history.has(reading)
 }
 
+pub spec fn Timeline.channel_count(self) -> Int { @by_channel.size }
+
 pub fn Timeline.new(channels: [Channel], readings: [Reading]) -> Timeline fails BadRehearsal {
+  proved require every channel in channels { channel.has_valid_width() }
+
+  claim never panics
   claim succeeds == is_sendable(channels, readings)
-  claim if succeeds { result.script == readings }
+  claim if succeeds {
+    result.script == readings and result.channel_count() == channels.size
+  }
 
   var order = List.filled_by(readings.size, index => index)
   order.sort_by_int(index => readings[index].time.micros())
@@ -74,6 +81,10 @@ pub fn Timeline.new(channels: [Channel], readings: [Reading]) -> Timeline fails 
 }
 
 pub fn Timeline.value_at(self, channel: u32, time: Moment) -> Int fails BadRehearsal {
+  proved require channel < @channel_count()
+
+  claim never panics
+
   spec scripted = scripted_value(@script, channel, time.micros())
   claim if succeeds { scripted == result } else { scripted is none }
 

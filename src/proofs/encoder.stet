@@ -6,8 +6,10 @@ spec fn scene_at(layout: Layout, timeline: Timeline, start: Moment) -> Scene {
   Scene { layout, script: timeline.script, start: start.micros() }
 }
 
-spec fn ends_in_time(layout: Layout, start: Moment) -> Bool {
-  is_in_time(start.micros() + layout.framing.cycle_duration.micros())
+// The timeline is for this layout, and the cycle ends inside a Moment's range.
+spec fn is_ready(layout: Layout, timeline: Timeline, start: Moment) -> Bool {
+  timeline.channel_count() == layout.channels.size
+    and is_in_time(start.micros() + layout.framing.cycle_duration.micros())
 }
 
 // All that was right in a frame is still right.
