@@ -1,6 +1,7 @@
 // Tests that data and failures pass between C and the library as the header says.
 #undef NDEBUG
 #include <assert.h>
+#include <pthread.h>
 #include <string.h>
 
 #include "satellite.h"
@@ -46,6 +47,19 @@ static void test_round_trip(const decom_Layout *layout) {
 
   decom_drop_FrameList(&built.ok);
   decom_drop_Decoded(&decoded);
+}
+
+static void *repeat_round_trip(void *layout) {
+  for (int i = 0; i < 2000; i++) test_round_trip(layout);
+  return NULL;
+}
+
+static void test_threads_share_a_layout(decom_Layout *layout) {
+  pthread_t threads[4];
+  for (size_t i = 0; i < COUNT(threads); i++) {
+    assert(pthread_create(&threads[i], NULL, repeat_round_trip, layout) == 0);
+  }
+  for (size_t i = 0; i < COUNT(threads); i++) assert(pthread_join(threads[i], NULL) == 0);
 }
 
 static void test_counters_that_repeat(const decom_Layout *layout) {
@@ -106,6 +120,7 @@ int main(void) {
   decom_LayoutOrBadLayout layout = satellite_layout();
   assert(layout.kind == decom_LayoutOrBadLayout_ok);
   test_round_trip(&layout.ok);
+  test_threads_share_a_layout(&layout.ok);
   test_counters_that_repeat(&layout.ok);
   test_short_frame(&layout.ok);
   test_impossible_time(&layout.ok);
