@@ -12,6 +12,9 @@ pub fn Field.end(self) -> Int { Int(@offset) + @width }
 
 // Returns whether the field can be read as one number from a frame of `frame_size` bytes.
 pub fn Field.fits_in(self, frame_size: Size) -> Bool {
+  // Many other claims use this function, so its own limits are spelled out.
+  claim result == (1 <= @width <= 64 and @offset + @width <= frame_size * 8)
+
   1 <= @width <= max_width and @end() <= frame_size * 8
 }
 
