@@ -9,10 +9,8 @@ import ./layouts { Layout }
 import ./origins { is_in_time }
 import ./overlap { PieceId, is_sent, piece_is_apart }
 import ./rehearsals { Rehearsal, Scene, bits_of_piece, width_from }
-import ./schedule {
-  Turn, begins_period, delay_is_in_cycle, delay_of, has_turn, is_turn, slot_delay,
-}
-import ./scripts { is_sendable, scripted_value }
+import ./schedule { Turn, delay_is_in_cycle, delay_of, has_turn, is_turn, slot_delay }
+import ./scripts { is_sendable }
 import ./timeline { BadRehearsal, Timeline }
 
 // Which cycles to build.

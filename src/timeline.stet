@@ -1,7 +1,7 @@
 // What each channel's value is at any time in a rehearsal.
 
 import ./channels { Channel, Reading }
-import ./scripts { fits_channel, is_consistent, is_sendable, latest_reading, scripted_value }
+import ./scripts { fits_channel, is_consistent, is_sendable, scripted_value }
 
 // The channel that had to be sent at `time`, before any of its readings.
 pub data Unscripted { channel: u32, time: Moment }
