@@ -37,18 +37,44 @@ Slots may share bits if they're never in the same frame, or need different value
 - **A result takes about 32 bytes for each reading or gap,** and even one stray frame brings a whole cycle of them, so size your batches to suit.
 - Running out of memory, an invalid `kind` or a time over 18,000 years from 1970 aborts the process, unless the call is inside `decom_TRY`.
 
-With 17,277 slots, [load.c](hosts/c/load.c) decodes 100 MiB of frames in about 2 seconds on one core, and encodes them in about the same.
+With 17,277 slots, [load.c](hosts/c/load.c) decodes 100 MiB of frames in 2 to 5 seconds on one core, depending on the machine, and encodes them in about the same.
 
 ## What's proved
-- **No accepted layout gives a bit two meanings** in any frame and any combination of modes, counting its counters and markers.
-- **Each reading comes from the frames of one cycle.** They have the same cycle number, and put the cycle's start within half a frame of each other. With time stamps as good as those above, frames of cycles that really began a frame or more apart never pass that test, even if their counters match.
-- **A slot gives a value just when** all of its pieces came, all of the modes that it depends on are known and match, and it isn't itself an unlisted mode. A mode is known only if its own bits came, for that period of that cycle, and hold a listed value. Otherwise the slot is unavailable, unless known modes rule out all of it.
+These are claims about the four calls that C makes, down to the bits of the caller's frames. They're in [decom.stet](decom.stet) and [layouts.stet](src/layouts.stet), and those that take several calls are in [proved.stet](proved.stet).
+
+**Layouts**
+- No accepted layout gives a bit two meanings in any frame and any combination of modes, counting its counters and markers.
+- A malformed layout is refused, and any other is only ever refused as an overlap. That the overlap is real is only tested.
+
+**Decoding**
+- Each frame of a batch is either rejected, with its own defect, or belongs to just one cycle. A cycle's frames have the same cycle number, and put its start within half a frame of the earliest.
+- A cycle's readings come only from the batch's frames of that cycle. Copies of a frame count once, and aren't used if they differ.
+- Each period of each slot gives one reading, with its own channel and time, just when all of its pieces came, all of the modes that it depends on are known and match, and it isn't itself an unlisted mode. Otherwise it gives one gap, unless known modes rule out all of it.
+- A mode is known only if its own bits came, for that period of that cycle, and hold a listed value.
+- An outage is listed just where more than half a frame passes between two of a batch's cycles.
+- `is_same_cycle` is true of two usable frames just when they'd decode as one cycle in a batch of their own. It never parts two frames that `decode` puts together in any batch.
+
+**With time stamps that are less than a quarter of a frame off,** and cycles that really began a frame or more apart:
+- `decode` and `is_same_cycle` never split a real cycle, and never mix two, even if their counters match.
+- Jitter is never an outage, and a frame's time or more between two cycles always is.
+
+Nothing checks the stamps. With rougher ones a cycle may be split, and `is_same_cycle` may pair frames that a larger batch puts in different cycles.
+
+**Rehearsals**
+- However `encode`'s frames are lost, repeated or reordered, none is rejected, and each reading that they decode to has the script's value for its channel and time.
+- If they all come, every cycle decodes at its own time, every value that was sent whole has a reading, and the only gaps are where a mode changed between a value's pieces.
+- A script is refused if a reading doesn't fit its channel or contradicts another, or if the cycles run past the end of time. Otherwise it's accepted, as long as each channel with a slot has a value when the rehearsal starts.
+
+**No call panics,** whatever its layout, frames or script. The proofs assume that memory doesn't run out, and that Stet's standard library works as it says.
 
 ## What's only tested
-The proofs take the reading of counters and bits as given. So these are tested, mostly against a separate bit-by-bit model on random layouts:
-- The numbers and times themselves, and the reasons for gaps, outages and rejections.
-- That every usable frame is used, and that each value and gap is in the result once.
-- That sound layouts are accepted, and malformed ones are refused.
-- All of the encoder, including that its frames decode to their script.
+Most of these are compared with a separate bit-by-bit model, on random layouts with markers, counters of up to 64 bits and any speed. Its radio link loses, repeats, damages and reorders frames, and stamps them roughly.
+- That a layout is refused as an overlap only if it has one.
+- The reason that's given for a gap, or for refusing a layout or a script, and the part that a refusal names.
+- That a script may leave out a channel until it has to be sent.
+- That the encoder leaves unused bits at 0.
+- That a stream which is cut where `is_same_cycle` says decodes to the same cycles as it does whole.
+- Passing data to and from C, sharing a layout between threads, and speed. test/hosts.sh builds and runs the C programs.
 
-Indexes and arithmetic that rely on a layout having been checked are checked again at run time. test/hosts.sh builds and runs the C programs.
+## What's checked at run time
+The range of each time and each `kind` is checked as it comes in from C. Pointers and sizes are taken on trust.
