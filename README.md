@@ -65,7 +65,7 @@ Nothing checks the stamps. With rougher ones a cycle may be split, and `is_same_
 - If they all come, every cycle decodes at its own time, every value that was sent whole has a reading, and the only gaps are where a mode changed between a value's pieces.
 - A script is refused if a reading doesn't fit its channel or contradicts another, or if the cycles run past the end of time. Otherwise it's accepted, as long as each channel with a slot has a value when the rehearsal starts.
 
-**No call panics,** whatever its layout, frames or script. The proofs assume that memory doesn't run out, and that Stet's standard library works as it says.
+**No call panics,** whatever its layout, frames or script, once they've passed the run-time checks below. The proofs assume that memory doesn't run out, and that Stet's standard library works as it says.
 
 ## What's only tested
 Most of these are compared with a separate bit-by-bit model, on random layouts with markers, counters of up to 64 bits and any speed. Its radio link loses, repeats, damages and reorders frames, and stamps them roughly.
@@ -77,4 +77,4 @@ Most of these are compared with a separate bit-by-bit model, on random layouts w
 - Passing data to and from C, sharing a layout between threads, and speed. test/hosts.sh builds and runs the C programs.
 
 ## What's checked at run time
-The range of each time and each `kind` is checked as it comes in from C. Pointers and sizes are taken on trust.
+The range of each time and each `kind` is checked as it comes in from C, and a bad one aborts the process outside `decom_TRY`. Pointers and sizes are taken on trust.
