@@ -86,11 +86,43 @@ static void test_short_frame(const decom_Layout *layout) {
   decom_drop_Decoded(&decoded);
 }
 
-static void test_impossible_time(const decom_Layout *layout) {
-  decom_Frame garbled = frame(0);
-  garbled.time = INT64_MAX;
-  decom_FrameSlice batch = {&garbled, 1};
-  assert(decom_TRY(NULL, decom_decode(layout, batch)) != decom_RETURNED);
+// Markers for "no time", a date in nanoseconds, and the first numbers that are out of range.
+static const int64_t impossible_times[] = {
+  INT64_MIN, INT64_MAX, 1799491200000000000, -(INT64_C(1) << 59) - 1, (INT64_C(1) << 59) + 1,
+};
+
+static void test_frame_at_impossible_time(const decom_Layout *layout, int64_t time) {
+  decom_Frame batch[] = {frame(0), frame(1), frame(2), frame(3)};
+  batch[1].time = time;
+  decom_Decoded decoded = decom_decode(layout, (decom_FrameSlice){batch, COUNT(batch)});
+  assert(decoded.rejections.size == 1 && decoded.rejections.data[0].frame == 1);
+  assert(decoded.rejections.data[0].defect == decom_Defect_bad_time);
+  assert(decoded.cycles.size == 1 && first_reading(&decoded.cycles.data[0], FUEL)->value == 0x1234);
+  decom_drop_Decoded(&decoded);
+
+  decom_BoolOrDefect same = decom_is_same_cycle(layout, &batch[0], &batch[1]);
+  assert(same.kind == decom_BoolOrDefect_failed && same.failed == decom_Defect_bad_time);
+}
+
+static void test_rehearsal_at_impossible_time(const decom_Layout *layout, int64_t time) {
+  decom_FrameListOrBadRehearsal built =
+    decom_encode(layout, &(decom_Span){.start = time}, (decom_ReadingSlice){NULL, 0});
+  assert(built.kind == decom_FrameListOrBadRehearsal_failed);
+  assert(built.failed.kind == decom_BadRehearsal_too_late);
+
+  decom_Reading script[] = {{.time = 0, .channel = FUEL}, {.time = time, .channel = FUEL}};
+  built = decom_encode(layout, &(decom_Span){0}, (decom_ReadingSlice){script, COUNT(script)});
+  assert(built.kind == decom_FrameListOrBadRehearsal_failed);
+}
+
+static void test_impossible_duration(int64_t duration) {
+  decom_Framing endless = framing;
+  endless.cycle_duration = duration;
+  decom_LayoutOrBadLayout layout =
+    decom_Layout_new(&endless, (decom_ChannelSlice){channels, COUNT(channels)},
+                     (decom_SlotSlice){slots, COUNT(slots)});
+  assert(layout.kind == decom_LayoutOrBadLayout_failed);
+  assert(layout.failed.kind == decom_BadLayout_bad_framing);
 }
 
 static void test_bad_script(const decom_Layout *layout) {
@@ -123,7 +155,12 @@ int main(void) {
   test_threads_share_a_layout(&layout.ok);
   test_counters_that_repeat(&layout.ok);
   test_short_frame(&layout.ok);
-  test_impossible_time(&layout.ok);
+  for (size_t i = 0; i < COUNT(impossible_times); i++) {
+    test_frame_at_impossible_time(&layout.ok, impossible_times[i]);
+    test_rehearsal_at_impossible_time(&layout.ok, impossible_times[i]);
+  }
+  test_impossible_duration(INT64_MIN);
+  test_impossible_duration(INT64_MAX);
   test_bad_script(&layout.ok);
   test_ambiguous_layout();
   decom_drop_Layout(&layout.ok);
