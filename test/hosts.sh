@@ -4,6 +4,15 @@ set -eu
 
 stet build --lib c decom.stet -o dist/c
 
+# An argument that's tested on its way in aborts the caller if it's bad, before any claim applies.
+# So exports take plain numbers, and refuse the bad ones. Only a channel's `kind` has to be tested.
+tested=$(grep -o '"name":"[^"]*"[^{}]*"is_tested":true' dist/c/decom.json | cut -d'"' -f4 |
+  paste -sd' ')
+if [ "$tested" != channels ]; then
+  echo "Only channels should be able to abort a call, but these can: $tested" >&2
+  exit 1
+fi
+
 compile() {
   cc -O2 -Wall -Wextra -Werror -iquote dist/c "hosts/c/$1.c" dist/c/libdecom.a -pthread \
     -o "dist/$1"
