@@ -12,12 +12,13 @@
 4. A layout that gives one bit two meanings at once is refused.
 5. A value that arrived whole, in a known mode, is reported once, with its own channel and time.
 6. Rehearsal frames decode to the readings that they were built from.
+7. A bad frame, script or time never stops the ground program.
 
 ## Other rules
 - Bit 0 is the highest bit of a frame's first byte. A little-endian value is written as one piece for each byte.
 - A cycle starts at the earliest time that any of its frames implies. A reading's or a gap's time is that start plus the nominal time of the slot's first bit, rounded down to a microsecond.
 - A frame that comes twice counts once. If the copies differ, neither is used.
-- A frame of the wrong size, or with a wrong marker or an impossible counter, is rejected, and the rest of its batch is decoded.
+- A frame of the wrong size, or with a wrong marker or an impossible counter or time, is rejected, and the rest of its batch is decoded.
 - A cycle with no usable frames has no gaps of its own. More than half a frame between two of a batch's cycles is an outage.
 - A mode value that the layout doesn't list is a gap, which carries the number, and makes the mode unknown.
 - Under an unknown mode, each slot that might have been sent gets a gap, even if two are for the same channel and time.

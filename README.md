@@ -35,7 +35,7 @@ Slots may share bits if they're never in the same frame, or need different value
 - **Drop damaged frames first.** The library has no checksum, and believes a possible counter.
 - **Cut a stream into batches between cycles,** using `decom_is_same_cycle`. Nothing is remembered between calls, so a cycle that's cut in two gets gaps, and an outage is only listed if the batch has frames on both sides of it.
 - **A result takes about 32 bytes for each reading or gap,** and even one stray frame brings a whole cycle of them, so size your batches to suit.
-- Running out of memory, an invalid `kind` or a time over 18,000 years from 1970 aborts the process, unless the call is inside `decom_TRY`.
+- Running out of memory, or a channel's `kind` that isn't one of the three, aborts the process, unless the call is inside `decom_TRY`.
 
 With 17,277 slots, [load.c](hosts/c/load.c) decodes 100 MiB of frames in 2 to 5 seconds on one core, depending on the machine, and encodes them in about the same.
 
@@ -63,9 +63,9 @@ Nothing checks the stamps. With rougher ones a cycle may be split, and `is_same_
 **Rehearsals**
 - However `encode`'s frames are lost, repeated or reordered, none is rejected, and each reading that they decode to has the script's value for its channel and time.
 - If they all come, every cycle decodes at its own time, every value that was sent whole has a reading, and the only gaps are where a mode changed between a value's pieces.
-- A script is refused if a reading doesn't fit its channel or contradicts another, or if the cycles run past the end of time. Otherwise it's accepted, as long as each channel with a slot has a value when the rehearsal starts.
+- A script is refused if a reading doesn't fit its channel or contradicts another, or if a reading or a cycle is over 18,000 years from 1970. Otherwise it's accepted, as long as each channel with a slot has a value when the rehearsal starts.
 
-**No call panics,** whatever its layout, frames or script, once they've passed the run-time checks below. The proofs assume that memory doesn't run out, and that Stet's standard library works as it says.
+**No call panics,** whatever its layout, frames, script or times, apart from the run-time check below. The proofs assume that memory doesn't run out, and that Stet's standard library works as it says.
 
 ## What's only tested
 Most of these are compared with a separate bit-by-bit model, on random layouts with markers, counters of up to 64 bits and any speed. Its radio link loses, repeats, damages and reorders frames, and stamps them roughly.
@@ -77,4 +77,4 @@ Most of these are compared with a separate bit-by-bit model, on random layouts w
 - Passing data to and from C, sharing a layout between threads, and speed. test/hosts.sh builds and runs the C programs.
 
 ## What's checked at run time
-The range of each time and each `kind` is checked as it comes in from C, and a bad one aborts the process outside `decom_TRY`. Pointers and sizes are taken on trust.
+Each channel's `kind` is checked as it comes in from C, and a bad one aborts the process outside `decom_TRY`. test/hosts.sh sees that no other argument has such a check. Pointers and sizes are taken on trust.

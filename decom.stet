@@ -46,8 +46,7 @@ export fn encode(layout: Layout, span: Span, readings: [Reading]) -> List<Frame>
   claim never panics
 
   spec rehearsal = Rehearsal { layout, span, script: readings }
-  spec is_possible =
-    is_sendable(layout.channels, readings) and is_in_time(rehearsal.scene(span.cycle_count).start)
+  spec is_possible = is_sendable(layout.channels, readings) and rehearsal.is_in_time()
   claim if succeeds { is_possible and rehearsal.consists_of(result) }
   claim if is_possible and rehearsal.scene(0).sets_every_slot() { succeeds }
 

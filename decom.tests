@@ -72,7 +72,8 @@ fn compare_rehearsal(satellite: Satellite, edit rng: Rng) {
   rng.shuffle(edit script)
 
   layout = layout_of(satellite)
-  span = Span { start: satellite.start, first_cycle: satellite.first_cycle, cycle_count }
+  start = satellite.start.micros()
+  span = Span { start, first_cycle: satellite.first_cycle, cycle_count }
   frames = encode(layout, span, script)
   expect frames == satellite.transmit(measured, frame_count)
 
@@ -110,14 +111,22 @@ test "a stream that's cut where `is_same_cycle` says decodes as it does whole" (
   expect batches.flat_map(batch => decode(layout, batch).cycles) == cycles
 }
 
-test "each frame of noise is rejected or put in a cycle" (seed: u32, times: List<Moment>) {
+// Most numbers aren't possible times, so those that are get a case of their own.
+type Time = possible(Moment) | arbitrary(Int)
+
+test "each frame of noise is rejected or put in a cycle" (seed: u32, times: List<Time>) {
   var rng = random.new(seed)
   satellite = grow_satellite(edit rng, 20)
   layout = layout_of(satellite)
 
   // Noise seldom has the right markers and a possible counter, so half of it is in the payload.
   blanks = satellite.transmit([], 12)
-  noise = times.map(time => {
+  noise = times.map(drawn => {
+    time = match drawn {
+      :possible(moment) => moment.micros()
+      :arbitrary(number) => number
+    }
+
     var bytes = rng.bytes(layout.framing.frame_size + (if rng.chance(0.9) { 0 } else { 1 }))
     if rng.chance(0.5) { return Frame { time, bytes } }
 
@@ -130,7 +139,7 @@ test "each frame of noise is rejected or put in a cycle" (seed: u32, times: List
   for index, frame in noise {
     is_rejected = decoded.rejections.any(rejection => rejection.frame == index)
     expect is_rejected or decoded.cycles.any(cycle => {
-      cycle.start <= frame.time < cycle.start + layout.framing.cycle_duration
+      cycle.start.micros() <= frame.time < cycle.start.micros() + layout.framing.cycle_duration
     })
   }
 }

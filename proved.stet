@@ -69,11 +69,11 @@ spec fn is_well_stamped(framing: Framing, frames: [Frame], began: [Int]) -> Bool
 }
 
 spec fn is_close(framing: Framing, a: Int, b: Int) -> Bool {
-  4 * max(a - b, b - a) * framing.frames_per_cycle < framing.cycle_duration.micros()
+  4 * max(a - b, b - a) * framing.frames_per_cycle < framing.cycle_duration
 }
 
 spec fn is_a_frame_or_more(framing: Framing, micros: Int) -> Bool {
-  micros * framing.frames_per_cycle >= framing.cycle_duration.micros()
+  micros * framing.frames_per_cycle >= framing.cycle_duration
 }
 
 // With good time stamps, no real cycle is split and no two are mixed, even if their counters match.
@@ -113,7 +113,7 @@ pub proof fn outages_are_the_real_ones(
   require is_well_stamped(layout.framing, frames, began), i < frames.size, j < frames.size
 
   spec framing = layout.framing
-  spec silence = began[j] - began[i] - framing.cycle_duration.micros()
+  spec silence = began[j] - began[i] - framing.cycle_duration
   claim if decode(layout, frames) returns decoded
       and 1 <= index < decoded.cycles.size
       and is_from(framing, frames[i], decoded.cycles[index - 1])
@@ -132,7 +132,7 @@ pub proof fn outages_are_the_real_ones(
 
 // The reading has the value of its channel's latest reading in the script, as of its own time.
 spec fn is_scripted(script: [Reading], reading: Reading) -> Bool {
-  scripted_value(script, reading.channel, reading.time.micros()) == reading.value
+  scripted_value(script, reading.channel, reading.time) == reading.value
 }
 
 // However a rehearsal's frames are lost, repeated or reordered, none is rejected, and controllers
@@ -183,7 +183,8 @@ pub proof fn rehearsal_shows_all_that_it_sent(
 spec fn is_complete(scene: Scene, cycle: Cycle) -> Bool {
   (every turn in scene.layout.turns {
     not is_wholly_sent(scene, turn) or any reading in cycle.readings {
-      reading.time == cycle.start + turn.delay and reading.channel == channel_of(scene.layout, turn)
+      reading.time == (cycle.start + turn.delay).micros()
+        and reading.channel == channel_of(scene.layout, turn)
     }
   })
     and every gap in cycle.gaps {

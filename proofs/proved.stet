@@ -83,7 +83,7 @@ proof fn silence_is_judged_rightly(
   require framing.frames_per_cycle > 0, is_well_stamped(framing, frames, began)
   require are_cycles_of(framing, frames, cycles), i < frames.size, j < frames.size
 
-  spec length = framing.cycle_duration.micros()
+  spec length = framing.cycle_duration
   spec silence = began[j] - began[i] - length
   claim if 1 <= index < cycles.size
       and is_from(framing, frames[i], cycles[index - 1])

@@ -6,7 +6,7 @@ part of proved
 spec fn is_built(rehearsal: Rehearsal, frames: [Frame]) -> Bool {
   rehearsal.consists_of(frames)
     and is_sendable(rehearsal.layout.channels, rehearsal.script)
-    and is_in_time(rehearsal.scene(rehearsal.span.cycle_count).start)
+    and rehearsal.is_in_time()
 }
 
 spec fn scene_of(rehearsal: Rehearsal, cycle: Cycle) -> Scene {
@@ -30,7 +30,7 @@ spec fn is_placed(rehearsal: Rehearsal, count: Int, place: Int, frame: Frame) ->
 proof fn framed_is_usable(framing: Framing, frame: Frame, start: Int, number: u64, place: Int) {
   require framing.is_well_formed(), framing.is_framed(frame, start, number, place)
   require 0 <= place < framing.frames_per_cycle
-  require is_in_time(start), is_in_time(start + framing.cycle_duration.micros())
+  require is_in_time(start), is_in_time(start + framing.cycle_duration)
 
   spec origin = origin_of(framing, frame)
   claim origin.cycle_start == start and origin.place == place and defect_of(framing, frame) is none
@@ -109,7 +109,7 @@ proof fn gathered_is_the_scenes(
 
 proof fn turn_is_timed(scene: Scene, turn: Turn, start: Moment) {
   require is_turn(scene.layout.framing, scene.layout.slots, turn), start.micros() == scene.start
-  require is_in_time(scene.start + scene.layout.framing.cycle_duration.micros())
+  require is_in_time(scene.start + scene.layout.framing.cycle_duration)
 
   spec slot = scene.layout.slots[turn.slot]
   claim scene.sample(turn.first_frame, slot)

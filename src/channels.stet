@@ -34,8 +34,8 @@ pub data Slot {
   conditions: List<Condition> = [],
 }
 
-// A channel's value, and the time when the first of its bits was sent.
-pub data Reading { time: Moment, channel: u32, value: Int }
+// A channel's value, and the time when the first of its bits was sent, in microseconds since 1970.
+pub data Reading { time: Int, channel: u32, value: Int }
 
 pub fn Channel.is_valid(self) -> Bool {
   match @kind {

@@ -103,15 +103,14 @@ fn CycleFrames.add(edit self, frame: LocatedFrame) {
 
 // Returns each cycle that has any of the frames, earliest first.
 pub fn gather_cycles(framing: Framing, take frames: List<LocatedFrame>) -> List<CycleFrames> {
-  require framing.frames_per_cycle > 0
-  proved require framing.cycle_duration >= 0s
+  proved require framing.is_well_formed()
   proved require every frame in frames { frame.position.frame < framing.frames_per_cycle }
 
   claim never panics
 
   // Frames whose cycles began more than half a frame apart are never put together.
   claim every cycle in result {
-    2 * cycle.tolerance.micros() * framing.frames_per_cycle <= framing.cycle_duration.abs().micros()
+    2 * cycle.tolerance.micros() * framing.frames_per_cycle <= framing.cycle_duration
       and cycle.tolerance == framing.tolerance()
   }
 

@@ -19,7 +19,7 @@ table symbol(arrival: Arrival) -> Text {
 
 fn late_frame(count: Int, delay: Duration) -> Frame {
   frame = nth_frame(count)
-  Frame { ..frame, time: frame.time + delay }
+  Frame { ..frame, time: frame.time + delay.micros() }
 }
 
 expect draw([]) == ""

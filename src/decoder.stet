@@ -87,7 +87,7 @@ fn decode_cycle(layout: Layout, cycle: CycleFrames) -> Cycle {
     any turn in layout.turns {
       layout.slots.get(turn.slot) is some(source)
         and reading.channel == source.channel
-        and reading.time == result.start + turn.delay
+        and reading.time == (result.start + turn.delay).micros()
         and reading.value == shown_value(layout, cycle, source, turn.first_frame)
     }
   }
@@ -107,7 +107,7 @@ fn decode_cycle(layout: Layout, cycle: CycleFrames) -> Cycle {
     prove value_of(layout, cycle, turn) == shown_value(layout, cycle, slot, turn.first_frame)
     prove is_lost(layout, cycle, turn) == (outcome is :unavailable(_))
     match outcome {
-      :value(value) => readings.push(Reading { time, channel: slot.channel, value })
+      :value(value) => readings.push(Reading { time: time.micros(), channel: slot.channel, value })
       :unavailable(reason) => gaps.push(Gap { time, channel: slot.channel, reason })
       :not_sent => {}
     }
@@ -121,7 +121,7 @@ fn find_outages(framing: Framing, cycles: [Cycle]) -> List<Outage> {
 
   var outages = List<Outage>()
   for index in 1..cycles.size {
-    start = cycles[index - 1].start + framing.cycle_duration
+    start = cycles[index - 1].start + framing.cycle_duration * 1us
     end = cycles[index].start
     prove if framing.is_well_formed() {
       (end - start > framing.tolerance()) == is_late(framing, cycles, index)

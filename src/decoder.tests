@@ -20,19 +20,19 @@ test "a whole cycle gives each reading at the time of its first bit" {
   cycle = decode_small(burn(1)).cycles[0]
   expect cycle.start == at(192) and cycle.number == 1 and cycle.gaps.is_empty()
   expect cycle.readings.map(reading => (reading.time, reading.channel, reading.value)) == [
-    (at(200), current, 10),
-    (at(208), mode, 2),
-    (at(216), current, 11),
-    (at(224), thrust, 0x0102),
-    (at(248), current, 12),
-    (at(256), temperature, -5),
-    (at(264), current, 13),
-    (at(296), current, 14),
-    (at(304), fuel, 0x1234),
-    (at(312), current, 15),
-    (at(320), thrust, 0x0304),
-    (at(344), current, 16),
-    (at(360), current, 17),
+    (200_000, current, 10),
+    (208_000, mode, 2),
+    (216_000, current, 11),
+    (224_000, thrust, 0x0102),
+    (248_000, current, 12),
+    (256_000, temperature, -5),
+    (264_000, current, 13),
+    (296_000, current, 14),
+    (304_000, fuel, 0x1234),
+    (312_000, current, 15),
+    (320_000, thrust, 0x0304),
+    (344_000, current, 16),
+    (360_000, current, 17),
   ]
 }
 
@@ -69,11 +69,11 @@ test "a caller can tell where to cut a stream" {
   layout = Layout.new(small_framing, small_channels, small_slots)
   expect is_same_cycle(layout, nth_frame(3), nth_frame(0))
   expect not is_same_cycle(layout, nth_frame(3), nth_frame(each(4, 67)))
-  expect is_same_cycle(layout, nth_frame(3), Frame { time: at(0), bytes: [] }) fails :wrong_size
+  expect is_same_cycle(layout, nth_frame(3), Frame { time: 0, bytes: [] }) fails :wrong_size
 }
 
 fn delayed(frames: [Frame], delay: Duration) -> List<Frame> {
-  frames.map(frame => Frame { ..frame, time: frame.time + delay })
+  frames.map(frame => Frame { ..frame, time: frame.time + delay.micros() })
 }
 
 test "a caller and the decoder draw the line between cycles at the same half frame" {

@@ -15,7 +15,8 @@ import ./timeline { BadRehearsal, Timeline }
 
 // Which cycles to build.
 pub data Span {
-  start: Moment,
+  // In microseconds since 1970.
+  start: Int,
   // The first cycle's number. The cycle counter keeps its low bits, as the satellite's does.
   first_cycle: u64 = 0,
   cycle_count: u32,
@@ -25,13 +26,13 @@ pub fn encode(layout: Layout, span: Span, readings: [Reading]) -> List<Frame> fa
   claim never panics
 
   spec rehearsal = Rehearsal { layout, span, script: readings }
-  spec is_possible =
-    is_sendable(layout.channels, readings) and is_in_time(rehearsal.scene(span.cycle_count).start)
+  spec is_possible = is_sendable(layout.channels, readings) and rehearsal.is_in_time()
   claim if succeeds { is_possible and rehearsal.consists_of(result) }
   claim if is_possible and rehearsal.scene(0).sets_every_slot() { succeeds }
 
   framing = layout.framing
-  if not framing.can_time(span.start.micros(), span.cycle_count) { fail :too_late }
+  first_start = Moment.checked_from_micros(span.start) else fail :too_late
+  if not framing.can_time(span.start, span.cycle_count) { fail :too_late }
 
   timeline = Timeline.new(layout.channels, readings)
   var frames = List<Frame>()
@@ -39,7 +40,7 @@ pub fn encode(layout: Layout, span: Span, readings: [Reading]) -> List<Frame> fa
     invariant frames.size == count * framing.frames_per_cycle
     invariant every index, frame in frames { rehearsal.has_at(index, frame) }
 
-    start = span.start + framing.cycle_duration * count
+    start = first_start + framing.cycle_duration * count * 1us
     cycle = encode_cycle(layout, timeline, start, span.first_cycle +% u64(count))
     prove every place, frame in cycle { rehearsal.has(count, place, frame) }
     frames.append(cycle)

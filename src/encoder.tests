@@ -1,11 +1,11 @@
 import ./decoder { decode }
-import ./fixtures { at, burning, current, fuel, mode, power, relaying, temperature, thrust }
+import ./fixtures { burning, current, fuel, mode, power, relaying, temperature, thrust }
 import ./fixtures { nth_frame, small_channels, small_framing, small_slots }
 import ./timeline { Unscripted }
 
 fn small_layout() -> Layout { Layout.new(small_framing, small_channels, small_slots) }
 
-fn set(ms: Int, channel: u32, value: Int) -> Reading { Reading { time: at(ms), channel, value } }
+fn set(ms: Int, channel: u32, value: Int) -> Reading { Reading { time: ms * 1000, channel, value } }
 
 // A reading that's added to these has the index 5.
 const burn: List<Reading> = [
@@ -17,7 +17,7 @@ const burn: List<Reading> = [
 ]
 
 fn rehearse(changes: List<Reading>, cycle_count: u32 = 1) -> List<Frame> {
-  encode(small_layout(), Span { start: at(0), cycle_count }, burn + changes)
+  encode(small_layout(), Span { start: 0, cycle_count }, burn + changes)
 }
 
 test "each slot has the latest reading as of its first bit" {
@@ -37,7 +37,7 @@ test "a new mode takes effect when its own slot reports it" {
 test "the cycle counter wraps around" {
   expect rehearse([], 17)[64] == nth_frame(64, [10, 2, 10, 0x01])
 
-  span = Span { start: at(0), first_cycle: u64.max_value(), cycle_count: 2 }
+  span = Span { start: 0, first_cycle: u64.max_value(), cycle_count: 2 }
   frames = encode(small_layout(), span, burn)
   expect frames[0].bytes[0] == 0xf0 and frames[4].bytes[0] == 0x00
 }
@@ -45,7 +45,7 @@ test "the cycle counter wraps around" {
 test "a decoded cycle encodes to the same frames" {
   frames = rehearse([set(250, current, 11), set(300, thrust, 7)], 2)
   cycle = decode(small_layout(), frames).cycles[1]
-  span = Span { start: cycle.start, first_cycle: cycle.number, cycle_count: 1 }
+  span = Span { start: cycle.start.micros(), first_cycle: cycle.number, cycle_count: 1 }
   expect encode(small_layout(), span, cycle.readings) == frames[4..]
 }
 
@@ -68,10 +68,17 @@ test "a value that the script doesn't give is never made up" {
     ..,
   })
 
-  expect encode(small_layout(), Span { start: at(0), cycle_count: 0 }, []).is_empty()
+  expect encode(small_layout(), Span { start: 0, cycle_count: 0 }, []).is_empty()
 }
 
-test "a rehearsal can't run off the end of time" {
-  span = Span { start: at(576_460_752_303_423), cycle_count: 1 }
-  expect encode(small_layout(), span, burn) fails :too_late
+test "a rehearsal can't run off either end of time" {
+  start = each(576_460_752_303_423_000, Int.max_value(), -(1 << 59) - 1, Int.min_value())
+  expect encode(small_layout(), Span { start, cycle_count: 1 }, burn) fails :too_late
+}
+
+test "a reading's time is refused just when it's outside a Moment's range" {
+  sign = each(-1, 1)
+  reading = Reading { time: sign * (1 << 59), channel: current, value: 1 }
+  expect rehearse([reading]) == rehearse([])
+  expect rehearse([Reading { ..reading, time: reading.time + sign }]) fails :bad_time(5)
 }

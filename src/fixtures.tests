@@ -23,7 +23,7 @@ pub const burning = 2
 pub const small_framing = Framing {
   frame_size: 6,
   frames_per_cycle: 4,
-  cycle_duration: 192ms,
+  cycle_duration: 192_000,
   frame_counter: Field { offset: 4, width: 4 },
   cycle_counter: Field { offset: 0, width: 4 },
   markers: [Marker { field: Field { offset: 40, width: 8 }, value: 0xeb }],
@@ -64,5 +64,5 @@ pub fn at(ms: Int) -> Moment { Moment.from_ms(ms) }
 // Returns the frame that's sent after `count` others, with `payload` as its bytes 1 to 4.
 pub fn nth_frame(count: Int, payload: [u8; 4] = [0; 4]) -> Frame {
   counters = u8(count / 4 % 16 * 16 + count % 4)
-  Frame { time: at(count * 48), bytes: concat([[counters], payload, [0xeb]]) }
+  Frame { time: count * 48_000, bytes: concat([[counters], payload, [0xeb]]) }
 }

@@ -5,8 +5,9 @@ import ./origins {
   bit_delay, defect_of, frame_delay, is_at_most_half_frame, is_in_time, is_position_of,
 }
 
-// A frame as the radio link delivers it. `time` is when its first bit began.
-pub data Frame { time: Moment, bytes: List<u8> }
+// A frame as the radio link delivers it. `time` is when its first bit began, in microseconds since
+// 1970.
+pub data Frame { time: Int, bytes: List<u8> }
 
 // Bits that are the same in every frame, such as a sync word or a spacecraft's id.
 pub data Marker { field: Field, value: u64 }
@@ -15,7 +16,8 @@ pub data Framing {
   // In bytes.
   frame_size: u32,
   frames_per_cycle: u32,
-  cycle_duration: Duration,
+  // In microseconds.
+  cycle_duration: Int,
   // Counts up from `first_count` in each cycle.
   frame_counter: Field,
   first_count: u32 = 0,
@@ -34,6 +36,8 @@ pub type BadFraming =
   | bad_cycle_counter
   // The marker at this index isn't 1 to 64 bits inside the frame, or is too narrow for its value.
   | bad_marker(Size)
+  // No cycle that long could begin and end within 18,000 years of 1970.
+  | too_slow
 
 // Why a frame can't be used.
 pub type Defect =
@@ -54,7 +58,7 @@ pub data Position {
 }
 
 pub spec fn Framing.is_well_formed(self) -> Bool {
-  1 <= @frames_per_cycle <= @cycle_duration.micros()
+  1 <= @frames_per_cycle <= @cycle_duration <= 1 << 60
     and @frame_counter.fits_in(@frame_size)
     and @first_count + @frames_per_cycle <= 1 << @frame_counter.width
     and (if @cycle_counter is some(field) { field.fits_in(@frame_size) })
@@ -67,7 +71,8 @@ pub fn Framing.problem(self) -> BadFraming? {
   claim (result is none) == @is_well_formed()
 
   if @frames_per_cycle == 0 { return :no_frames }
-  if @cycle_duration.micros() < @frames_per_cycle { return :too_fast }
+  if @cycle_duration < @frames_per_cycle { return :too_fast }
+  if Duration.checked_from_micros(@cycle_duration) is none { return :too_slow }
 
   last_count = u64(@first_count) + @frames_per_cycle - 1
   if not @can_hold(@frame_counter, last_count) { return :bad_frame_counter }
@@ -81,6 +86,7 @@ fn Framing.can_hold(self, field: Field, value: u64) -> Bool {
 
 // Returns how long after its cycle's start a bit of a frame begins, rounded down.
 pub fn Framing.time_until(self, frame: Int, bit: Int = 0) -> Duration {
+  proved require @is_well_formed()
   proved require 0 <= frame < @frames_per_cycle and 0 <= bit < @frame_size * 8
 
   claim never panics
@@ -89,13 +95,13 @@ pub fn Framing.time_until(self, frame: Int, bit: Int = 0) -> Duration {
 
   frame_bits = i128(@frame_size) * 8
   bits_before = frame * frame_bits + bit
-  Int(bits_before * @cycle_duration.micros() / (frame_bits * @frames_per_cycle)) * 1us
+  Int(bits_before * @cycle_duration / (frame_bits * @frames_per_cycle)) * 1us
 }
 
 // Returns whether cycles that begin at `start`, in microseconds, stay inside a Moment's range.
 // Outside it, arithmetic on times would be silently clamped.
 pub fn Framing.can_time(self, start: Int, cycle_count: u32) -> Bool {
-  end = i128(start) + i128(cycle_count) * @cycle_duration.micros()
+  end = i128(start) + i128(cycle_count) * @cycle_duration
   is_moment(start) and Int.of(end) is some(micros) and is_moment(micros)
 }
 
@@ -116,11 +122,12 @@ pub fn Framing.locate(self, frame: Frame) -> Position fails Defect {
   if count < @first_count or count - @first_count >= @frames_per_cycle { fail :bad_counter }
 
   index = u32(count - @first_count)
+  time = Moment.checked_from_micros(frame.time) else fail :bad_time
   elapsed = @time_until(index)
-  if not @can_time(frame.time.micros() - elapsed.micros(), 1) { fail :bad_time }
+  if not @can_time(frame.time - elapsed.micros(), 1) { fail :bad_time }
 
   cycle_number = if @cycle_counter is some(field) { field.read(bytes) } else { 0 }
-  Position { cycle_start: frame.time - elapsed, cycle_number, frame: index }
+  Position { cycle_start: time - elapsed, cycle_number, frame: index }
 }
 
 // No two of the counters and markers share a bit.
@@ -137,7 +144,7 @@ pub spec fn Framing.is_clear_of_counters(self, field: Field) -> Bool {
 
 // The frame has the time, size, counters and markers for its place in a cycle.
 pub spec fn Framing.is_framed(self, frame: Frame, start: Int, number: u64, place: Int) -> Bool {
-  frame.time.micros() == start + frame_delay(self, place)
+  frame.time == start + frame_delay(self, place)
     and frame.bytes.size == @frame_size
     and @frame_counter.holds(frame.bytes, u64.wrap(@first_count + place))
     and @has_fixed_fields(frame.bytes, number)
@@ -152,7 +159,7 @@ pub spec fn Framing.has_fixed_fields(self, bytes: [u8], number: u64) -> Bool {
 // Returns a cycle's frames with their counters and markers, and 0 in every other bit.
 pub fn Framing.blank_cycle(self, start: Moment, number: u64) -> List<Frame> {
   proved require @is_well_formed() and @has_separate_fields()
-  proved require is_in_time(start.micros() + @cycle_duration.micros())
+  proved require is_in_time(start.micros() + @cycle_duration)
 
   claim never panics
   claim result.size == @frames_per_cycle
@@ -172,8 +179,8 @@ pub fn Framing.blank_cycle(self, start: Moment, number: u64) -> List<Frame> {
     invariant @has_fixed_fields(bytes, number)
 
     @frame_counter.write(edit bytes, u64(@first_count) + index)
-    prove 0 <= frame_delay(self, index) <= @cycle_duration.micros()
-    frames.push(Frame { time: start + @time_until(index), bytes })
+    prove 0 <= frame_delay(self, index) <= @cycle_duration
+    frames.push(Frame { time: (start + @time_until(index)).micros(), bytes })
   }
 
   frames
@@ -182,13 +189,13 @@ pub fn Framing.blank_cycle(self, start: Moment, number: u64) -> List<Frame> {
 // Returns how far apart two times may be and still count as the same, which is half a frame. A
 // counter that restarts in the middle of a cycle moves the cycle's start by a whole frame or more.
 pub fn Framing.tolerance(self) -> Duration {
-  claim if @cycle_duration >= 0s {
+  claim if @is_well_formed() {
     every time: Duration {
       (time <= result) == is_at_most_half_frame(self, time.micros())
     }
   }
 
-  @cycle_duration / (2 * Int(@frames_per_cycle))
+  @cycle_duration / (2 * Int(@frames_per_cycle)) * 1us
 }
 
 // Counters repeat after an outage, so the times have to agree too.
@@ -206,15 +213,15 @@ pub proof fn cycles_are_told_apart(
   b_start: Moment,
 ) {
   require framing.is_well_formed()
-  require (b_start - a_start).micros() * framing.frames_per_cycle >= framing.cycle_duration.micros()
+  require (b_start - a_start).micros() * framing.frames_per_cycle >= framing.cycle_duration
 
   claim if framing.try_locate(a) is some(first)
       and framing.try_locate(b) is some(second)
       and framing.is_under_quarter_frame(
-        a.time.micros() - a_start.micros() - framing.time_until(first.frame).micros()
+        a.time - a_start.micros() - framing.time_until(first.frame).micros()
       )
       and framing.is_under_quarter_frame(
-        b.time.micros() - b_start.micros() - framing.time_until(second.frame).micros()
+        b.time - b_start.micros() - framing.time_until(second.frame).micros()
       ) {
     not first.shares_cycle_with(second, framing.tolerance())
   }
@@ -227,5 +234,5 @@ fn Framing.try_locate(self, frame: Frame) -> Position? {
 }
 
 spec fn Framing.is_under_quarter_frame(self, micros: Int) -> Bool {
-  4 * max(micros, -micros) * @frames_per_cycle < @cycle_duration.micros()
+  4 * max(micros, -micros) * @frames_per_cycle < @cycle_duration
 }

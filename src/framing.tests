@@ -1,7 +1,7 @@
 const framing = Framing {
   frame_size: 2,
   frames_per_cycle: 3,
-  cycle_duration: 1s,
+  cycle_duration: 1_000_000,
   frame_counter: Field { offset: 12, width: 4 },
   first_count: 1,
   cycle_counter: Field { offset: 8, width: 4 },
@@ -11,19 +11,22 @@ const framing = Framing {
 const noon = Moment.epoch() + 12h
 
 test "a frame's time and counters give its position" {
-  expect framing.locate(Frame { time: noon + 666_666us, bytes: [0xeb, 0x73] })
+  expect framing.locate(Frame { time: noon.micros() + 666_666, bytes: [0xeb, 0x73] })
     == Position { cycle_start: noon, cycle_number: 7, frame: 2 }
 }
 
 test "a frame that doesn't match the framing has no position" {
-  expect framing.locate(Frame { time: noon, bytes: [] }) fails :wrong_size
-  expect framing.locate(Frame { time: noon, bytes: [0xeb, 0x71, 0] }) fails :wrong_size
-  expect framing.locate(Frame { time: noon, bytes: [0xea, 0x71] }) fails :wrong_marker
-  expect framing.locate(Frame { time: noon, bytes: [0xeb, each(0x70, 0x74)] }) fails :bad_counter
+  expect framing.locate(Frame { time: noon.micros(), bytes: [] }) fails :wrong_size
+  expect framing.locate(Frame { time: noon.micros(), bytes: [0xeb, 0x71, 0] }) fails :wrong_size
+  expect framing.locate(Frame { time: noon.micros(), bytes: [0xea, 0x71] }) fails :wrong_marker
+  expect framing.locate(Frame {
+    time: noon.micros(),
+    bytes: [0xeb, each(0x70, 0x74)],
+  }) fails :bad_counter
 }
 
 test "a cycle can't run off either end of time" {
-  time = Moment.epoch() + each(-1, 1) * (1 << 59) * 1us
+  time = each(-(1 << 59), 1 << 59, Int.min_value(), Int.max_value())
   expect framing.locate(Frame { time, bytes: [0xeb, 0x72] }) fails :bad_time
 }
 
@@ -41,7 +44,9 @@ test "a framing that can't work is refused" {
   outside = Field { offset: 13, width: 4 }
   expect framing.problem() is none
   expect Framing { ..framing, frames_per_cycle: 0 }.problem() == :no_frames
-  expect Framing { ..framing, cycle_duration: each(2us, -1s) }.problem() == :too_fast
+  expect Framing { ..framing, cycle_duration: each(2, -1_000_000) }.problem() == :too_fast
+  expect Framing { ..framing, cycle_duration: 1 << 60 }.problem() is none
+  expect Framing { ..framing, cycle_duration: (1 << 60) + 1 }.problem() == :too_slow
   expect Framing { ..framing, frames_per_cycle: 15 }.problem() is none
   expect Framing { ..framing, frames_per_cycle: 16 }.problem() == :bad_frame_counter
   expect Framing { ..framing, frame_counter: outside }.problem() == :bad_frame_counter
@@ -53,13 +58,19 @@ test "a framing that can't work is refused" {
 
 test "the last bit of the largest and slowest cycle has a time" {
   most = u32.max_value()
-  longest = (1 << 60) * 1us
-  huge = Framing { ..framing, frame_size: most, frames_per_cycle: most, cycle_duration: longest }
-  expect huge.time_until(most - 1, Int(most) * 8 - 1) == longest - 1us
+  longest = 1 << 60
+  huge = Framing {
+    frame_size: most,
+    frames_per_cycle: most,
+    cycle_duration: longest,
+    frame_counter: Field { offset: 0, width: 32 },
+  }
+
+  expect huge.time_until(most - 1, Int(most) * 8 - 1) == (longest - 1) * 1us
 }
 
 test "the fastest cycles are still told apart" {
-  fast = Framing { ..framing, cycle_duration: 3us }
+  fast = Framing { ..framing, cycle_duration: 3 }
   frames = fast.blank_cycle(noon, 0) + fast.blank_cycle(noon + 3us, 0)
   first = fast.locate(frames[0])
   for index, frame in frames {
@@ -71,7 +82,7 @@ test "every bit of a cycle counter is written, and tells cycles apart" {
   counter = Field { offset: 16, width: 64 }
   wide = Framing { ..framing, frame_size: 10, cycle_counter: counter }
   number = u64(1) << each(0..64)
-  frame = Frame { time: noon, bytes: concat([[0xeb, 0x01], number.be_bytes()]) }
+  frame = Frame { time: noon.micros(), bytes: concat([[0xeb, 0x01], number.be_bytes()]) }
   expect wide.blank_cycle(noon, number)[0] == frame
   expect wide.locate(frame).cycle_number == number
 
@@ -86,7 +97,7 @@ test "every marker is written, and every bit of each has to be right" {
   ]
 
   marked = Framing { ..framing, frame_size: 4, markers: framing.markers + more }
-  var frame = Frame { time: noon, bytes: [0xeb, 0x71, 0xa1, 0x23] }
+  var frame = Frame { time: noon.micros(), bytes: [0xeb, 0x71, 0xa1, 0x23] }
   expect marked.blank_cycle(noon, 7)[0] == frame
   expect marked.locate(frame) succeeds
 

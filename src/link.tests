@@ -14,7 +14,7 @@ pub type Reception { satellite: Satellite, sent_count: Int, echoes: List<Echo> }
 // Loses, repeats, damages and reorders frames, and stamps them less than a quarter of a frame off.
 pub fn Reception.new(satellite: Satellite, sent: [Frame], edit rng: Rng) -> Reception {
   per_cycle = Int(satellite.framing.frames_per_cycle)
-  worst_error = (satellite.framing.cycle_duration.micros() - 1) / (4 * per_cycle)
+  worst_error = (satellite.framing.cycle_duration - 1) / (4 * per_cycle)
   is_blacked_out = List.filled_by(sent.size / per_cycle, _ => rng.chance(0.2))
   loss = rng.float() * 0.6
 
@@ -24,7 +24,7 @@ pub fn Reception.new(satellite: Satellite, sent: [Frame], edit rng: Rng) -> Rece
     for repeat in 0..(if is_lost { 0 } else { 1 + rng.below(3) }) {
       errors = [-worst_error, rng.between(-worst_error, worst_error), worst_error]
       stamp_error = errors[rng.below(3)] * 1us
-      var frame = Frame { ..original, time: original.time + stamp_error }
+      var frame = Frame { ..original, time: original.time + stamp_error.micros() }
       if repeat > 0 and rng.chance(0.1) { satellite.garble_payload(edit frame, edit rng) }
       echoes.push(Echo { frame, count, stamp_error })
     }
@@ -78,7 +78,7 @@ pub fn Reception.report(self, measured: [Measurement]) -> Decoded {
     }
 
     if is_after_silence and report.cycles.last() is some(last) {
-      start = last.start + @satellite.framing.cycle_duration
+      start = last.start + @satellite.framing.cycle_duration * 1us
       report.outages.push(Outage { start, end: cycle.start })
     }
 
@@ -98,7 +98,7 @@ fn Reception.report_cycle(self, index: Int, measured: [Measurement]) -> Cycle? {
   spare_bits = if framing.cycle_counter is some(field) { 64 - Int(field.width) } else { 64 }
   full_number = @satellite.first_cycle +% u64(index)
   var cycle = Cycle {
-    start: @satellite.start + framing.cycle_duration * index + shift,
+    start: @satellite.start + framing.cycle_duration * index * 1us + shift,
     number: if spare_bits == 64 { 0 } else { (full_number <<% spare_bits) >> spare_bits },
     readings: [],
     gaps: [],
@@ -108,10 +108,11 @@ fn Reception.report_cycle(self, index: Int, measured: [Measurement]) -> Cycle? {
   due = measured.filter(measurement => measurement.first_frame / framing.frames_per_cycle == index)
   for measurement in due.sorted_by(each => each.reading.time) {
     var reading = measurement.reading
-    reading.time += shift
+    reading.time += shift.micros()
+    time = Moment.epoch() + reading.time * 1us
     match @satellite.fate(measurement, measured, deliveries) {
       :reading => cycle.readings.push(reading)
-      :gap(reason) => cycle.gaps.push(Gap { time: reading.time, channel: reading.channel, reason })
+      :gap(reason) => cycle.gaps.push(Gap { time, channel: reading.channel, reason })
       :silence => {}
     }
   }

@@ -57,7 +57,7 @@ pub fn Satellite.new(edit rng: Rng) -> Satellite {
     framing: Framing {
       frame_size: u32(widths.sum().ceil_div(8)),
       frames_per_cycle: u32(frame_count),
-      cycle_duration: rng.between(frame_count, frame_count * longest_frame) * 1us,
+      cycle_duration: rng.between(frame_count, frame_count * longest_frame),
       frame_counter: fields[0],
       first_count: u32([0, 1, rng.between(0, highest_count), highest_count][rng.below(4)]),
       cycle_counter: if rng.chance(0.7) { fields[1] } else { none },
@@ -80,9 +80,9 @@ fn pick_width(least: Int, edit rng: Rng) -> Int {
 fn Satellite.frame_bits(self) -> Int { Int(@framing.frame_size) * 8 }
 
 // Returns when the bit that's sent after `count` others begins, rounded down to a microsecond.
-fn Satellite.time_of_bit(self, count: Int) -> Moment {
+fn Satellite.time_of_bit(self, count: Int) -> Int {
   bits_per_cycle = @frame_bits() * @framing.frames_per_cycle
-  @start + Int(i128(count) * @framing.cycle_duration.micros() / bits_per_cycle) * 1us
+  @start.micros() + Int(i128(count) * @framing.cycle_duration / bits_per_cycle)
 }
 
 // Returns the counters and markers of the frame that's sent after `count` others.

@@ -11,7 +11,7 @@ pub spec fn origin_of(framing: Framing, frame: Frame) -> Origin {
   opaque
   place = number_in(framing.frame_counter, frame.bytes) - framing.first_count
   Origin {
-    cycle_start: frame.time.micros() - frame_delay(framing, place),
+    cycle_start: frame.time - frame_delay(framing, place),
     cycle_number: if framing.cycle_counter is some(field) {
       number_in(field, frame.bytes)
     } else {
@@ -32,7 +32,7 @@ pub spec fn defect_of(framing: Framing, frame: Frame) -> Defect? {
   origin = origin_of(framing, frame)
   if not 0 <= origin.place < framing.frames_per_cycle { return :bad_counter }
 
-  end = origin.cycle_start + framing.cycle_duration.micros()
+  end = origin.cycle_start + framing.cycle_duration
   if is_in_time(origin.cycle_start) and is_in_time(end) { none } else { :bad_time }
 }
 
@@ -42,18 +42,18 @@ pub spec fn is_in_time(micros: Int) -> Bool { -(1 << 59) <= micros <= 1 << 59 }
 // How long after its cycle's start a frame begins, rounded down.
 pub spec fn frame_delay(framing: Framing, place: Int) -> Int {
   if framing.frames_per_cycle == 0 { return 0 }
-  place * framing.cycle_duration.micros() / framing.frames_per_cycle
+  place * framing.cycle_duration / framing.frames_per_cycle
 }
 
 // How long after its cycle's start a bit of a frame begins, rounded down.
 pub spec fn bit_delay(framing: Framing, place: Int, bit: Int) -> Int {
   bits_per_cycle = framing.frames_per_cycle * framing.frame_size * 8
   if bits_per_cycle == 0 { return 0 }
-  (place * framing.frame_size * 8 + bit) * framing.cycle_duration.micros() / bits_per_cycle
+  (place * framing.frame_size * 8 + bit) * framing.cycle_duration / bits_per_cycle
 }
 
 pub spec fn is_at_most_half_frame(framing: Framing, micros: Int) -> Bool {
-  2 * micros * framing.frames_per_cycle <= framing.cycle_duration.micros()
+  2 * micros * framing.frames_per_cycle <= framing.cycle_duration
 }
 
 // The two frames have one cycle number, and put the cycle's start within half a frame of each

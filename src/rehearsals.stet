@@ -5,6 +5,7 @@ import ./channels { Condition, Reading, Slot }
 import ./encoder { Span }
 import ./framing { Frame }
 import ./layouts { Layout }
+import ./origins { is_in_time }
 import ./schedule { slot_delay }
 import ./scripts { scripted_value }
 
@@ -15,8 +16,13 @@ pub spec data Scene { layout: Layout, script: List<Reading>, start: Int }
 
 // The cycle that comes after `count` others.
 pub spec fn Rehearsal.scene(self, count: Int) -> Scene {
-  start = @span.start.micros() + count * @layout.framing.cycle_duration.micros()
+  start = @span.start + count * @layout.framing.cycle_duration
   Scene { layout: @layout, script: @script, start }
+}
+
+// The span begins and ends within about 18,000 years of 1970.
+pub spec fn Rehearsal.is_in_time(self) -> Bool {
+  is_in_time(@span.start) and is_in_time(@scene(@span.cycle_count).start)
 }
 
 // These are all the frames of the span's cycles, in order.
@@ -41,9 +47,7 @@ pub spec fn Rehearsal.has(self, count: Int, place: Int, frame: Frame) -> Bool {
 // Each channel that has a slot has a value when the cycle begins.
 pub spec fn Scene.sets_every_slot(self) -> Bool {
   every slot in @layout.slots {
-    any reading in @script {
-      reading.channel == slot.channel and reading.time.micros() <= @start
-    }
+    any reading in @script { reading.channel == slot.channel and reading.time <= @start }
   }
 }
 

@@ -39,14 +39,14 @@ pub spec fn are_cycles_of(framing: Framing, frames: [Frame], cycles: [Cycle]) ->
 pub spec fn are_outages_of(framing: Framing, cycles: [Cycle], outages: [Outage]) -> Bool {
   late = range_list(1, cycles.size).filter(index => is_late(framing, cycles, index))
   outages.size == late.size and every index, outage in outages {
-    outage.start.micros() == start_of(cycles, late[index] - 1) + framing.cycle_duration.micros()
+    outage.start.micros() == start_of(cycles, late[index] - 1) + framing.cycle_duration
       and outage.end.micros() == start_of(cycles, late[index])
   }
 }
 
 pub spec fn is_late(framing: Framing, cycles: [Cycle], index: Int) -> Bool {
   opaque
-  due = start_of(cycles, index - 1) + framing.cycle_duration.micros()
+  due = start_of(cycles, index - 1) + framing.cycle_duration
   not is_at_most_half_frame(framing, start_of(cycles, index) - due)
 }
 
@@ -118,7 +118,7 @@ pub spec fn are_readings_of(
 ) -> Bool {
   shown = turns.filter(turn => value_of(layout, gathered, turn) is not none)
   readings.size == shown.size and every index, reading in readings {
-    reading.time == gathered.anchor.cycle_start + shown[index].delay
+    reading.time == (gathered.anchor.cycle_start + shown[index].delay).micros()
       and reading.channel == channel_of(layout, shown[index])
       and reading.value == value_of(layout, gathered, shown[index])
   }

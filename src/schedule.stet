@@ -68,6 +68,7 @@ spec fn fits_in_period(framing: Framing, slot: Slot) -> Bool {
 
 // Returns every turn of a cycle, earliest first.
 pub fn list_turns(framing: Framing, slots: [Slot]) -> List<Turn> {
+  proved require framing.is_well_formed()
   proved require every slot in slots {
     slot.period > 0
       and not slot.pieces.is_empty()
@@ -104,7 +105,7 @@ pub fn list_turns(framing: Framing, slots: [Slot]) -> List<Turn> {
 pub fn delay_of(framing: Framing, slot: Slot, first_frame: Size) -> Duration {
   proved require fits_in_period(framing, slot)
     and first_frame + slot.period <= framing.frames_per_cycle
-  proved require not slot.pieces.is_empty()
+  proved require framing.is_well_formed() and not slot.pieces.is_empty()
 
   claim never panics
   claim result.micros() == slot_delay(framing, slot, first_frame)
@@ -120,5 +121,5 @@ pub proof fn delay_is_in_cycle(framing: Framing, slot: Slot, first_frame: Int) {
   require framing.is_well_formed(), fits_in_period(framing, slot)
   require 0 <= first_frame, first_frame + slot.period <= framing.frames_per_cycle
 
-  claim 0 <= slot_delay(framing, slot, first_frame) <= framing.cycle_duration.micros()
+  claim 0 <= slot_delay(framing, slot, first_frame) <= framing.cycle_duration
 }

@@ -1,10 +1,13 @@
 // The terms that claims use for what a rehearsal's script says. None of this is built.
 
 import ./channels { Channel, Reading }
+import ./origins { is_in_time }
 
-// Every reading fits its channel, and no two give a channel different values at once.
+// Every reading has a possible time and fits its channel, and no two give a channel different
+// values at once.
 pub spec fn is_sendable(channels: [Channel], script: [Reading]) -> Bool {
-  (every reading in script { fits_channel(channels, reading) }) and is_consistent(script)
+  (every reading in script { is_in_time(reading.time) and fits_channel(channels, reading) })
+    and is_consistent(script)
 }
 
 pub spec fn fits_channel(channels: [Channel], reading: Reading) -> Bool {
@@ -38,5 +41,5 @@ pub spec fn latest_reading(script: [Reading], channel: u32, time: Int) -> Readin
 }
 
 spec fn is_made_by(reading: Reading, channel: u32, time: Int) -> Bool {
-  reading.channel == channel and reading.time.micros() <= time
+  reading.channel == channel and reading.time <= time
 }

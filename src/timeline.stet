@@ -1,6 +1,7 @@
 // What each channel's value is at any time in a rehearsal.
 
 import ./channels { Channel, Reading }
+import ./origins { is_in_time }
 import ./scripts { fits_channel, is_consistent, is_sendable, scripted_value }
 
 // The channel that had to be sent at `time`, before any of its readings.
@@ -15,8 +16,10 @@ pub type BadRehearsal =
   // An earlier reading gives the channel another value at the same time.
   | contradiction(Size)
   | no_reading(Unscripted)
-  // The last cycle would end more than 18,000 years after 1970.
+  // The cycles would begin or end more than 18,000 years from 1970.
   | too_late
+  // The reading's time is more than 18,000 years from 1970.
+  | bad_time(Size)
 
 // A channel keeps each reading's value until its next reading.
 pub type Timeline { pub readonly script: ProofOnly<List<Reading>>, by_channel: List<List<Reading>> }
@@ -49,7 +52,7 @@ pub fn Timeline.new(channels: [Channel], readings: [Reading]) -> Timeline fails 
   }
 
   var order = List.filled_by(readings.size, index => index)
-  order.sort_by_int(index => readings[index].time.micros())
+  order.sort_by_int(index => readings[index].time)
 
   prove every index in 0..readings.size { order.has(index) }
 
@@ -57,7 +60,9 @@ pub fn Timeline.new(channels: [Channel], readings: [Reading]) -> Timeline fails 
   for count, index in order {
     invariant by_channel.size == channels.size and are_histories(by_channel, readings)
     invariant every done in order[..count] {
-      fits_channel(channels, readings[done]) and is_filed(by_channel, readings[done])
+      is_in_time(readings[done].time)
+        and fits_channel(channels, readings[done])
+        and is_filed(by_channel, readings[done])
     }
 
     invariant every history in by_channel, filed in history, later in order[count..] {
@@ -65,6 +70,7 @@ pub fn Timeline.new(channels: [Channel], readings: [Reading]) -> Timeline fails 
     }
 
     reading = readings[index]
+    if Moment.checked_from_micros(reading.time) is none { fail :bad_time(index) }
     channel = channels.get(reading.channel) else fail :unknown_channel(index)
     if not channel.has_room_for(reading.value) { fail :out_of_range(index) }
     if channel.is_unlisted_mode(reading.value) { fail :unlisted_mode(index) }
@@ -89,7 +95,7 @@ pub fn Timeline.value_at(self, channel: u32, time: Moment) -> Int fails BadRehea
   claim if succeeds { scripted == result } else { scripted is none }
 
   history = @by_channel[channel]
-  count = history.partition_point(reading => reading.time <= time)
+  count = history.partition_point(reading => reading.time <= time.micros())
   if count == 0 { fail :no_reading(Unscripted { channel, time }) }
   history[count - 1].value
 }

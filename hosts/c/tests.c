@@ -113,9 +113,10 @@ static void test_rehearsal_at_impossible_time(const decom_Layout *layout, int64_
   decom_Reading script[] = {{.time = 0, .channel = FUEL}, {.time = time, .channel = FUEL}};
   built = decom_encode(layout, &(decom_Span){0}, (decom_ReadingSlice){script, COUNT(script)});
   assert(built.kind == decom_FrameListOrBadRehearsal_failed);
+  assert(built.failed.kind == decom_BadRehearsal_bad_time && built.failed.bad_time == 1);
 }
 
-static void test_impossible_duration(int64_t duration) {
+static void test_impossible_duration(int64_t duration, uint8_t problem) {
   decom_Framing endless = framing;
   endless.cycle_duration = duration;
   decom_LayoutOrBadLayout layout =
@@ -123,6 +124,7 @@ static void test_impossible_duration(int64_t duration) {
                      (decom_SlotSlice){slots, COUNT(slots)});
   assert(layout.kind == decom_LayoutOrBadLayout_failed);
   assert(layout.failed.kind == decom_BadLayout_bad_framing);
+  assert(layout.failed.bad_framing.kind == problem);
 }
 
 static void test_bad_script(const decom_Layout *layout) {
@@ -159,8 +161,8 @@ int main(void) {
     test_frame_at_impossible_time(&layout.ok, impossible_times[i]);
     test_rehearsal_at_impossible_time(&layout.ok, impossible_times[i]);
   }
-  test_impossible_duration(INT64_MIN);
-  test_impossible_duration(INT64_MAX);
+  test_impossible_duration(INT64_MIN, decom_BadFraming_too_fast);
+  test_impossible_duration(INT64_MAX, decom_BadFraming_too_slow);
   test_bad_script(&layout.ok);
   test_ambiguous_layout();
   decom_drop_Layout(&layout.ok);

@@ -9,7 +9,7 @@ spec fn scene_at(layout: Layout, timeline: Timeline, start: Moment) -> Scene {
 // The timeline is for this layout, and the cycle ends inside a Moment's range.
 spec fn is_ready(layout: Layout, timeline: Timeline, start: Moment) -> Bool {
   timeline.channel_count() == layout.channels.size
-    and is_in_time(start.micros() + layout.framing.cycle_duration.micros())
+    and is_in_time(start.micros() + layout.framing.cycle_duration)
 }
 
 // All that was right in a frame is still right.
@@ -118,7 +118,7 @@ proof fn sample_is_in_cycle(scene: Scene, place: Int, slot: Slot) {
 
   spec first_frame = place - place % slot.period
   claim first_frame + slot.period <= framing.frames_per_cycle
-  claim 0 <= slot_delay(framing, slot, first_frame) <= framing.cycle_duration.micros()
+  claim 0 <= slot_delay(framing, slot, first_frame) <= framing.cycle_duration
   claim if scene.sets_every_slot() { scene.sample(place, slot) is not none }
 
   delay_is_in_cycle(framing, slot, first_frame)
