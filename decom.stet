@@ -49,6 +49,7 @@ export fn encode(layout: Layout, span: Span, readings: [Reading]) -> List<Frame>
   spec is_possible = is_sendable(layout.channels, readings) and rehearsal.is_in_time()
   claim if succeeds { is_possible and rehearsal.consists_of(result) }
   claim if is_possible and rehearsal.scene(0).sets_every_slot() { succeeds }
+  claim if fails problem { rehearsal.has_problem(problem) }
 
   encoder.encode(layout, span, readings)
 }

@@ -10,7 +10,7 @@ import ./origins { is_in_time }
 import ./overlap { PieceId, is_sent, piece_is_apart }
 import ./rehearsals { Rehearsal, Scene, bits_of_piece, width_from }
 import ./schedule { Turn, delay_is_in_cycle, delay_of, has_turn, is_turn, slot_delay }
-import ./scripts { is_sendable }
+import ./scripts { is_script_problem, is_sendable }
 import ./timeline { BadRehearsal, Timeline }
 
 // Which cycles to build.
@@ -29,6 +29,7 @@ pub fn encode(layout: Layout, span: Span, readings: [Reading]) -> List<Frame> fa
   spec is_possible = is_sendable(layout.channels, readings) and rehearsal.is_in_time()
   claim if succeeds { is_possible and rehearsal.consists_of(result) }
   claim if is_possible and rehearsal.scene(0).sets_every_slot() { succeeds }
+  claim if fails problem { rehearsal.has_problem(problem) }
 
   framing = layout.framing
   first_start = Moment.checked_from_micros(span.start) else fail :too_late
@@ -57,6 +58,7 @@ fn encode_cycle(layout: Layout, timeline: Timeline, start: Moment, number: u64) 
 
   spec scene = scene_at(layout, timeline, start)
   claim if scene.sets_every_slot() { succeeds }
+  claim if fails problem { is_script_problem(layout.channels, scene.script, problem) }
   claim if succeeds {
     result.size == layout.framing.frames_per_cycle and every place, frame in result {
       layout.framing.is_framed(frame, scene.start, number, place)
@@ -88,6 +90,7 @@ fn write_turn(layout: Layout, timeline: Timeline, start: Moment, turn: Turn, edi
 
   spec scene = scene_at(layout, timeline, start)
   claim if scene.sets_every_slot() { succeeds }
+  claim if fails problem { is_script_problem(layout.channels, scene.script, problem) }
   claim if succeeds { is_written(scene, cycle, turn) }
   claim every place, frame in cycle { is_kept(scene, place, (old cycle)[place], frame) }
 
@@ -132,6 +135,7 @@ fn holds(
 
   spec scene = scene_at(layout, timeline, start)
   claim if scene.sets_every_slot() { succeeds }
+  claim if fails problem { is_script_problem(layout.channels, scene.script, problem) }
   claim if succeeds {
     scene.mode_during(frame, condition.mode) is some(value)
       and result == condition.values.has(value)

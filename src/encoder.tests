@@ -1,5 +1,5 @@
 import ./decoder { decode }
-import ./fixtures { burning, current, fuel, mode, power, relaying, temperature, thrust }
+import ./fixtures { at, burning, current, fuel, mode, power, relaying, temperature, thrust }
 import ./fixtures { nth_frame, small_channels, small_framing, small_slots }
 import ./timeline { Unscripted }
 
@@ -57,6 +57,14 @@ test "a reading that can't be sent is refused, even if it's after the last cycle
   expect rehearse([set(ms, mode, 3)]) fails :unlisted_mode(5)
 }
 
+test "a refusal names a reading by its place in the script, and not in time" {
+  later = set(9999, current, 1)
+  expect rehearse([later, set(1, 6, 0)]) fails BadRehearsal.unknown_channel(6)
+  expect rehearse([later, set(1, current, 256)]) fails :out_of_range(6)
+  expect rehearse([later, set(1, mode, 3)]) fails :unlisted_mode(6)
+  expect rehearse([later, set(0, current, 11)]) fails :contradiction(6)
+}
+
 test "readings at the same time have to agree" {
   expect rehearse([set(0, current, 10)]) == rehearse([])
   expect rehearse([set(0, current, 11)]) fails :contradiction(5)
@@ -65,7 +73,7 @@ test "readings at the same time have to agree" {
 test "a value that the script doesn't give is never made up" {
   expect rehearse([set(1, mode, relaying), set(33, power, 1)]) fails :no_reading(Unscripted {
     channel: power,
-    ..,
+    time: at(32),
   })
 
   expect encode(small_layout(), Span { start: 0, cycle_count: 0 }, []).is_empty()

@@ -7,7 +7,8 @@ import ./framing { Frame }
 import ./layouts { Layout }
 import ./origins { is_in_time }
 import ./schedule { slot_delay }
-import ./scripts { scripted_value }
+import ./scripts { is_script_problem, scripted_value }
+import ./timeline { BadRehearsal }
 
 pub spec data Rehearsal { layout: Layout, span: Span, script: List<Reading> }
 
@@ -23,6 +24,11 @@ pub spec fn Rehearsal.scene(self, count: Int) -> Scene {
 // The span begins and ends within about 18,000 years of 1970.
 pub spec fn Rehearsal.is_in_time(self) -> Bool {
   is_in_time(@span.start) and is_in_time(@scene(@span.cycle_count).start)
+}
+
+pub spec fn Rehearsal.has_problem(self, problem: BadRehearsal) -> Bool {
+  if problem is :too_late { return not @is_in_time() }
+  is_script_problem(@layout.channels, @script, problem)
 }
 
 // These are all the frames of the span's cycles, in order.

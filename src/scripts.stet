@@ -2,6 +2,7 @@
 
 import ./channels { Channel, Reading }
 import ./origins { is_in_time }
+import ./timeline { BadRehearsal }
 
 // Every reading has a possible time and fits its channel, and no two give a channel different
 // values at once.
@@ -19,6 +20,33 @@ pub spec fn fits_channel(channels: [Channel], reading: Reading) -> Bool {
 pub spec fn is_consistent(script: [Reading]) -> Bool {
   every a in script, b in script {
     a.channel != b.channel or a.time != b.time or a.value == b.value
+  }
+}
+
+// The script really has this problem, at the reading or the time that it names.
+pub spec fn is_script_problem(
+  channels: [Channel],
+  script: [Reading],
+  problem: BadRehearsal,
+) -> Bool {
+  match problem {
+    :unknown_channel(index) =>
+      script.get(index) is some(reading) and reading.channel >= channels.size
+    :out_of_range(index) => script.get(index) is some(reading)
+      and channels.get(reading.channel) is some(channel)
+      and not channel.can_carry(reading.value)
+    :unlisted_mode(index) => script.get(index) is some(reading)
+      and channels.get(reading.channel) is some(channel)
+      and channel.kind is :mode(listed)
+      and not listed.has(reading.value)
+    :contradiction(index) => script.get(index) is some(reading) and any other in script {
+      other.channel == reading.channel
+        and other.time == reading.time
+        and other.value != reading.value
+    }
+    :bad_time(index) => script.get(index) is some(reading) and not is_in_time(reading.time)
+    :no_reading(wanted) => scripted_value(script, wanted.channel, wanted.time.micros()) is none
+    :too_late => false
   }
 }
 

@@ -2,7 +2,7 @@
 
 import ./channels { Channel, Reading }
 import ./origins { is_in_time }
-import ./scripts { fits_channel, is_consistent, is_sendable, scripted_value }
+import ./scripts { fits_channel, is_consistent, is_script_problem, is_sendable, scripted_value }
 
 // The channel that had to be sent at `time`, before any of its readings.
 pub data Unscripted { channel: u32, time: Moment }
@@ -47,6 +47,7 @@ pub fn Timeline.new(channels: [Channel], readings: [Reading]) -> Timeline fails 
 
   claim never panics
   claim succeeds == is_sendable(channels, readings)
+  claim if fails problem { is_script_problem(channels, readings, problem) }
   claim if succeeds {
     result.script == readings and result.channel_count() == channels.size
   }
@@ -93,6 +94,7 @@ pub fn Timeline.value_at(self, channel: u32, time: Moment) -> Int fails BadRehea
 
   spec scripted = scripted_value(@script, channel, time.micros())
   claim if succeeds { scripted == result } else { scripted is none }
+  claim if fails problem { problem == :no_reading(Unscripted { channel, time }) }
 
   history = @by_channel[channel]
   count = history.partition_point(reading => reading.time <= time.micros())
