@@ -67,8 +67,22 @@ pub spec fn Framing.is_well_formed(self) -> Bool {
     }
 }
 
+pub spec fn Framing.has_problem(self, problem: BadFraming) -> Bool {
+  match problem {
+    :no_frames => @frames_per_cycle == 0
+    :too_fast => @cycle_duration < @frames_per_cycle
+    :too_slow => @cycle_duration > 1 << 60
+    :bad_frame_counter => not @frame_counter.fits_in(@frame_size)
+      or @first_count + @frames_per_cycle > 1 << @frame_counter.width
+    :bad_cycle_counter => @cycle_counter is some(field) and not field.fits_in(@frame_size)
+    :bad_marker(index) => @markers.get(index) is some(marker)
+      and (not marker.field.fits_in(@frame_size) or marker.value >= 1 << marker.field.width)
+  }
+}
+
 pub fn Framing.problem(self) -> BadFraming? {
   claim (result is none) == @is_well_formed()
+  claim if result is some(problem) { @has_problem(problem) }
 
   if @frames_per_cycle == 0 { return :no_frames }
   if @cycle_duration < @frames_per_cycle { return :too_fast }

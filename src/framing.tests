@@ -54,6 +54,7 @@ test "a framing that can't work is refused" {
 
   marker = Marker { field: Field { offset: 0, width: 8 }, value: 256 }
   expect Framing { ..framing, markers: [marker] }.problem() == :bad_marker(0)
+  expect Framing { ..framing, markers: framing.markers + [marker] }.problem() == :bad_marker(1)
 }
 
 test "the last bit of the largest and slowest cycle has a time" {

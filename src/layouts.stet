@@ -4,7 +4,7 @@ import ./channels { Channel, Condition, Slot }
 import ./framing { BadFraming, Framing }
 import ./overlap { Overlap, find_overlap, header_fields_are_separate, is_unambiguous }
 import ./schedule { Turn, is_schedule, list_turns }
-import ./shapes { is_well_formed, is_well_formed_channel, is_well_formed_slot }
+import ./shapes { is_layout_problem, is_well_formed, is_well_formed_channel, is_well_formed_slot }
 
 // Why a layout was refused. A number is the index of the slot, unless the case says otherwise.
 pub type BadLayout =
@@ -53,6 +53,7 @@ export fn Layout.new(framing: Framing, channels: [Channel], slots: [Slot]) -> La
 
   // A layout that's well formed is only ever refused for an overlap.
   claim if is_well_formed(framing, channels, slots) { succeeds or fails :overlap(_) }
+  claim if fails problem { is_layout_problem(framing, channels, slots, problem) }
   claim if succeeds {
     result.framing == framing and result.channels == channels and result.slots == slots
   }

@@ -2,6 +2,7 @@
 
 import ./channels { Channel, Condition, Slot }
 import ./framing { Framing }
+import ./layouts { BadLayout }
 
 // This is all that a layout has to meet, apart from giving no bit two meanings.
 pub spec fn is_well_formed(framing: Framing, channels: [Channel], slots: [Slot]) -> Bool {
@@ -11,33 +12,81 @@ pub spec fn is_well_formed(framing: Framing, channels: [Channel], slots: [Slot])
 }
 
 pub spec fn is_well_formed_channel(index: Int, channel: Channel, slots: [Slot]) -> Bool {
+  has_possible_values(channel) and if channel.kind is :mode(_) { is_sent_plainly(index, slots) }
+}
+
+spec fn has_possible_values(channel: Channel) -> Bool {
   match channel.kind {
     :signed => 1 <= channel.width <= 64
     :unsigned => 1 <= channel.width <= 63
     :mode(values) => 1 <= channel.width <= 63
       and not values.is_empty()
-      and (every value in values { channel.can_carry(value) })
-      and slots.count(slot => slot.channel == index) == 1
-      and every slot in slots { slot.channel != index or slot.conditions.is_empty() }
+      and every value in values { channel.can_carry(value) }
   }
+}
+
+// The channel has one slot, which has no conditions.
+spec fn is_sent_plainly(channel: Int, slots: [Slot]) -> Bool {
+  slots.count(slot => slot.channel == channel) == 1
+    and every slot in slots { slot.channel != channel or slot.conditions.is_empty() }
 }
 
 pub spec fn is_well_formed_slot(slot: Slot, framing: Framing, channels: [Channel]) -> Bool {
   channel = channels.get(slot.channel) else return false
-  slot.period > 0
-    and framing.frames_per_cycle % slot.period == 0
-    and (every piece in slot.pieces {
-      piece.frame < slot.period and piece.field.fits_in(framing.frame_size)
-    })
-    and slot.pieces.sum(piece => Int(piece.field.width)) == channel.width
-    and every condition in slot.conditions {
-      slot.conditions.count(other => other.mode == condition.mode) <= 1
-        and names_known_values(condition, channels)
-    }
+  has_good_period(slot, framing)
+    and has_good_pieces(slot, framing)
+    and has_width(slot, channel.width)
+    and has_good_conditions(slot, channels)
+}
+
+spec fn has_good_period(slot: Slot, framing: Framing) -> Bool {
+  slot.period > 0 and framing.frames_per_cycle % slot.period == 0
+}
+
+spec fn has_good_pieces(slot: Slot, framing: Framing) -> Bool {
+  every piece in slot.pieces {
+    piece.frame < slot.period and piece.field.fits_in(framing.frame_size)
+  }
+}
+
+spec fn has_width(slot: Slot, width: Int) -> Bool {
+  slot.pieces.sum(piece => Int(piece.field.width)) == width
+}
+
+spec fn has_good_conditions(slot: Slot, channels: [Channel]) -> Bool {
+  every condition in slot.conditions {
+    slot.conditions.count(other => other.mode == condition.mode) <= 1
+      and names_known_values(condition, channels)
+  }
 }
 
 spec fn names_known_values(condition: Condition, channels: [Channel]) -> Bool {
   channel = channels.get(condition.mode) else return false
   :mode(known) = channel.kind else return false
   not condition.values.is_empty() and every value in condition.values { known.has(value) }
+}
+
+// The layout really has this problem, in the part that it names.
+pub spec fn is_layout_problem(
+  framing: Framing,
+  channels: [Channel],
+  slots: [Slot],
+  problem: BadLayout,
+) -> Bool {
+  match problem {
+    :bad_framing(inner) => framing.has_problem(inner)
+    :bad_channel(index) => channels.get(index) is some(channel) and not has_possible_values(channel)
+    :bad_mode(index) => channels.get(index) is some(channel)
+      and channel.kind is :mode(_)
+      and not is_sent_plainly(index, slots)
+    :unknown_channel(index) => slots.get(index) is some(slot) and slot.channel >= channels.size
+    :bad_period(index) => slots.get(index) is some(slot) and not has_good_period(slot, framing)
+    :bad_piece(index) => slots.get(index) is some(slot) and not has_good_pieces(slot, framing)
+    :wrong_width(index) => slots.get(index) is some(slot)
+      and channels.get(slot.channel) is some(channel)
+      and not has_width(slot, channel.width)
+    :bad_condition(index) =>
+      slots.get(index) is some(slot) and not has_good_conditions(slot, channels)
+    :overlap(_) => true
+  }
 }
