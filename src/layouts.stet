@@ -4,7 +4,10 @@ import ./channels { Channel, Condition, Slot }
 import ./framing { BadFraming, Framing }
 import ./overlap { Overlap, find_overlap, header_fields_are_separate, is_unambiguous }
 import ./schedule { Turn, is_schedule, list_turns }
-import ./shapes { is_layout_problem, is_well_formed, is_well_formed_channel, is_well_formed_slot }
+import ./shapes {
+  is_channel_problem, is_layout_problem, is_slot_problem, is_well_formed, is_well_formed_channel,
+  is_well_formed_slot, well_formed_parts_are_sent,
+}
 
 // Why a layout was refused. A number is the index of the slot, unless the case says otherwise.
 pub type BadLayout =
@@ -51,7 +54,7 @@ export fn Layout.new(framing: Framing, channels: [Channel], slots: [Slot]) -> La
     fails BadLayout {
   claim never panics
 
-  // A layout that's well formed is only ever refused for an overlap.
+  // A layout that's well formed is only ever refused for an overlap, and every refusal is true.
   claim if is_well_formed(framing, channels, slots) { succeeds or fails :overlap(_) }
   claim if fails problem { is_layout_problem(framing, channels, slots, problem) }
   claim if succeeds {
@@ -61,6 +64,7 @@ export fn Layout.new(framing: Framing, channels: [Channel], slots: [Slot]) -> La
   if framing.problem() is some(problem) { fail :bad_framing(problem) }
   for index, channel in channels { check_channel(index, channel, slots) }
   for index, slot in slots { check_slot(index, slot, framing, channels) }
+  proof well_formed_parts_are_sent(framing, channels, slots)
   if find_overlap(framing, slots) is some(found) { fail :overlap(found) }
   proof header_fields_are_separate(framing, slots)
 
@@ -87,6 +91,7 @@ pub fn Layout.slot_of_mode(self, mode: u32) -> read Slot {
 
 fn check_channel(index: Size, channel: Channel, slots: [Slot]) fails BadLayout {
   claim succeeds == is_well_formed_channel(index, channel, slots)
+  claim if fails problem { is_channel_problem(index, channel, slots, problem) }
 
   if not channel.is_valid() { fail :bad_channel(index) }
   if channel.kind is not :mode(_) { return }
@@ -98,6 +103,7 @@ fn check_channel(index: Size, channel: Channel, slots: [Slot]) fails BadLayout {
 
 fn check_slot(index: Size, slot: Slot, framing: Framing, channels: [Channel]) fails BadLayout {
   claim succeeds == is_well_formed_slot(slot, framing, channels)
+  claim if fails problem { is_slot_problem(index, slot, framing, channels, problem) }
 
   channel = channels.get(slot.channel) else fail :unknown_channel(index)
   if slot.period == 0 or framing.frames_per_cycle % slot.period != 0 { fail :bad_period(index) }

@@ -1,6 +1,6 @@
 // Finds two parts of a layout that would use one bit at the same time.
 
-part proofs/overlap
+part proofs/overlap, proofs/clashes
 
 import ./bits { Field }
 import ./channels { Condition, Slot }
@@ -31,6 +31,16 @@ pub spec data Situation { frame: u32, bit: Int, modes: List<Int> }
 pub spec fn is_unambiguous(framing: Framing, slots: [Slot]) -> Bool {
   every situation: Situation, a: Part, b: Part {
     if uses_bit(framing, slots, a, situation) and uses_bit(framing, slots, b, situation) { a == b }
+  }
+}
+
+// In some frame of a cycle and some modes, two different parts both use the bit.
+pub spec fn Overlap.is_real(self, framing: Framing, slots: [Slot]) -> Bool {
+  @first != @second and any situation: Situation {
+    situation.frame < framing.frames_per_cycle
+      and situation.bit == @bit
+      and uses_bit(framing, slots, @first, situation)
+      and uses_bit(framing, slots, @second, situation)
   }
 }
 
@@ -75,15 +85,33 @@ spec fn Occupant.occupies(self, situation: Situation) -> Bool {
   situation.is_in(@field) and situation.is_on(@frame, @period) and situation.meets(@conditions)
 }
 
+// Each part has some bits, and there's a frame and a set of modes that it's sent in.
+pub spec fn are_all_sent(framing: Framing, slots: [Slot]) -> Bool {
+  framing.is_well_formed() and every slot in slots {
+    slot.period > 0
+      and framing.frames_per_cycle % slot.period == 0
+      and (every piece in slot.pieces { piece.frame < slot.period and piece.field.width > 0 })
+      and can_be_met(slot.conditions)
+  }
+}
+
+spec fn can_be_met(conditions: [Condition]) -> Bool {
+  (every condition in conditions { not condition.values.is_empty() })
+    and every a in conditions, b in conditions { a.mode != b.mode or a == b }
+}
+
 pub fn find_overlap(framing: Framing, slots: [Slot]) -> Overlap? {
   proved require every slot in slots { slot.period > 0 }
 
   claim never panics
   claim if result is none { is_unambiguous(framing, slots) }
+  claim if result is some(found) and are_all_sent(framing, slots) { found.is_real(framing, slots) }
 
   var occupants = list_occupants(framing, slots)
   occupants.sort_by_int(occupant => occupant.field.offset)
-  sweep(occupants)
+  overlap = sweep(occupants)
+  proof clash_is_real(framing, slots, occupants, overlap)
+  overlap
 }
 
 // Compares each occupant with those that begin inside it.
@@ -98,6 +126,12 @@ fn sweep(occupants: [Occupant]) -> Overlap? {
   claim if result is none {
     every i in 0..occupants.size, j in i + 1..occupants.size, situation: Situation {
       not (occupants[i].occupies(situation) and occupants[j].occupies(situation))
+    }
+  }
+
+  claim if result is some(found) {
+    any i in 0..occupants.size, j in i + 1..occupants.size {
+      clash_at(occupants[i], occupants[j], found)
     }
   }
 
@@ -124,17 +158,34 @@ fn list_occupants(framing: Framing, slots: [Slot]) -> List<Occupant> {
     }
   }
 
+  claim every occupant in result { occupant.is_from(framing, slots) }
+  claim has_no_part_twice(result)
+
   var occupants: List<Occupant> = [Occupant { part: :frame_counter, field: framing.frame_counter }]
   if framing.cycle_counter is some(field) {
     occupants.push(Occupant { part: :cycle_counter, field })
   }
 
   for index, marker in framing.markers {
+    invariant has_no_part_twice(occupants) and every occupant in occupants {
+      occupant.part is not :piece(_) and if occupant.part is :marker(done) { done < index }
+    }
+
     occupants.push(Occupant { part: :marker(index), field: marker.field })
   }
 
   for slot_index, slot in slots {
+    invariant has_no_part_twice(occupants) and every occupant in occupants {
+      if occupant.part is :piece(id) { id.slot < slot_index }
+    }
+
     for piece_index, piece in slot.pieces {
+      invariant has_no_part_twice(occupants) and every occupant in occupants {
+        if occupant.part is :piece(id) {
+          id.slot < slot_index or (id.slot == slot_index and id.piece < piece_index)
+        }
+      }
+
       occupants.push(Occupant {
         part: :piece(PieceId { slot: slot_index, piece: piece_index }),
         field: piece.field,

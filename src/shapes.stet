@@ -3,6 +3,7 @@
 import ./channels { Channel, Condition, Slot }
 import ./framing { Framing }
 import ./layouts { BadLayout }
+import ./overlap { are_all_sent }
 
 // This is all that a layout has to meet, apart from giving no bit two meanings.
 pub spec fn is_well_formed(framing: Framing, channels: [Channel], slots: [Slot]) -> Bool {
@@ -75,18 +76,53 @@ pub spec fn is_layout_problem(
 ) -> Bool {
   match problem {
     :bad_framing(inner) => framing.has_problem(inner)
-    :bad_channel(index) => channels.get(index) is some(channel) and not has_possible_values(channel)
-    :bad_mode(index) => channels.get(index) is some(channel)
-      and channel.kind is :mode(_)
-      and not is_sent_plainly(index, slots)
-    :unknown_channel(index) => slots.get(index) is some(slot) and slot.channel >= channels.size
-    :bad_period(index) => slots.get(index) is some(slot) and not has_good_period(slot, framing)
-    :bad_piece(index) => slots.get(index) is some(slot) and not has_good_pieces(slot, framing)
-    :wrong_width(index) => slots.get(index) is some(slot)
+    :bad_channel(index) | :bad_mode(index) =>
+      channels.get(index) is some(channel) and is_channel_problem(index, channel, slots, problem)
+    :unknown_channel(index)
+      | :bad_period(index)
+      | :bad_piece(index)
+      | :wrong_width(index)
+      | :bad_condition(index) =>
+        slots.get(index) is some(slot) and is_slot_problem(index, slot, framing, channels, problem)
+    :overlap(found) => found.is_real(framing, slots)
+  }
+}
+
+pub spec fn is_channel_problem(
+  index: Int,
+  channel: Channel,
+  slots: [Slot],
+  problem: BadLayout,
+) -> Bool {
+  match problem {
+    :bad_channel(named) => named == index and not has_possible_values(channel)
+    :bad_mode(named) =>
+      named == index and channel.kind is :mode(_) and not is_sent_plainly(index, slots)
+    else => false
+  }
+}
+
+pub spec fn is_slot_problem(
+  index: Int,
+  slot: Slot,
+  framing: Framing,
+  channels: [Channel],
+  problem: BadLayout,
+) -> Bool {
+  match problem {
+    :unknown_channel(named) => named == index and slot.channel >= channels.size
+    :bad_period(named) => named == index and not has_good_period(slot, framing)
+    :bad_piece(named) => named == index and not has_good_pieces(slot, framing)
+    :wrong_width(named) => named == index
       and channels.get(slot.channel) is some(channel)
       and not has_width(slot, channel.width)
-    :bad_condition(index) =>
-      slots.get(index) is some(slot) and not has_good_conditions(slot, channels)
-    :overlap(_) => true
+    :bad_condition(named) => named == index and not has_good_conditions(slot, channels)
+    else => false
   }
+}
+
+pub proof fn well_formed_parts_are_sent(framing: Framing, channels: [Channel], slots: [Slot]) {
+  require is_well_formed(framing, channels, slots)
+
+  claim are_all_sent(framing, slots)
 }
