@@ -30,11 +30,14 @@ export fn decode(layout: Layout, frames: [Frame]) -> Decoded {
 }
 
 // Returns whether two frames were sent in the same cycle, so that a stream can be cut into batches
-// between cycles. It fails if `decode` would reject either one.
+// between cycles. It fails with the defect of the first that `decode` would reject.
 export fn is_same_cycle(layout: Layout, a: Frame, b: Frame) -> Bool fails Defect {
   claim never panics
   claim succeeds == (defect_of(layout.framing, a) is none and defect_of(layout.framing, b) is none)
   claim if succeeds { result == are_of_one_cycle(layout.framing, a, b) }
+  claim if fails defect {
+    (defect_of(layout.framing, a) else defect_of(layout.framing, b)) == defect
+  }
 
   decoder.is_same_cycle(layout, a, b)
 }

@@ -70,6 +70,9 @@ test "a caller can tell where to cut a stream" {
   expect is_same_cycle(layout, nth_frame(3), nth_frame(0))
   expect not is_same_cycle(layout, nth_frame(3), nth_frame(each(4, 67)))
   expect is_same_cycle(layout, nth_frame(3), Frame { time: 0, bytes: [] }) fails :wrong_size
+
+  unmarked = Frame { time: 0, bytes: [0, 0, 0, 0, 0, 0] }
+  expect is_same_cycle(layout, unmarked, Frame { time: 0, bytes: [] }) fails :wrong_marker
 }
 
 fn delayed(frames: [Frame], delay: Duration) -> List<Frame> {

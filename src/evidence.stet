@@ -3,6 +3,7 @@
 import ./channels { Channel, Condition, Piece, Slot }
 import ./cycles { CycleFrames }
 import ./layouts { Layout }
+import ./samples { Reason }
 
 // A slot's value, if it's legible and the modes confirm that each of its pieces was sent.
 pub spec fn shown_value(layout: Layout, cycle: CycleFrames, slot: Slot, first_frame: Int) -> Int? {
@@ -50,6 +51,36 @@ pub spec fn is_ruled_out(
   frame: Int,
 ) -> Bool {
   any condition in conditions { verdict(layout, cycle, condition, frame) == false }
+}
+
+// The frames show that this is a reason why the slot has no value.
+pub spec fn is_shown_reason(
+  layout: Layout,
+  cycle: CycleFrames,
+  slot: Slot,
+  first_frame: Int,
+  reason: Reason,
+) -> Bool {
+  match reason {
+    :missing_frame => any piece in slot.pieces {
+      cycle.arrivals.get(first_frame + piece.frame) is some(:missing)
+    }
+    :conflicting_frames => any piece in slot.pieces {
+      cycle.arrivals.get(first_frame + piece.frame) is some(:conflicting)
+    }
+    :unknown_mode => any piece in slot.pieces, condition in slot.conditions {
+      verdict(layout, cycle, condition, first_frame + piece.frame) is none
+    }
+    :mode_changed => any sent in slot.pieces, unsent in slot.pieces {
+      is_confirmed(layout, cycle, slot.conditions, first_frame + sent.frame)
+        and is_ruled_out(layout, cycle, slot.conditions, first_frame + unsent.frame)
+    }
+    :unlisted_mode(number) => layout.channels.get(slot.channel) is some(channel)
+      and channel.kind is :mode(listed)
+      and not listed.has(number)
+      and has_every_piece(cycle, slot.pieces, first_frame)
+      and number == joined_bits(cycle, slot.pieces, first_frame)
+  }
 }
 
 pub spec fn has_every_piece(cycle: CycleFrames, pieces: [Piece], first_frame: Int) -> Bool {

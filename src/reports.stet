@@ -3,10 +3,11 @@
 import ./channels { Reading }
 import ./cycles { Arrival, CycleFrames }
 import ./decoder { Cycle, Gap, Outage, Rejection }
-import ./evidence { is_ruled_out, shown_value }
+import ./evidence { is_ruled_out, is_shown_reason, shown_value }
 import ./framing { Frame, Framing }
 import ./layouts { Layout }
 import ./origins { defect_of, is_at_most_half_frame, origin_of }
+import ./samples { Reason }
 import ./schedule { Turn }
 
 // Each frame that can't be used is listed once, in order and with its defect, and no other is.
@@ -124,12 +125,13 @@ pub spec fn are_readings_of(
   }
 }
 
-// There's one gap for each turn that's lost, and no other.
+// There's one gap for each turn that's lost, with a true reason, and no other.
 pub spec fn are_gaps_of(layout: Layout, gathered: CycleFrames, turns: [Turn], gaps: [Gap]) -> Bool {
   lost = turns.filter(turn => is_lost(layout, gathered, turn))
   gaps.size == lost.size and every index, gap in gaps {
     gap.time == gathered.anchor.cycle_start + lost[index].delay
       and gap.channel == channel_of(layout, lost[index])
+      and is_reason_for(layout, gathered, lost[index], gap.reason)
   }
 }
 
@@ -147,4 +149,15 @@ pub spec fn is_lost(layout: Layout, gathered: CycleFrames, turn: Turn) -> Bool {
   value_of(layout, gathered, turn) is none and any piece in slot.pieces {
     not is_ruled_out(layout, gathered, slot.conditions, turn.first_frame + piece.frame)
   }
+}
+
+pub spec fn is_reason_for(
+  layout: Layout,
+  gathered: CycleFrames,
+  turn: Turn,
+  reason: Reason,
+) -> Bool {
+  opaque
+  slot = layout.slots.get(turn.slot) else return false
+  is_shown_reason(layout, gathered, slot, turn.first_frame, reason)
 }

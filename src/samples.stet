@@ -2,7 +2,9 @@
 
 import ./channels { Condition, Slot }
 import ./cycles { CycleFrames }
-import ./evidence { is_confirmed, is_ruled_out, joined_bits, legible_value, shown_value, verdict }
+import ./evidence {
+  is_confirmed, is_ruled_out, is_shown_reason, joined_bits, legible_value, shown_value, verdict,
+}
 import ./layouts { Layout }
 
 // Why a value is unavailable.
@@ -42,10 +44,19 @@ pub fn read_sample(layout: Layout, cycle: CycleFrames, slot: Slot, first_frame: 
       is_ruled_out(layout, cycle, slot.conditions, first_frame + piece.frame)
     })
 
+  claim if result is :unavailable(reason) {
+    is_shown_reason(layout, cycle, slot, first_frame, reason)
+  }
+
   var has_present = false, has_absent = false
   for index, piece in slot.pieces {
     invariant has_present == any done in slot.pieces[..index] {
       not is_ruled_out(layout, cycle, slot.conditions, first_frame + done.frame)
+    }
+
+    invariant every done in slot.pieces[..index] {
+      is_confirmed(layout, cycle, slot.conditions, first_frame + done.frame)
+        or is_ruled_out(layout, cycle, slot.conditions, first_frame + done.frame)
     }
 
     invariant has_absent == any done in slot.pieces[..index] {
@@ -108,6 +119,10 @@ fn assemble(layout: Layout, cycle: CycleFrames, slot: Slot, first_frame: Size) -
     :value(number) => legible_value(layout, cycle, slot, first_frame) == number
     :unavailable(_) => legible_value(layout, cycle, slot, first_frame) is none
     :not_sent => false
+  }
+
+  claim if result is :unavailable(reason) {
+    is_shown_reason(layout, cycle, slot, first_frame, reason)
   }
 
   var raw: u64 = 0

@@ -59,6 +59,9 @@ test "a slot isn't read if its mode is missing, disputed or unlisted" {
   expect outcome(frames + [nth_frame(3)]) == :unavailable(:unknown_mode)
   expect outcome(cycle_in_modes(1, 7)) == :unavailable(:unknown_mode)
   expect outcome(cycle_in_modes(7, 1), slot: 0) == :unavailable(:unlisted_mode(7))
+
+  unlisted = frames[..3] + [nth_frame(3, [1, 3, 0, 0])]
+  expect outcome(unlisted, slot: 1) == :unavailable(:unlisted_mode(0x0103))
 }
 
 test "one mode can rule a slot out while another is unknown" {
