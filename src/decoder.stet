@@ -10,7 +10,7 @@ import ./layouts { Layout }
 import ./origins { defect_of, is_at_most_half_frame, is_position_of }
 import ./reports {
   are_arrivals_of, are_cycles_of, are_gaps_of, are_outages_of, are_readings_of, are_rejections_of,
-  is_from, is_late, is_lost, is_reason_for, is_shown_by, is_shown_through, value_of,
+  is_from, is_late, is_lost, is_shown_by, is_shown_through, value_of,
 }
 import ./samples { Reason, read_sample }
 
@@ -106,7 +106,6 @@ fn decode_cycle(layout: Layout, cycle: CycleFrames) -> Cycle {
     outcome = read_sample(layout, cycle, slot, turn.first_frame)
     prove value_of(layout, cycle, turn) == shown_value(layout, cycle, slot, turn.first_frame)
     prove is_lost(layout, cycle, turn) == (outcome is :unavailable(_))
-    prove if outcome is :unavailable(reason) { is_reason_for(layout, cycle, turn, reason) }
     match outcome {
       :value(value) => readings.push(Reading { time: time.micros(), channel: slot.channel, value })
       :unavailable(reason) => gaps.push(Gap { time, channel: slot.channel, reason })

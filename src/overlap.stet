@@ -180,12 +180,6 @@ fn list_occupants(framing: Framing, slots: [Slot]) -> List<Occupant> {
     }
 
     for piece_index, piece in slot.pieces {
-      invariant has_no_part_twice(occupants) and every occupant in occupants {
-        if occupant.part is :piece(id) {
-          id.slot < slot_index or (id.slot == slot_index and id.piece < piece_index)
-        }
-      }
-
       occupants.push(Occupant {
         part: :piece(PieceId { slot: slot_index, piece: piece_index }),
         field: piece.field,

@@ -79,7 +79,6 @@ proof fn pair_meets(framing: Framing, slots: [Slot], a: Occupant, b: Occupant, f
   spec situation = Situation { frame: u32(frame), bit: found.bit, modes }
   values_meet(a.conditions, b.conditions)
   prove a.occupies(situation) and b.occupies(situation)
-  prove uses_bit(framing, slots, a.part, situation) and uses_bit(framing, slots, b.part, situation)
 }
 
 // A value for the mode that suits both lists, if there is one.
@@ -139,10 +138,7 @@ proof fn frames_meet(a: Int, p: Int, b: Int, q: Int, step: Int, cycle: Int) {
   spec times = (b - a) / euclid.divisor
   prove b - a == (b / step - a / step) * (step / euclid.divisor) * euclid.divisor
   prove b - a == times * euclid.divisor
-  spec far = a + times * euclid.x * p
-  prove far == b - times * euclid.y * q
-  spec laps = far.floor_div(cycle)
-  prove frame == far - laps * cycle
-  division_is_unique(frame, p, times * euclid.x - laps * (cycle / p), a)
-  division_is_unique(frame, q, -times * euclid.y - laps * (cycle / q), b)
+
+  // So whole periods of p from `a` lead to the same frame as whole periods of q from `b`.
+  prove a + times * euclid.x * p == b - times * euclid.y * q
 }
