@@ -34,7 +34,7 @@ Slots may share bits if they're never in the same frame, or need different value
 - **Stamp each frame with the time of its first bit,** in microseconds, to within a quarter of a frame. Counters repeat, so times are what keep cycles apart.
 - **Drop damaged frames first.** The library has no checksum, and believes a possible counter.
 - **Cut a stream into batches between cycles,** using `decom_is_same_cycle`. Nothing is remembered between calls, so a cycle that's cut in two gets gaps, and an outage is only listed if the batch has frames on both sides of it.
-- **A result takes about 32 bytes for each reading or gap,** and even one stray frame brings a whole cycle of them, so size your batches to suit.
+- **A result takes about 32 bytes for each reading or gap,** and even one stray frame brings a whole cycle of them. Bad stamps can make every frame a stray: with load.c's layout and stamps in milliseconds, 256 KiB of frames take 1.9 GiB. To cap that, make the call inside `decom_TRY` with a `decom_Heap` that has a `limit`, as [tests.c](hosts/c/tests.c) does.
 - Running out of memory, or a channel's `kind` that isn't one of the three, aborts the process, unless the call is inside `decom_TRY`.
 
 With 17,277 slots, [load.c](hosts/c/load.c) decodes 100 MiB of frames in 2 to 5 seconds on one core, depending on the machine, and encodes them in about the same.

@@ -150,6 +150,62 @@ static void test_ambiguous_layout(void) {
   assert(overlap.first.piece.slot == 5 && overlap.second.piece.slot == 6 && overlap.bit == 40);
 }
 
+static void test_layout_keeps_its_own_copy(void) {
+  decom_Marker marker = framing.markers.data[0];
+  decom_Framing own_framing = framing;
+  own_framing.markers.data = &marker;
+
+  int64_t known[] = {RELAYING, BURNING};
+  decom_Channel own_channels[COUNT(channels)];
+  memcpy(own_channels, channels, sizeof channels);
+  own_channels[MODE].kind.mode.data = known;
+
+  decom_Piece piece = slots[6].pieces.data[0];
+  decom_Condition condition = {.mode = MODE, .values = {&known[1], 1, 0}};
+  decom_Slot own_slots[COUNT(slots)];
+  memcpy(own_slots, slots, sizeof slots);
+  own_slots[6].pieces.data = &piece;
+  own_slots[6].conditions.data = &condition;
+
+  decom_LayoutOrBadLayout layout =
+    decom_Layout_new(&own_framing, (decom_ChannelSlice){own_channels, COUNT(channels)},
+                     (decom_SlotSlice){own_slots, COUNT(slots)});
+  assert(layout.kind == decom_LayoutOrBadLayout_ok);
+
+  marker.value = known[1] = piece.field.offset = condition.mode = 0;
+  memset(own_channels, 0, sizeof own_channels);
+  memset(own_slots, 0, sizeof own_slots);
+  test_round_trip(&layout.ok);
+  decom_drop_Layout(&layout.ok);
+}
+
+static void test_invalid_kind(void) {
+  decom_Channel channel = {.kind = {.kind = decom_Kind_mode + 1}, .width = 8};
+  decom_ChannelSlice invalid = {&channel, 1};
+  decom_SlotSlice none = {NULL, 0};
+  assert(decom_TRY(NULL, decom_Layout_new(&framing, invalid, none)) == decom_PANICKED);
+}
+
+// Frames whose stamps disagree each bring a cycle of gaps.
+static void test_heap_limits_a_batch(const decom_Layout *layout) {
+  static decom_Frame strays[4000];
+  for (size_t i = 0; i < COUNT(strays); i++) {
+    strays[i] = frame(1);
+    strays[i].time = (int64_t)i * CYCLE_MICROSECONDS;
+  }
+
+  decom_Heap heap = {.limit = 1 << 20};
+  decom_Decoded decoded;
+  decom_FrameSlice few = {strays, 10};
+  assert(decom_TRY(&heap, decoded = decom_decode(layout, few)) == decom_RETURNED);
+  assert(decoded.cycles.size == 10);
+  assert(decom_TRY(&heap, decom_drop_Decoded(&decoded)) == decom_RETURNED);
+
+  decom_FrameSlice all = {strays, COUNT(strays)};
+  assert(decom_TRY(&heap, decom_decode(layout, all)) == decom_OUT_OF_MEMORY);
+  test_round_trip(layout);
+}
+
 int main(void) {
   decom_LayoutOrBadLayout layout = satellite_layout();
   assert(layout.kind == decom_LayoutOrBadLayout_ok);
@@ -165,5 +221,8 @@ int main(void) {
   test_impossible_duration(INT64_MAX, decom_BadFraming_too_slow);
   test_bad_script(&layout.ok);
   test_ambiguous_layout();
+  test_layout_keeps_its_own_copy();
+  test_invalid_kind();
+  test_heap_limits_a_batch(&layout.ok);
   decom_drop_Layout(&layout.ok);
 }
