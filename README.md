@@ -31,9 +31,10 @@ Slots may share bits if they're never in the same frame, or need different value
 | `decom_encode` | Builds whole cycles from a script of readings. A channel keeps its value until its next reading. | `decom_drop_FrameList` |
 | `decom_is_same_cycle` | Says whether two frames share a cycle. | |
 
-- **Stamp each frame with the time of its first bit,** in microseconds, to within a quarter of a frame. Counters repeat, so times are what keep cycles apart.
+- **Stamp each frame with the time of its first bit,** in microseconds, to within a quarter of a frame less a microsecond. Counters repeat, so times are what keep cycles apart.
 - **Drop damaged frames first.** The library has no checksum, and believes a possible counter.
-- **Cut a stream into batches between cycles,** using `decom_is_same_cycle`. Nothing is remembered between calls, so a cycle that's cut in two gets gaps, and an outage is only listed if the batch has frames on both sides of it.
+- **Cut a stream into batches between cycles,** using `decom_is_same_cycle` on frames in the order that they were sent. Nothing is remembered between calls, so a cycle that's cut in two gets gaps, and an outage is only listed if the batch has frames on both sides of it.
+- **To replay a recorded pass, encode each cycle by itself,** with its own start, number and readings. In a longer span, a reading that jitter made even a microsecond late misses its slot, which repeats the value before.
 - **A result takes about 32 bytes for each reading or gap,** and even one stray frame brings a whole cycle of them. Bad stamps can make every frame a stray: with load.c's layout and stamps in milliseconds, 256 KiB of frames take 1.9 GiB. To cap that, make the call inside `decom_TRY` with a `decom_Heap` that has a `limit`, as [tests.c](hosts/c/tests.c) does.
 - Running out of memory, or a channel's `kind` that isn't one of the three, aborts the process, unless the call is inside `decom_TRY`.
 
@@ -44,36 +45,35 @@ These are claims about the four calls that C makes, down to the bits of the call
 
 **Layouts**
 - No accepted layout gives a bit two meanings in any frame and any combination of modes, counting its counters and markers.
-- A malformed layout is refused, and any other is only ever refused as an overlap. That the overlap is real is only tested.
+- A layout is refused only if it's malformed or gives a bit two meanings, and a malformed one always is. A refusal's reason is true of the part that it names.
 
 **Decoding**
 - Each frame of a batch is either rejected, with its own defect, or belongs to just one cycle. A cycle's frames have the same cycle number, and put its start within half a frame of the earliest.
 - A cycle's readings come only from the batch's frames of that cycle. Copies of a frame count once, and aren't used if they differ.
-- Each period of each slot gives one reading, with its own channel and time, just when all of its pieces came, all of the modes that it depends on are known and match, and it isn't itself an unlisted mode. Otherwise it gives one gap, unless known modes rule out all of it.
+- Each period of each slot gives one reading, with its own channel and time, just when all of its pieces came, all of the modes that it depends on are known and match, and it isn't itself an unlisted mode. Otherwise it gives one gap, with a true reason, unless known modes rule out all of it.
 - A mode is known only if its own bits came, for that period of that cycle, and hold a listed value.
 - An outage is listed just where more than half a frame passes between two of a batch's cycles.
 - `is_same_cycle` is true of two usable frames just when they'd decode as one cycle in a batch of their own. It never parts two frames that `decode` puts together in any batch.
 
-**With time stamps that are less than a quarter of a frame off,** and cycles that really began a frame or more apart:
+**With time stamps that are less than a quarter of a frame off** their frames' times, rounded down to a microsecond, and cycles that really began a frame or more apart:
 - `decode` and `is_same_cycle` never split a real cycle, and never mix two, even if their counters match.
 - Jitter is never an outage, and a frame's time or more between two cycles always is.
 
-Nothing checks the stamps. With rougher ones a cycle may be split, and `is_same_cycle` may pair frames that a larger batch puts in different cycles.
+Nothing checks the stamps. With rougher ones a cycle may be split, a repeated frame may be reported twice, and `is_same_cycle` may pair frames that a larger batch puts in different cycles. **If two cycles' counters match, or there's no cycle counter, bad stamps can also mix them,** and a split value then has halves from both.
 
 **Rehearsals**
 - However `encode`'s frames are lost, repeated or reordered, none is rejected, and each reading that they decode to has the script's value for its channel and time.
 - If they all come, every cycle decodes at its own time, every value that was sent whole has a reading, and the only gaps are where a mode changed between a value's pieces.
-- A script is refused if a reading doesn't fit its channel or contradicts another, or if a reading or a cycle is over 18,000 years from 1970. Otherwise it's accepted, as long as each channel with a slot has a value when the rehearsal starts.
+- A script is refused if a reading doesn't fit its channel or contradicts another, or if a reading or a cycle is over 18,000 years from 1970. Otherwise it's accepted, as long as each channel with a slot has a value when the rehearsal starts. A refusal's reason is true of the reading or the time that it names.
 
 **No call panics,** whatever its layout, frames, script or times, apart from the run-time check below. The proofs assume that memory doesn't run out, and that Stet's standard library works as it says.
 
 ## What's only tested
 Most of these are compared with a separate bit-by-bit model, on random layouts with markers, counters of up to 64 bits and any speed. Its radio link loses, repeats, damages and reorders frames, and stamps them roughly.
-- That a layout is refused as an overlap only if it has one.
-- The reason that's given for a gap, or for refusing a layout or a script, and the part that a refusal names.
+- Which reason is given for a gap or a refusal, when several are true.
 - That a script may leave out a channel until it has to be sent.
 - That the encoder leaves unused bits at 0.
-- That a stream which is cut where `is_same_cycle` says decodes to the same cycles as it does whole.
+- That a well-stamped stream, in order, which is cut where `is_same_cycle` says decodes to the same cycles as it does whole.
 - Passing data to and from C, sharing a layout between threads, and speed. test/hosts.sh builds and runs the C programs.
 
 ## What's checked at run time

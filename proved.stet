@@ -50,7 +50,7 @@ pub proof fn no_cut_splits_a_cycle(layout: Layout, frames: [Frame], a: Frame, b:
 
 // `began` has the time when each frame's cycle really began. Cycles began a frame or more apart,
 // and each usable frame has its cycle's number and a time stamp that's under a quarter of a frame
-// off.
+// off. That's measured from the frame's time in its cycle, rounded down to a microsecond.
 spec fn is_well_stamped(framing: Framing, frames: [Frame], began: [Int]) -> Bool {
   began.size == frames.size
     and (every index, frame in frames {

@@ -93,3 +93,21 @@ test "an outage is more than half a frame between two cycles" {
   expect decode_small(burn(0) + delayed(burn(1), 24_001us)).outages
     == [Outage { start: at(192), end: at(216) + 1us }]
 }
+
+test "a stamp's error counts from its frame's time rounded down to a microsecond" {
+  // A quarter of a frame is 250.4 us, and frame 1 begins at 1001.75 us, which counts as 1001.
+  layout = Layout.new(Framing { ..small_framing, cycle_duration: 4007 }, [], [])
+  early = Frame { ..nth_frame(0), time: -250 }
+  expect is_same_cycle(layout, early, Frame { ..nth_frame(1), time: 1251 })
+  expect not is_same_cycle(layout, early, Frame { ..nth_frame(1), time: 1252 })
+}
+
+test "only a cycle counter can tell a frame whose stamp is a whole cycle off" {
+  frames = burn(0)[..3] + delayed([nth_frame(7, [0, 0x99, 0, 0])], -192ms)
+  expect decode_small(frames).cycles.size == 2
+
+  uncounted =
+    Layout.new(Framing { ..small_framing, cycle_counter: none }, small_channels, small_slots)
+  readings = decode(uncounted, frames).cycles[0].readings
+  expect readings.has(Reading { time: 112_000, channel: fuel, value: 0x1299 })
+}

@@ -49,6 +49,26 @@ test "a decoded cycle encodes to the same frames" {
   expect encode(small_layout(), span, cycle.readings) == frames[4..]
 }
 
+test "a pass with jitter is only replayed faithfully a cycle at a time" {
+  sent = rehearse([set(192, fuel, 0x5678)], 2)
+  heard = sent[..4] + sent[4..].map(frame => Frame { ..frame, time: frame.time + 1 })
+  cycles = decode(small_layout(), heard).cycles
+  replayed = cycles.flat_map(cycle => {
+    span = Span { start: cycle.start.micros(), first_cycle: cycle.number, cycle_count: 1 }
+    encode(small_layout(), span, cycle.readings)
+  })
+
+  expect replayed == heard
+
+  // In one span, the second cycle's readings come just after their slots.
+  script = cycles.flat_map(cycle => cycle.readings)
+  expect encode(small_layout(), Span { start: 0, cycle_count: 2 }, script) == rehearse([], 2)
+}
+
+test "a reading that's replaced before its slot comes is never sent" {
+  expect rehearse([set(1, fuel, 1), set(2, fuel, 0x1234)]) == rehearse([])
+}
+
 test "a reading that can't be sent is refused, even if it's after the last cycle" {
   ms = each(1, 9999)
   expect rehearse([set(ms, 6, 0)]) fails BadRehearsal.unknown_channel(5)

@@ -218,7 +218,7 @@ pub fn Position.shares_cycle_with(self, other: Position, tolerance: Duration) ->
 }
 
 // Frames from cycles that really began a frame or more apart are told apart whatever their cycle
-// counters say, as long as each time stamp is wrong by less than a quarter of a frame.
+// counters say, as long as each time stamp is less than a quarter of a frame from `time_until`'s.
 pub proof fn cycles_are_told_apart(
   framing: Framing,
   a: Frame,

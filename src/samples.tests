@@ -31,15 +31,20 @@ fn cycle_in_modes(first: u8, second: u8) -> List<Frame> {
   ]
 }
 
-fn outcome(frames: [Frame], slot: Size = 2, first_frame: Size = 0) -> Outcome {
+fn outcome(
+  frames: [Frame],
+  slot: Size = 2,
+  first_frame: Size = 0,
+  slots: [Slot] = two_mode_slots,
+) -> Outcome {
   var located = List<LocatedFrame>()
   for frame in frames {
     located.push(LocatedFrame { position: small_framing.locate(frame), bytes: frame.bytes })
   }
 
   cycles = gather_cycles(small_framing, located)
-  layout = Layout.new(small_framing, two_mode_channels, two_mode_slots)
-  read_sample(layout, cycles[0], two_mode_slots[slot], first_frame)
+  layout = Layout.new(small_framing, two_mode_channels, slots)
+  read_sample(layout, cycles[0], slots[slot], first_frame)
 }
 
 test "pieces are joined in the layout's order, under a mode that's sent after them" {
@@ -72,4 +77,10 @@ test "one mode can rule a slot out while another is unknown" {
 test "a value isn't joined across a change of mode" {
   expect outcome(cycle_in_modes(0, 1)) == :unavailable(:mode_changed)
   expect outcome(cycle_in_modes(1, 0)) == :unavailable(:mode_changed)
+}
+
+test "only the modes of the frames with a value's pieces count" {
+  far_apart = Slot { ..two_mode_slots[2], period: 4, pieces: [byte_of(2, 3), byte_of(0, 3)] }
+  slots = two_mode_slots[..2] + [far_apart]
+  expect outcome(cycle_in_modes(2, each(0, 7)), slots: slots) == :value(0x34fe)
 }
