@@ -1,29 +1,29 @@
 # Notes
 
 ## Open questions
-- **What makes two frames part of the same cycle?** Counters can't say alone, since they repeat after an outage. So the caller stamps each frame with a time, and frames share a cycle only if their cycle counters match and their times put the cycle's start within half a frame of each other. Rougher stamps break a cycle into several, with gaps. Without a cycle counter, a stamp that's about a cycle off joins halves of two values into a wrong number, and nothing can tell. Is the ground station's clock that good, or should a layout with split values have to have a cycle counter?
-- **When does a mode take effect?** Here a mode field that's sent every n frames governs just the n frames that it's sent in, even those before it. It's never carried into later frames, since that would be a guess.
-- **Who detects damaged frames?** That's taken to be the radio link's job, so a layout has no checksum. A frame with the right size and markers and a possible counter is believed.
-- **Should a batch's result have a limit?** Each stray frame brings a whole cycle of gaps, so stamps in the wrong unit can use up memory, which aborts the ground program unless it sets a heap limit. The alternative is one gap for each run of missing frames, which wouldn't name the channels.
-- **Who reports cycles that are lost between batches?** Here the ground program has to, by comparing their cycles' starts. The alternative is to pass `decode` the last cycle's start.
-- **Should a rehearsal send a reading that's slightly late?** Here a slot has its channel's latest reading, so a recorded pass has to be replayed a cycle at a time. The alternative is to take the nearest reading, which would send some values early.
-- **Can a mode depend on another, or be sent in several slots?** Both are refused here, since two slots could disagree and a mode could depend on itself.
+None.
 
 ## Rules that must always hold
 1. A split value is never put together from frames of different cycles.
 2. A value with a missing piece is reported as a gap, and never as a number.
 3. A slot that depends on an unknown mode is never guessed.
 4. A layout that gives one bit two meanings at once is refused.
-5. A value that arrived whole, in a known mode, is reported once, with its own channel and time.
+5. A value that arrived whole, in a known mode, is reported once, with its own channel and time. For a feed, a frame that's early or late hasn't arrived.
 6. Rehearsal frames decode to the values that their script gives at each slot's time.
-7. A bad frame, script or time is refused, and doesn't abort the call.
+7. A bad frame, script, time or wait is refused, and doesn't abort the call.
+8. With good stamps, a feed never reports a slot twice, or as both a reading and a gap, however frames are repeated, delayed or divided among calls.
+9. With exact stamps and no frame early, late or conflicting, an ended pass has given just the readings, gaps and outages of one batch of its frames.
+10. A feed never joins pieces from different cycles, or guesses a mode.
+11. A feed's memory depends on its open cycles, and not on the pass's length. Fed one frame per call, load.c's layout takes at most three times as long as in batches.
 
 ## Other rules
 - Bit 0 is the highest bit of a frame's first byte. A little-endian value is written as one piece for each byte.
-- A cycle starts at the earliest time that any of its frames implies. A reading's or a gap's time is that start plus the nominal time of the slot's first bit, rounded down to a microsecond.
-- A frame that comes twice counts once. If the copies differ, neither is used.
+- In a batch, a cycle starts at the earliest time that any of its frames implies. A reading's or a gap's time is that start plus the nominal time of the slot's first bit, rounded down to a microsecond.
+- A frame that comes twice counts once. If the copies differ, a batch uses neither.
 - A frame of the wrong size, or with a wrong marker or an impossible counter or time, is rejected, and the rest of its batch is decoded.
 - A cycle with no usable frames has no gaps of its own. More than half a frame between two of a batch's cycles is an outage.
+- A mode governs all of the period that it's sent in, even the frames before it, and is never carried into a later one.
+- A mode that depends on another, or that's sent in several slots, is refused.
 - A mode value that the layout doesn't list is a gap, which carries the number, and makes the mode unknown.
 - Under an unknown mode, each slot that might have been sent gets a gap, even if two are for the same channel and time.
 - A slot that a known mode rules out gives neither a reading nor a gap.
@@ -31,3 +31,14 @@
 - The encoder silently leaves out a reading that's replaced before its channel's next slot, or whose channel isn't sent again in the span.
 - The encoder refuses a script that lacks a value that it has to send, or has one that doesn't fit, an unlisted mode, or two values for a channel in the same microsecond. So a rehearsal can't vary a channel faster than that.
 - The encoder leaves unused bits at 0, and the decoder reads nothing from them.
+
+## A feed's rules
+- A negative wait is refused. Any `now` is allowed, and each call goes by its own, so an earlier one reopens nothing.
+- A call takes all of its frames, in order, and then closes the cycles that are due. Cycles close, and are listed, by start and then number.
+- A frame joins the open cycle that has its number and a start within half a frame of the one that it implies, or the earlier if two do. Otherwise it opens a cycle, whose start never moves.
+- A reading comes from the first call that leaves the feed with all of its pieces and modes. So a frame that's contradicted in the call that brought it gives none.
+- A cycle closes once `now` is at least its start plus its duration plus the wait, and no sooner. Then each slot without a reading gets the gap that a batch would give it, and any outage since the cycle that closed before is listed.
+- After a batch's defects, a frame is checked for being early (stamped after `now`), late (it joins no open cycle, and implies a start at most half a frame after that of the last to close) and conflicting (it differs from the first copy in its open cycle). An early or late frame changes nothing.
+- After a conflict, readings from earlier calls stand, and all else that needs the frame is a gap. So if the frame had a mode, a slot that it had ruled out gets an unknown-mode gap, even beside another slot's reading for the same channel and time.
+- A copy that's the same as the first is never rejected as conflicting, and doesn't undo a conflict.
+- Ending a pass closes every open cycle. The feed can still be used, and remembers the last cycle to close.
