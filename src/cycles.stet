@@ -7,7 +7,21 @@ pub data LocatedFrame { position: Position, bytes: [u8] }
 // What came for one place in a cycle. If two copies differ, there's no telling which is right.
 pub type Arrival = missing | received(LocatedFrame) | conflicting
 
-// The frames of one cycle. A value is only ever assembled from one of these.
+// Holds the frames of one cycle. A value is only ever assembled from one of these.
+pub trait Arrivals {
+  // Returns none if the cycle has no such place.
+  arrival(self, place: Int) -> Arrival? uses nothing
+}
+
+// The cycle has each of the framing's places, and its frames have the framing's size.
+pub spec fn fits(cycle: any Arrivals, framing: Framing) -> Bool {
+  every place in 0..framing.frames_per_cycle {
+    cycle.arrival(place) is some(arrival)
+      and if arrival is :received(frame) { frame.bytes.size == framing.frame_size }
+  }
+}
+
+// One cycle of a batch, which borrows the caller's frames.
 pub type CycleFrames {
   // The position of the frame that puts the cycle's start earliest, and so was delayed least.
   pub readonly anchor: Position,
@@ -23,11 +37,8 @@ pub type CycleFrames {
     }
   }
 
-// The cycle and each of its frames have the framing's sizes.
-pub spec fn CycleFrames.fits(self, framing: Framing) -> Bool {
-  @arrivals.size == framing.frames_per_cycle and every arrival in @arrivals {
-    if arrival is :received(frame) { frame.bytes.size == framing.frame_size }
-  }
+pub CycleFrames is Arrivals {
+  fn arrival(self, place: Int) -> Arrival? { @arrivals.get(place) }
 }
 
 // All that the cycle holds came from these frames, even its start.

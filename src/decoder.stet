@@ -3,7 +3,7 @@
 part proofs/decoder
 
 import ./channels { Reading }
-import ./cycles { CycleFrames, LocatedFrame, gather_cycles }
+import ./cycles { CycleFrames, LocatedFrame, fits, gather_cycles }
 import ./evidence { shown_value }
 import ./framing { Defect, Frame, Framing }
 import ./layouts { Layout }
@@ -59,7 +59,7 @@ pub fn decode(layout: Layout, frames: [Frame]) -> Decoded {
   spec usable = located
   gathered = gather_cycles(layout.framing, located)
   prove every each in usable { each.bytes.size == layout.framing.frame_size }
-  prove every cycle in gathered { cycle.fits(layout.framing) }
+  prove every cycle in gathered { fits(cycle, layout.framing) }
   cycles = gathered.map(cycle => decode_cycle(layout, cycle))
   proof cycles_are_the_batchs(layout.framing, frames, usable, gathered, cycles)
   prove every index, cycle in cycles {
@@ -78,7 +78,7 @@ pub fn is_same_cycle(layout: Layout, a: Frame, b: Frame) -> Bool fails Defect {
 }
 
 fn decode_cycle(layout: Layout, cycle: CycleFrames) -> Cycle {
-  proved require cycle.fits(layout.framing)
+  proved require fits(cycle, layout.framing)
 
   claim never panics
 

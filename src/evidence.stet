@@ -1,12 +1,12 @@
 // The terms that the decoder's claims use, for what a cycle's frames show. None of this is built.
 
 import ./channels { Channel, Condition, Piece, Slot }
-import ./cycles { CycleFrames }
+import ./cycles { Arrival, Arrivals }
 import ./layouts { Layout }
 import ./samples { Reason }
 
 // A slot's value, if it's legible and the modes confirm that each of its pieces was sent.
-pub spec fn shown_value(layout: Layout, cycle: CycleFrames, slot: Slot, first_frame: Int) -> Int? {
+pub spec fn shown_value(layout: Layout, cycle: any Arrivals, slot: Slot, first_frame: Int) -> Int? {
   was_sent = every piece in slot.pieces {
     is_confirmed(layout, cycle, slot.conditions, first_frame + piece.frame)
   }
@@ -17,7 +17,7 @@ pub spec fn shown_value(layout: Layout, cycle: CycleFrames, slot: Slot, first_fr
 // The number in a slot's bits, if every piece came and it isn't an unlisted mode.
 pub spec fn legible_value(
   layout: Layout,
-  cycle: CycleFrames,
+  cycle: any Arrivals,
   slot: Slot,
   first_frame: Int,
 ) -> Int? {
@@ -29,7 +29,12 @@ pub spec fn legible_value(
 }
 
 // Whether a condition holds in a frame, or none if the mode for that frame's period isn't legible.
-pub spec fn verdict(layout: Layout, cycle: CycleFrames, condition: Condition, frame: Int) -> Bool? {
+pub spec fn verdict(
+  layout: Layout,
+  cycle: any Arrivals,
+  condition: Condition,
+  frame: Int,
+) -> Bool? {
   slot = try layout.slots.first_where(each => each.channel == condition.mode)
   if slot.period == 0 { return none }
   condition.values.has(try legible_value(layout, cycle, slot, frame - frame % slot.period))
@@ -37,7 +42,7 @@ pub spec fn verdict(layout: Layout, cycle: CycleFrames, condition: Condition, fr
 
 pub spec fn is_confirmed(
   layout: Layout,
-  cycle: CycleFrames,
+  cycle: any Arrivals,
   conditions: [Condition],
   frame: Int,
 ) -> Bool {
@@ -46,7 +51,7 @@ pub spec fn is_confirmed(
 
 pub spec fn is_ruled_out(
   layout: Layout,
-  cycle: CycleFrames,
+  cycle: any Arrivals,
   conditions: [Condition],
   frame: Int,
 ) -> Bool {
@@ -56,17 +61,17 @@ pub spec fn is_ruled_out(
 // The frames show that this is a reason why the slot has no value.
 pub spec fn is_shown_reason(
   layout: Layout,
-  cycle: CycleFrames,
+  cycle: any Arrivals,
   slot: Slot,
   first_frame: Int,
   reason: Reason,
 ) -> Bool {
   match reason {
     :missing_frame => any piece in slot.pieces {
-      cycle.arrivals.get(first_frame + piece.frame) is some(:missing)
+      arrival_at(cycle, first_frame + piece.frame) is some(:missing)
     }
     :conflicting_frames => any piece in slot.pieces {
-      cycle.arrivals.get(first_frame + piece.frame) is some(:conflicting)
+      arrival_at(cycle, first_frame + piece.frame) is some(:conflicting)
     }
     :unknown_mode => any piece in slot.pieces, condition in slot.conditions {
       verdict(layout, cycle, condition, first_frame + piece.frame) is none
@@ -83,16 +88,20 @@ pub spec fn is_shown_reason(
   }
 }
 
-pub spec fn has_every_piece(cycle: CycleFrames, pieces: [Piece], first_frame: Int) -> Bool {
+pub spec fn arrival_at(cycle: any Arrivals, place: Int) -> Arrival? {
+  if 0 <= place <= Int.max_value() { cycle.arrival(place) } else { none }
+}
+
+pub spec fn has_every_piece(cycle: any Arrivals, pieces: [Piece], first_frame: Int) -> Bool {
   every piece in pieces {
-    cycle.arrivals.get(first_frame + piece.frame) is some(:received(_))
+    arrival_at(cycle, first_frame + piece.frame) is some(:received(_))
   }
 }
 
 // This only has a meaning if every piece came.
-pub spec fn joined_bits(cycle: CycleFrames, pieces: [Piece], first_frame: Int) -> u64 {
+pub spec fn joined_bits(cycle: any Arrivals, pieces: [Piece], first_frame: Int) -> u64 {
   last = pieces.last() else return 0
-  some(:received(frame)) = cycle.arrivals.get(first_frame + last.frame) else return 0
+  some(:received(frame)) = arrival_at(cycle, first_frame + last.frame) else return 0
   if not last.field.fits_in(frame.bytes.size) { return 0 }
 
   earlier = joined_bits(cycle, pieces[..pieces.size - 1], first_frame)

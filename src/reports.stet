@@ -1,7 +1,7 @@
 // The terms that claims use for what the decoder should report of a batch. None of this is built.
 
 import ./channels { Reading }
-import ./cycles { Arrival, CycleFrames }
+import ./cycles { Arrival, Arrivals, CycleFrames }
 import ./decoder { Cycle, Gap, Outage, Rejection }
 import ./evidence { is_ruled_out, is_shown_reason, shown_value }
 import ./framing { Frame, Framing }
@@ -137,13 +137,13 @@ pub spec fn are_gaps_of(layout: Layout, gathered: CycleFrames, turns: [Turn], ga
 
 pub spec fn channel_of(layout: Layout, turn: Turn) -> u32? { layout.slots.get(turn.slot)?.channel }
 
-pub spec fn value_of(layout: Layout, gathered: CycleFrames, turn: Turn) -> Int? {
+pub spec fn value_of(layout: Layout, gathered: any Arrivals, turn: Turn) -> Int? {
   opaque
   shown_value(layout, gathered, try layout.slots.get(turn.slot), turn.first_frame)
 }
 
 // The turn has no value, and known modes don't rule out all of it.
-pub spec fn is_lost(layout: Layout, gathered: CycleFrames, turn: Turn) -> Bool {
+pub spec fn is_lost(layout: Layout, gathered: any Arrivals, turn: Turn) -> Bool {
   opaque
   slot = layout.slots.get(turn.slot) else return false
   value_of(layout, gathered, turn) is none and any piece in slot.pieces {
@@ -153,7 +153,7 @@ pub spec fn is_lost(layout: Layout, gathered: CycleFrames, turn: Turn) -> Bool {
 
 pub spec fn is_reason_for(
   layout: Layout,
-  gathered: CycleFrames,
+  gathered: any Arrivals,
   turn: Turn,
   reason: Reason,
 ) -> Bool {

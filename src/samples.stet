@@ -1,7 +1,7 @@
 // Decides what one turn of a slot carried, from the frames of one cycle.
 
 import ./channels { Condition, Slot }
-import ./cycles { CycleFrames }
+import ./cycles { Arrivals, fits }
 import ./evidence {
   is_confirmed, is_ruled_out, is_shown_reason, joined_bits, legible_value, shown_value, verdict,
 }
@@ -29,8 +29,8 @@ spec fn has_period_at(layout: Layout, slot: Slot, first_frame: Int) -> Bool {
 }
 
 // `first_frame` is where this turn of the slot's period begins in the cycle.
-pub fn read_sample(layout: Layout, cycle: CycleFrames, slot: Slot, first_frame: Size) -> Outcome {
-  proved require cycle.fits(layout.framing) and has_period_at(layout, slot, first_frame)
+pub fn read_sample(layout: Layout, cycle: any Arrivals, slot: Slot, first_frame: Size) -> Outcome {
+  proved require fits(cycle, layout.framing) and has_period_at(layout, slot, first_frame)
 
   claim never panics
 
@@ -78,8 +78,8 @@ pub fn read_sample(layout: Layout, cycle: CycleFrames, slot: Slot, first_frame: 
 }
 
 // One condition that's known to be false rules a slot out, even if another is unknown.
-fn presence(layout: Layout, cycle: CycleFrames, conditions: [Condition], frame: Size) -> Presence {
-  proved require cycle.fits(layout.framing) and frame < layout.framing.frames_per_cycle
+fn presence(layout: Layout, cycle: any Arrivals, conditions: [Condition], frame: Size) -> Presence {
+  proved require fits(cycle, layout.framing) and frame < layout.framing.frames_per_cycle
   proved require every condition in conditions { layout.is_mode(condition.mode) }
 
   claim never panics
@@ -99,8 +99,8 @@ fn presence(layout: Layout, cycle: CycleFrames, conditions: [Condition], frame: 
 
 // A mode's sample governs just the period that it's sent in, so an older one never stands in for
 // it.
-fn test_condition(layout: Layout, cycle: CycleFrames, condition: Condition, frame: Size) -> Bool? {
-  proved require cycle.fits(layout.framing) and frame < layout.framing.frames_per_cycle
+fn test_condition(layout: Layout, cycle: any Arrivals, condition: Condition, frame: Size) -> Bool? {
+  proved require fits(cycle, layout.framing) and frame < layout.framing.frames_per_cycle
   proved require layout.is_mode(condition.mode)
 
   claim never panics
@@ -111,8 +111,8 @@ fn test_condition(layout: Layout, cycle: CycleFrames, condition: Condition, fram
   condition.values.has(value)
 }
 
-fn assemble(layout: Layout, cycle: CycleFrames, slot: Slot, first_frame: Size) -> Outcome {
-  proved require cycle.fits(layout.framing) and has_period_at(layout, slot, first_frame)
+fn assemble(layout: Layout, cycle: any Arrivals, slot: Slot, first_frame: Size) -> Outcome {
+  proved require fits(cycle, layout.framing) and has_period_at(layout, slot, first_frame)
 
   claim never panics
   claim match result {
@@ -133,7 +133,7 @@ fn assemble(layout: Layout, cycle: CycleFrames, slot: Slot, first_frame: Size) -
       not has_bit(raw, place)
     }
 
-    match cycle.arrivals[first_frame + piece.frame] {
+    match cycle.arrival(first_frame + piece.frame) else panic("a piece is inside its cycle") {
       // The pieces have at most 64 bits in all, so this is a shift, but one that may be by 64.
       :received(frame) => raw = raw.rotate_left(piece.field.width) | piece.field.read(frame.bytes)
       :missing => return :unavailable(:missing_frame)
