@@ -4,6 +4,7 @@
 import ./src/channels { Reading }
 import ./src/decoder { Decoded }
 import ./src/encoder { Span }
+import ./src/feeds
 import ./src/framing { Defect, Frame }
 import ./src/layouts { Layout }
 import ./src/origins { are_of_one_cycle, defect_of, is_in_time }

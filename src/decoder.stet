@@ -26,10 +26,10 @@ pub data Cycle {
   gaps: List<Gap>,
 }
 
-// The time from the end of one of a batch's cycles to the start of the next, if they don't meet.
+// The time from the end of one cycle to the start of the next, if they don't meet.
 pub data Outage { start: Moment, end: Moment }
 
-// A frame that was left out. `frame` is its index in the batch.
+// A frame that was left out. `frame` is its index in the batch, or in the call to a feed.
 pub data Rejection { frame: Size, defect: Defect }
 
 pub data Decoded {
@@ -121,14 +121,16 @@ fn find_outages(framing: Framing, cycles: [Cycle]) -> List<Outage> {
 
   var outages = List<Outage>()
   for index in 1..cycles.size {
-    start = cycles[index - 1].start + framing.cycle_duration * 1us
-    end = cycles[index].start
-    prove if framing.is_well_formed() {
-      (end - start > framing.tolerance()) == is_late(framing, cycles, index)
-    }
-
-    if end - start > framing.tolerance() { outages.push(Outage { start, end }) }
+    found = outage_between(framing, cycles[index - 1].start, cycles[index].start)
+    prove if framing.is_well_formed() { (found is not none) == is_late(framing, cycles, index) }
+    if found is some(outage) { outages.push(outage) }
   }
 
   outages
+}
+
+// `earlier` and `later` are the starts of one cycle and the next.
+pub fn outage_between(framing: Framing, earlier: Moment, later: Moment) -> Outage? {
+  start = earlier + framing.cycle_duration * 1us
+  if later - start > framing.tolerance() { Outage { start, end: later } } else { none }
 }

@@ -47,6 +47,13 @@ pub type Defect =
   | bad_counter
   // Its cycle would begin or end more than 18,000 years from 1970.
   | bad_time
+  // Only a feed finds this and the rest. The frame is stamped later than the call's `now`.
+  | early
+  // It joins no open cycle, and puts its own cycle's start before that of the last one to close, or
+  // at most half a frame after.
+  | late
+  // It differs from the first copy of that frame in its open cycle.
+  | conflicting
 
 // Where a frame belongs, going by its own time and counters.
 pub data Position {

@@ -1,0 +1,212 @@
+// These use the example satellite, from hosts/c/satellite.h. Times are in milliseconds, unless
+// they're passed straight to the feed.
+
+import ./bits { Field }
+import ./channels { Channel, Piece, Reading, Slot }
+import ./decoder { Gap }
+import ./encoder { Span, encode }
+import ./fixtures { at, burning, byte_of, in_mode, relaying }
+import ./fixtures { current, fuel, mode, power, temperature, thrust }
+import ./framing { Framing, Marker }
+import ./samples { Reason }
+
+fn example_layout() -> Layout {
+  framing = Framing {
+    frame_size: 8,
+    frames_per_cycle: 4,
+    cycle_duration: 2_560_000,
+    frame_counter: Field { offset: 22, width: 2 },
+    cycle_counter: Field { offset: 16, width: 6 },
+    markers: [Marker { field: Field { offset: 0, width: 16 }, value: 0xeb90 }],
+  }
+
+  channels = [
+    Channel { width: 8 },
+    Channel { kind: :mode([relaying, burning]), width: 8 },
+    Channel { kind: :signed, width: 8 },
+    Channel { width: 16 },
+    Channel { width: 12 },
+    Channel { width: 12 },
+  ]
+
+  switched = Piece { frame: 0, field: Field { offset: 40, width: 12 } }
+  Layout.new(framing, channels, [
+    Slot { channel: current, pieces: [byte_of(0, 3)] },
+    Slot { channel: current, pieces: [byte_of(0, 7)] },
+    Slot { channel: mode, period: 4, pieces: [byte_of(0, 4)] },
+    Slot { channel: temperature, period: 4, pieces: [byte_of(1, 4)] },
+    Slot { channel: fuel, period: 4, pieces: [byte_of(2, 4), byte_of(3, 4)] },
+    Slot { channel: power, pieces: [switched], conditions: [in_mode(relaying)] },
+    Slot { channel: thrust, pieces: [switched], conditions: [in_mode(burning)] },
+  ])
+}
+
+// Each channel's value throughout the pass.
+const values: List<Int> = [41, relaying, -12, 51200, 1800]
+
+fn sent() -> List<Frame> {
+  script = List.filled_by(values.size, index => reading(u32(index), 0))
+  encode(example_layout(), Span { start: 0, cycle_count: 4 }, script)
+}
+
+fn stamped(count: Int, micros: Int) -> Frame { Frame { ..sent()[count], time: micros } }
+
+fn new_feed() -> Feed { Feed.new(example_layout(), 1_000_000) }
+
+// Gives the feed the frames with these numbers.
+fn Feed.hear(edit self, counts: [Int], now_ms: Int) -> Update {
+  @receive(counts.map(count => sent()[count]), now_ms * 1000)
+}
+
+fn reading(channel: u32, ms: Int) -> Reading {
+  Reading { time: ms * 1000, channel, value: values[channel] }
+}
+
+// What each of cycle 0's frames gives when they come in order.
+const frame_0: List<Reading> = [
+  reading(current, 240),
+  reading(mode, 320),
+  reading(power, 400),
+  reading(current, 560),
+]
+
+const frame_1: List<Reading> = [
+  reading(current, 880),
+  reading(temperature, 960),
+  reading(power, 1040),
+  reading(current, 1200),
+]
+
+const frame_2: List<Reading> = [
+  reading(current, 1520),
+  reading(power, 1680),
+  reading(current, 1840),
+]
+
+const frame_3: List<Reading> = [
+  reading(fuel, 1600),
+  reading(current, 2160),
+  reading(power, 2320),
+  reading(current, 2480),
+]
+
+fn shifted(readings: [Reading], ms: Int) -> List<Reading> {
+  readings.map(each => Reading { ..each, time: each.time + ms * 1000 })
+}
+
+fn gaps_for(readings: [Reading], reason: Reason = :missing_frame) -> List<Gap> {
+  readings.map(each => Gap { time: at(each.time / 1000), channel: each.channel, reason })
+}
+
+fn open(number: Int, readings: [Reading]) -> CycleUpdate {
+  CycleUpdate {
+    start: at(number * 2560),
+    number: u64(number),
+    is_closed: false,
+    readings,
+    gaps: [],
+  }
+}
+
+fn closed(number: Int, readings: [Reading] = [], gaps: [Gap] = []) -> CycleUpdate {
+  CycleUpdate { ..open(number, readings), is_closed: true, gaps }
+}
+
+fn only(cycle: CycleUpdate) -> Update { Update { ..nothing, cycles: [cycle] } }
+
+fn rejected(frame: Size, defect: Defect) -> Update {
+  Update { ..nothing, rejections: [Rejection { frame, defect }] }
+}
+
+const nothing = Update { cycles: [], outages: [], rejections: [] }
+
+test "frames in order give their readings at once, and their cycle closes after the wait" {
+  var feed = new_feed()
+  expect feed.hear([0], 640) == only(open(0, frame_0))
+  expect feed.hear([1], 1280) == only(open(0, frame_1))
+  expect feed.hear([2], 1920) == only(open(0, frame_2))
+  expect feed.hear([3], 2560) == only(open(0, frame_3))
+  expect feed.receive([], 3_559_999) == nothing
+  expect feed.receive([], 3_560_000) == only(closed(0))
+}
+
+test "a value that comes before its mode waits for it" {
+  var feed = new_feed()
+  expect feed.hear([1], 1280)
+    == only(open(0, [reading(current, 880), reading(temperature, 960), reading(current, 1200)]))
+  expect feed.hear([0], 1500) == only(open(0, frame_0 + [reading(power, 1040)]))
+}
+
+test "a straggler is taken before its cycle closes" {
+  var feed = new_feed()
+  expect feed.hear([0, 1, 2], 1920) == only(open(0, frame_0 + frame_1 + frame_2))
+  expect feed.hear([4], 3200) == only(open(1, shifted(frame_0, 2560)))
+  expect feed.hear([3], 4000) == only(closed(0, frame_3))
+  expect feed.hear([3], 4100) == rejected(0, :late)
+}
+
+test "a frame that's too late leaves gaps, and opens no cycle" {
+  var feed = new_feed()
+  expect feed.hear([0, 1, 2], 1920) == only(open(0, frame_0 + frame_1 + frame_2))
+  expect feed.hear([], 3560) == only(closed(0, [], gaps_for(frame_3)))
+  expect feed.receive([stamped(3, 2_020_000)], 3_600_000) == rejected(0, :late)
+  expect feed.end_pass() == nothing
+}
+
+test "an outage is listed when the cycle after it closes" {
+  var feed = new_feed()
+  whole = (frame_0 + frame_1 + frame_2 + frame_3).sorted_by(each => each.time)
+  expect feed.hear([0, 1, 2, 3], 4000) == only(closed(0, whole))
+  expect feed.hear([13, 14, 15], 10_240) == only(open(3, [
+    reading(current, 8560),
+    reading(temperature, 8640),
+    reading(current, 8880),
+    reading(current, 9200),
+    reading(fuel, 9280),
+    reading(current, 9520),
+    reading(current, 9840),
+    reading(current, 10_160),
+  ]))
+
+  var gaps = gaps_for([reading(current, 7920), reading(mode, 8000), reading(current, 8240)])
+  for ms in [8080, 8720, 9360, 10_000] {
+    for channel in [power, thrust] {
+      gaps.push(Gap { time: at(ms), channel, reason: :unknown_mode })
+    }
+  }
+
+  expect feed.end_pass() == Update {
+    ..only(closed(3, [], gaps.sorted_by(gap => gap.time))),
+    outages: [Outage { start: at(2560), end: at(7680) }],
+  }
+}
+
+test "an identical copy adds nothing, and one that differs costs what's still to come" {
+  var feed = new_feed(), changed = sent()[2]
+  changed.bytes[3] = 42
+  expect feed.hear([0, 1, 2], 1920) == only(open(0, frame_0 + frame_1 + frame_2))
+  expect feed.receive([sent()[2], changed, sent()[3]], 2_560_000)
+    == Update { ..rejected(1, :conflicting), cycles: [open(0, frame_3[1..])] }
+  expect feed.end_pass() == only(closed(0, [], gaps_for(frame_3[..1], :conflicting_frames)))
+}
+
+test "a cycle starts where its first frame says, and an early frame doesn't count" {
+  var feed = new_feed()
+  expect feed.receive([stamped(0, 100_000)], 50_000) == rejected(0, :early)
+  expect feed.receive([stamped(0, 100_000)], 100_000)
+    == only(CycleUpdate { ..open(0, shifted(frame_0, 100)), start: at(100) })
+  expect feed.receive([stamped(1, 600_000)], 1_280_000)
+    == only(CycleUpdate { ..open(0, shifted(frame_1, 100)), start: at(100) })
+}
+
+test "any wait from 0 up and any now are allowed" {
+  expect Feed.new(example_layout(), each(-1, Int.min_value())) fails :negative_wait
+
+  var feed = Feed.new(example_layout(), Int.max_value())
+  expect feed.hear([0], 640) == only(open(0, frame_0))
+  expect feed.receive([], Int.min_value()) == nothing
+  expect feed.receive([], Int.max_value()) == nothing
+
+  rest = (frame_1 + frame_2 + frame_3).sorted_by(each => each.time)
+  expect feed.end_pass() == only(closed(0, [], gaps_for(rest)))
+}
