@@ -210,3 +210,96 @@ test "any wait from 0 up and any now are allowed" {
   rest = (frame_1 + frame_2 + frame_3).sorted_by(each => each.time)
   expect feed.end_pass() == only(closed(0, [], gaps_for(rest)))
 }
+
+// The starts of the cycles that a call lists, in microseconds.
+fn Update.starts(self) -> List<Int> { @cycles.map(cycle => cycle.start.micros()) }
+
+test "a frame joins a cycle that starts within half a frame, on either side" {
+  var feed = new_feed()
+  error = each(-1, 1) * each(320_000, 320_001)
+  update = feed.receive([sent()[0], stamped(1, 640_000 + error)], 1_000_000)
+  expect update.starts() == if error.abs() == 320_000 { [0].list() } else { [0, error].sorted() }
+}
+
+test "a frame that could join two cycles joins the earlier, whichever opened first" {
+  var feed = new_feed(), openers = [stamped(0, 0), stamped(0, 400_000)]
+  if each(false, true) { openers.reverse() }
+  expect feed.receive(openers, 400_000).starts() == [0, 400_000]
+  expect feed.receive([stamped(1, 940_000)], 940_000) == only(open(0, frame_1))
+}
+
+test "cycles that start together are kept apart, and listed by number" {
+  var feed = new_feed()
+  update = feed.receive([stamped(7, 1_920_000), sent()[2], stamped(8, 0)], 1_920_000)
+  expect update.cycles.map(cycle => cycle.number) == [0, 1, 2]
+  expect update.cycles.all(cycle => cycle.readings.all(each => each.channel != fuel))
+  expect feed.hear([], 3560).cycles.map(cycle => cycle.number) == [0, 1, 2]
+}
+
+test "a frame is late up to half a frame after the last cycle to close, whatever its number" {
+  var feed = new_feed()
+  _ = feed.hear([0], 3560)
+  count = each(0, 4)
+  expect feed.receive([stamped(count, each(-9_000_000, 0, 320_000))], 3_560_000)
+    == rejected(0, :late)
+  expect feed.receive([stamped(count, 320_001)], 3_560_000).starts() == [320_001]
+}
+
+test "a frame that joins an open cycle isn't late" {
+  var feed = new_feed()
+  _ = feed.receive([sent()[0], stamped(4, 100_000)], 3_560_000)
+  expect feed.receive([stamped(5, 640_000)], 3_560_000).starts() == [100_000]
+}
+
+test "defects are checked first, then whether a frame is early, and then whether it's late" {
+  var feed = new_feed()
+  _ = feed.hear([0], 3560)
+  expect feed.receive([Frame { time: 1, bytes: [] }], 0) == rejected(0, :wrong_size)
+  expect feed.receive([stamped(1, Int.max_value())], 0) == rejected(0, :bad_time)
+  expect feed.hear([1], 0) == rejected(0, :early)
+  expect feed.hear([1], 640) == rejected(0, :late)
+}
+
+test "an early copy disputes nothing" {
+  var feed = new_feed(), changed = stamped(0, 1)
+  changed.bytes[3] = 42
+  expect feed.receive([sent()[0], changed], 0)
+    == Update { ..rejected(1, :early), cycles: [open(0, frame_0)] }
+}
+
+test "a frame that's disputed in the call that brings it gives no readings" {
+  var feed = new_feed(), changed = sent()[0]
+  changed.bytes[3] = 42
+  expect feed.receive([sent()[0], changed, sent()[0]], 640_000) == rejected(1, :conflicting)
+}
+
+test "a call goes by its own now, and not by the latest so far" {
+  var feed = new_feed()
+  expect feed.receive([], Int.max_value()) == nothing
+  expect feed.hear([0], 640) == only(open(0, frame_0))
+}
+
+test "a feed remembers the last cycle to close, even after its pass has ended" {
+  var feed = new_feed()
+  _ = feed.hear([0], 640)
+  _ = feed.end_pass()
+  expect feed.end_pass() == nothing
+  expect feed.hear([1], 1280) == rejected(0, :late)
+  expect feed.hear([8], 9000).outages == [Outage { start: at(2560), end: at(5120) }]
+}
+
+test "cycles at both ends of time are joined and closed" {
+  var feed = new_feed()
+  first = -(1 << 59)
+  last = (1 << 59) - 2_560_000
+  frames = [
+    stamped(0, last),
+    stamped(1, last + 640_000),
+    stamped(0, first),
+    stamped(1, first + 640_000),
+  ]
+  update = feed.receive(frames, 1 << 59)
+  expect update.cycles.map(cycle => (cycle.start.micros(), cycle.is_closed, cycle.readings.size))
+    == [(first, true, 8), (last, false, 8)]
+  expect feed.receive([], Int.max_value()).outages.size == 1
+}
