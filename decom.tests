@@ -3,7 +3,9 @@
 import random { Rng }
 import ./src/bits { Field }
 import ./src/channels { Condition, Piece, Slot }
+import ./src/feeds { Feed }
 import ./src/link { Reception }
+import ./src/live { ModelFeed, schedule_calls }
 import ./src/model { Delivery, Satellite }
 
 const cycle_count = 5
@@ -164,4 +166,38 @@ test "a slot with a typo is refused, or else is safe to decode" (seed: u32, typo
   layout = layout_of(satellite) catch _ { return }
   expect not satellite.has_ambiguous_bit()
   expect decode(layout, frames).rejections.is_empty()
+}
+
+fn random_reception(satellite: Satellite, edit rng: Rng) -> Reception {
+  frame_count = cycle_count * Int(satellite.framing.frames_per_cycle)
+  measured = satellite.measure(frame_count, rng.chance(0.5), edit rng)
+  Reception.new(satellite, satellite.transmit(measured, frame_count), edit rng)
+}
+
+test "a feed gives what the model does, even with bad stamps and a clock that jumps" (seed: u32) {
+  var rng = random.new(seed)
+  satellite = grow_satellite(edit rng, 20)
+  duration = satellite.framing.cycle_duration
+  half_frame = duration / (2 * satellite.framing.frames_per_cycle)
+  errors = [1, half_frame, half_frame + 1, 2 * half_frame, duration]
+
+  var echoes = copy random_reception(satellite, edit rng).echoes
+  roughness = [0.0, 0.1, 0.6][rng.below(3)]
+  for edit echo in echoes {
+    if rng.chance(roughness) {
+      echo.frame.time += errors[rng.below(5)] * [-1, 1][rng.below(2)]
+    }
+  }
+
+  wait = [0, rng.between(0, 2 * duration), Int.max_value()][rng.below(3)]
+  var feed = Feed.new(layout_of(satellite), wait), model = ModelFeed { satellite, wait }
+  var calls = schedule_calls(echoes, rng.between(0, 2 * duration), edit rng)
+  for edit call in calls {
+    if rng.chance(0.1) { call.now += rng.between(-duration, duration) }
+    if rng.chance(0.01) { call.now = [Int.min_value(), Int.max_value()][rng.below(2)] }
+    expect feed.receive(call.frames(), call.now) == model.receive(call)
+    if rng.chance(0.01) { expect feed.end_pass() == model.end_pass() }
+  }
+
+  expect feed.end_pass() == model.end_pass()
 }

@@ -7,9 +7,9 @@ import ./framing { Defect, Frame }
 import ./model { Delivery, Measurement, Satellite, flip_bit }
 
 // A frame as it reached the ground. `count` is how many frames were sent before it.
-data Echo { frame: Frame, count: Int, stamp_error: Duration, defect: Defect? = none }
+pub data Echo { frame: Frame, count: Int, stamp_error: Duration, defect: Defect? = none }
 
-pub type Reception { satellite: Satellite, sent_count: Int, echoes: List<Echo> }
+pub type Reception { satellite: Satellite, sent_count: Int, pub echoes: List<Echo> }
 
 // Loses, repeats, damages and reorders frames, and stamps them less than a quarter of a frame off.
 pub fn Reception.new(satellite: Satellite, sent: [Frame], edit rng: Rng) -> Reception {
@@ -95,11 +95,9 @@ fn Reception.report_cycle(self, index: Int, measured: [Measurement]) -> Cycle? {
   heard =
     @echoes.filter(echo => echo.defect is none and echo.count / framing.frames_per_cycle == index)
   shift = try heard.map(echo => echo.stamp_error).min()
-  spare_bits = if framing.cycle_counter is some(field) { 64 - Int(field.width) } else { 64 }
-  full_number = @satellite.first_cycle +% u64(index)
   var cycle = Cycle {
     start: @satellite.start + framing.cycle_duration * index * 1us + shift,
-    number: if spare_bits == 64 { 0 } else { (full_number <<% spare_bits) >> spare_bits },
+    number: @satellite.cycle_number(index),
     readings: [],
     gaps: [],
   }

@@ -85,6 +85,13 @@ fn Satellite.time_of_bit(self, count: Int) -> Int {
   @start.micros() + Int(i128(count) * @framing.cycle_duration / bits_per_cycle)
 }
 
+// Returns the number that the ground sees for the cycle that's sent after `count` others.
+pub fn Satellite.cycle_number(self, count: Int) -> u64 {
+  field = @framing.cycle_counter else return 0
+  spare_bits = 64 - Int(field.width)
+  ((@first_cycle +% u64(count)) <<% spare_bits) >> spare_bits
+}
+
 // Returns the counters and markers of the frame that's sent after `count` others.
 fn Satellite.header(self, count: Int) -> List<(Field, u64)> {
   per_cycle = Int(@framing.frames_per_cycle)
@@ -179,11 +186,40 @@ pub fn Satellite.measure(
       )
       if twin is some(other) { digits = measured[other].digits }
 
-      var value = if channel.kind is :signed and digits[0] { -1 } else { 0 }
-      for digit in digits {
-        value = value * 2 + (if digit { 1 } else { 0 })
+      reading = Reading { time, channel: slot.channel, value: number_of(channel, digits) }
+      measured.push(Measurement { slot: index, first_frame, digits, reading })
+    }
+  }
+
+  measured
+}
+
+fn number_of(channel: Channel, digits: [Bool]) -> Int {
+  var value = if channel.kind is :signed and digits[0] { -1 } else { 0 }
+  for digit in digits {
+    value = value * 2 + (if digit { 1 } else { 0 })
+  }
+
+  value
+}
+
+// Returns what each period of each slot holds in the pass's first cycle, if these are its frames.
+// The bits of a frame that isn't there count as 0.
+pub fn Satellite.read_back(self, frames: [Frame?]) -> List<Measurement> {
+  var measured = List<Measurement>()
+  for index, slot in @slots {
+    first_bits = slot.pieces.map(piece => Int(piece.frame) * @frame_bits() + piece.field.offset)
+    for first_frame in 0..frames.size {
+      if first_frame % slot.period != 0 { continue }
+      var digits = List<Bool>()
+      for piece in slot.pieces {
+        for bit in Int(piece.field.offset)..Int(piece.field.offset) + piece.field.width {
+          digits.push(frames[first_frame + piece.frame] is some(frame) and is_set(frame, bit))
+        }
       }
 
+      time = @time_of_bit(first_frame * @frame_bits() + first_bits.sorted()[0])
+      value = number_of(@channels[slot.channel], digits)
       reading = Reading { time, channel: slot.channel, value }
       measured.push(Measurement { slot: index, first_frame, digits, reading })
     }
@@ -191,6 +227,8 @@ pub fn Satellite.measure(
 
   measured
 }
+
+fn is_set(frame: Frame, bit: Int) -> Bool { (frame.bytes[bit / 8] >> (7 - bit % 8)) % 2 == 1 }
 
 fn Satellite.mode_during(self, measured: [Measurement], mode: Int, frame: Int) -> Measurement {
   measured.last_where(each => each.slot == mode and each.first_frame <= frame)
