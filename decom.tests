@@ -3,9 +3,9 @@
 import random { Rng }
 import ./src/bits { Field }
 import ./src/channels { Condition, Piece, Slot }
-import ./src/feeds { Feed }
+import ./src/feeds { Feed, Update }
 import ./src/link { Reception }
-import ./src/live { ModelFeed, schedule_calls }
+import ./src/live { Call, ModelFeed, schedule_calls }
 import ./src/model { Delivery, Satellite }
 
 const cycle_count = 5
@@ -200,4 +200,79 @@ test "a feed gives what the model does, even with bad stamps and a clock that ju
   }
 
   expect feed.end_pass() == model.end_pass()
+}
+
+// Returns all that a feed gives over a whole pass.
+fn play(layout: Layout, wait: Int, calls: [Call]) -> List<Update> {
+  var feed = Feed.new(layout, wait), updates = List<Update>()
+  for call in calls { updates.push(feed.receive(call.frames(), call.now)) }
+  updates.push(feed.end_pass())
+  updates
+}
+
+test "with good stamps, a feed reports no slot twice, and only what was sent" (seed: u32) {
+  var rng = random.new(seed)
+  satellite = grow_satellite(edit rng, 20)
+  duration = satellite.framing.cycle_duration
+  frame_count = cycle_count * Int(satellite.framing.frames_per_cycle)
+  measured = satellite.measure(frame_count, rng.chance(0.5), edit rng)
+  sent = satellite.transmit(measured, frame_count)
+
+  // A garbled copy is believed if it comes first, so values are only checked without those.
+  var echoes = copy Reception.new(satellite, sent, edit rng).echoes
+  is_faithful = rng.chance(0.5)
+  if is_faithful {
+    echoes.retain(echo => echo.frame.bytes == sent[echo.count].bytes)
+  }
+
+  intact = List.filled(frame_count, Delivery.intact)
+  truths = measured.filter(each => satellite.fate(each, measured, intact) is :reading)
+  var unreported = Map<(Int, u32), Int>()
+  for each in measured {
+    unreported.increment((each.reading.time, each.reading.channel))
+  }
+
+  calls = schedule_calls(echoes, rng.between(0, 3 * duration), edit rng)
+  for update in play(layout_of(satellite), rng.between(0, duration), calls) {
+    for cycle in update.cycles {
+      offset = (cycle.start - satellite.start).micros()
+      error = offset - (offset + duration / 2).floor_div(duration) * duration
+      for gap in cycle.gaps { unreported[(gap.time.micros() - error, gap.channel)] -= 1 }
+      for reading in cycle.readings {
+        corrected = Reading { ..reading, time: reading.time - error }
+        unreported[(corrected.time, corrected.channel)] -= 1
+        expect not is_faithful or truths.any(each => each.reading == corrected)
+      }
+    }
+  }
+
+  expect unreported.all((_, count) => count >= 0)
+}
+
+test "with exact stamps and no frame early, late or conflicting, a feed is a batch" (seed: u32) {
+  var rng = random.new(seed)
+  satellite = grow_satellite(edit rng, 20)
+  frame_count = cycle_count * Int(satellite.framing.frames_per_cycle)
+  sent = satellite.transmit(satellite.measure(frame_count, true, edit rng), frame_count)
+  var echoes = copy Reception.new(satellite, sent, edit rng).echoes
+  for edit echo in echoes {
+    if echo.defect is none { echo.frame = sent[echo.count] }
+  }
+
+  layout = layout_of(satellite)
+  wait = rng.between(0, 3 * satellite.framing.cycle_duration)
+  updates = play(layout, wait, schedule_calls(echoes, wait, edit rng))
+  batch = decode(layout, echoes.map(echo => echo.frame))
+  expect updates.flat_map(update => update.outages) == batch.outages
+  expect updates.sum(update => update.rejections.size) == batch.rejections.size
+
+  news = updates.flat_map(update => update.cycles)
+  expect news.filter(each => each.is_closed).map(each => (each.start, each.number, each.gaps))
+    == batch.cycles.map(cycle => (cycle.start, cycle.number, cycle.gaps))
+  expect in_order(news.flat_map(each => each.readings))
+    == in_order(batch.cycles.flat_map(cycle => cycle.readings))
+}
+
+fn in_order(readings: [Reading]) -> List<Reading> {
+  readings.sorted_by(reading => (reading.time, reading.channel, reading.value))
 }
