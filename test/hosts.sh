@@ -21,9 +21,11 @@ compile() {
 compile tests
 dist/tests
 
-compile ground
-dist/ground > dist/ground.txt
-diff hosts/c/ground.expected dist/ground.txt
+for example in ground live; do
+  compile $example
+  dist/$example > dist/$example.txt
+  diff hosts/c/$example.expected dist/$example.txt
+done
 
 compile load
 dist/load

@@ -53,6 +53,21 @@ static const decom_Slot slots[] = {
    .conditions = IN_MODE(BURNING)},
 };
 
+// A thruster burn. Times are in microseconds, and a channel keeps its value until its next
+// reading.
+static const decom_Reading burn[] = {
+  {.time = 0, .channel = MODE, .value = RELAYING},
+  {.time = 0, .channel = CURRENT, .value = 41},
+  {.time = 0, .channel = TEMPERATURE, .value = -12},
+  {.time = 0, .channel = FUEL, .value = 51200},
+  {.time = 0, .channel = POWER, .value = 1800},
+  {.time = 2500000, .channel = MODE, .value = BURNING},
+  {.time = 2500000, .channel = THRUST, .value = 220},
+  {.time = 3500000, .channel = CURRENT, .value = 58},
+  {.time = 6000000, .channel = TEMPERATURE, .value = 7},
+  {.time = 6000000, .channel = FUEL, .value = 51150},
+};
+
 static inline decom_LayoutOrBadLayout satellite_layout(void) {
   return decom_Layout_new(&framing, (decom_ChannelSlice){channels, COUNT(channels)},
                           (decom_SlotSlice){slots, COUNT(slots)});
