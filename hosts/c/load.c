@@ -1,4 +1,5 @@
-// Encodes and decodes a long pass with a large layout, checks every reading, and prints the times.
+// Encodes a long pass with a large layout, decodes it in batches and with a feed, checks every
+// reading, and prints the times.
 // A frame has 512 words of 16 bits, and a cycle has 256 frames. Word 0 is the frame counter, word 1
 // is the mode, the next 64 rotate through 16,384 channels, and the rest depend on the mode.
 #undef NDEBUG
@@ -43,15 +44,37 @@ static void add_channels(void) {
   }
 }
 
+static void check_values(decom_ReadingList readings) {
+  for (size_t i = 0; i < readings.size; i++) {
+    assert(readings.data[i].value == readings.data[i].channel);
+  }
+}
+
 static void check(const decom_Decoded *decoded) {
   assert(decoded->cycles.size == CYCLES_PER_BATCH && decoded->outages.size == 0);
   for (size_t i = 0; i < decoded->cycles.size; i++) {
     decom_ReadingList readings = decoded->cycles.data[i].readings;
     assert(readings.size == FRAMES * (WORDS - 1) && decoded->cycles.data[i].gaps.size == 0);
-    for (size_t j = 0; j < readings.size; j++) {
-      assert(readings.data[j].value == readings.data[j].channel);
-    }
+    check_values(readings);
   }
+}
+
+// Gives the feed one frame in each call, and returns how many cycles closed.
+static int feed_singly(decom_Feed *feed, decom_FrameList frames) {
+  int closed = 0;
+  for (size_t i = 0; i < frames.size; i++) {
+    const decom_Frame *frame = &frames.data[i];
+    decom_Update update = decom_Feed_receive(feed, (decom_FrameSlice){frame, 1}, frame->time);
+    assert(update.cycles.size > 0 && update.outages.size == 0 && update.rejections.size == 0);
+    for (size_t j = 0; j < update.cycles.size; j++) {
+      const decom_CycleUpdate *cycle = &update.cycles.data[j];
+      assert(cycle->readings.size == (cycle->is_closed ? 0 : WORDS - 1) && cycle->gaps.size == 0);
+      check_values(cycle->readings);
+      closed += cycle->is_closed;
+    }
+    decom_drop_Update(&update);
+  }
+  return closed;
 }
 
 static double now(void) { return (double)clock() / CLOCKS_PER_SEC; }
@@ -71,6 +94,12 @@ int main(void) {
   assert(layout.kind == decom_LayoutOrBadLayout_ok);
   printf("%d slots: checked in %.2f s\n", CHANNELS, now() - began);
 
+  began = now();
+  decom_FeedOrBadFeed feed = decom_Feed_new(&layout.ok, 1000000);
+  assert(feed.kind == decom_FeedOrBadFeed_ok);
+  double feeding = now() - began;
+  int closed = 0;
+
   decom_Span span = {.cycle_count = CYCLES_PER_BATCH};
   for (int batch = 0; batch < BATCHES; batch++) {
     began = now();
@@ -86,11 +115,19 @@ int main(void) {
 
     check(&decoded);
     decom_drop_Decoded(&decoded);
+
+    began = now();
+    closed += feed_singly(&feed.ok, frames.ok);
+    feeding += now() - began;
+
     decom_drop_FrameList(&frames.ok);
     span.start += CYCLES_PER_BATCH * framing.cycle_duration;
   }
 
-  printf("%d frames of 1 KiB: encoded in %.2f s, decoded in %.2f s\n",
-         BATCHES * CYCLES_PER_BATCH * FRAMES, encoding, decoding);
+  printf("%d frames of 1 KiB: encoded in %.2f s, decoded in %.2f s, fed singly in %.2f s\n",
+         BATCHES * CYCLES_PER_BATCH * FRAMES, encoding, decoding, feeding);
+  assert(closed == BATCHES * CYCLES_PER_BATCH - 1);
+  assert(feeding <= 3 * decoding);
+  decom_drop_Feed(&feed.ok);
   decom_drop_Layout(&layout.ok);
 }

@@ -3,6 +3,7 @@
 #include <assert.h>
 #include <pthread.h>
 #include <string.h>
+#include <time.h>
 
 #include "satellite.h"
 
@@ -49,8 +50,29 @@ static void test_round_trip(const decom_Layout *layout) {
   decom_drop_Decoded(&decoded);
 }
 
+// One buffer takes each frame in turn, as a radio's would.
+static void test_feed_keeps_its_own_frames(const decom_Layout *layout) {
+  decom_FeedOrBadFeed feed = decom_Feed_new(layout, 0);
+  assert(feed.kind == decom_FeedOrBadFeed_ok);
+
+  uint8_t buffer[FRAME_SIZE];
+  for (int index = 2; index < 4; index++) {
+    memcpy(buffer, wire[index], FRAME_SIZE);
+    decom_Frame heard = {.time = frame(index).time, .bytes = {buffer, FRAME_SIZE, 0}};
+    decom_Update update = decom_Feed_receive(&feed.ok, (decom_FrameSlice){&heard, 1}, heard.time);
+    assert(update.cycles.size == 1 && update.cycles.data[0].number == 5);
+    assert(update.cycles.data[0].readings.data[0].value == (index == 2 ? 14 : 0x1234));
+    decom_drop_Update(&update);
+  }
+
+  decom_drop_Feed(&feed.ok);
+}
+
 static void *repeat_round_trip(void *layout) {
-  for (int i = 0; i < 2000; i++) test_round_trip(layout);
+  for (int i = 0; i < 2000; i++) {
+    test_round_trip(layout);
+    test_feed_keeps_its_own_frames(layout);
+  }
   return NULL;
 }
 
@@ -206,6 +228,77 @@ static void test_heap_limits_a_batch(const decom_Layout *layout) {
   test_round_trip(layout);
 }
 
+static void test_feed_at_extremes(const decom_Layout *layout) {
+  decom_FeedOrBadFeed feed = decom_Feed_new(layout, -1);
+  assert(feed.kind == decom_FeedOrBadFeed_failed && feed.failed == decom_BadFeed_negative_wait);
+
+  feed = decom_Feed_new(layout, INT64_MAX);
+  assert(feed.kind == decom_FeedOrBadFeed_ok);
+  decom_Frame heard[] = {frame(0), frame(1), frame(2)};
+  heard[2].time = INT64_MIN;
+  decom_Update update = decom_Feed_receive(&feed.ok, (decom_FrameSlice){heard, COUNT(heard)}, 0);
+  assert(update.cycles.size == 1 && update.rejections.size == 2);
+  assert(update.rejections.data[0].defect == decom_Defect_early);
+  assert(update.rejections.data[1].defect == decom_Defect_bad_time);
+  decom_drop_Update(&update);
+
+  for (size_t i = 0; i < COUNT(impossible_times); i++) {
+    update = decom_Feed_receive(&feed.ok, (decom_FrameSlice){NULL, 0}, impossible_times[i]);
+    assert(update.cycles.size == 0);
+    decom_drop_Update(&update);
+  }
+
+  update = decom_Feed_end_pass(&feed.ok);
+  assert(update.cycles.size == 1 && update.cycles.data[0].is_closed);
+  assert(update.cycles.data[0].gaps.size == 11);
+  decom_drop_Update(&update);
+  decom_drop_Feed(&feed.ok);
+}
+
+// Returns whether a feed that may take 64 KiB gets through a month of frames.
+static bool feed_fits_in_heap(const decom_Layout *layout, int64_t wait) {
+  decom_Heap heap = {.limit = 64 << 10};
+  static decom_FeedOrBadFeed feed;
+  static decom_Update update;
+  assert(decom_TRY(&heap, feed = decom_Feed_new(layout, wait)) == decom_RETURNED);
+
+  static decom_Frame heard[4];
+  for (volatile int64_t cycle = 0; cycle < 1000000; cycle++) {
+    for (int i = 0; i < 4; i++) {
+      heard[i] = frame(i);
+      heard[i].time += cycle * CYCLE_MICROSECONDS;
+    }
+
+    decom_FrameSlice frames = {heard, COUNT(heard)};
+    int status = decom_TRY(&heap, update = decom_Feed_receive(&feed.ok, frames, heard[3].time));
+    if (status == decom_OUT_OF_MEMORY) return false;
+    assert(status == decom_RETURNED && update.rejections.size == 0);
+    assert(decom_TRY(&heap, decom_drop_Update(&update)) == decom_RETURNED);
+  }
+
+  assert(decom_TRY(&heap, decom_drop_Feed(&feed.ok)) == decom_RETURNED);
+  return true;
+}
+
+// This would take minutes if a call, or opening a cycle, took a step for each open cycle.
+static void test_many_open_cycles(const decom_Layout *layout) {
+  enum { CYCLES = 200000 };
+  decom_FeedOrBadFeed feed = decom_Feed_new(layout, INT64_MAX);
+  clock_t began = clock();
+  for (int64_t cycle = CYCLES; cycle > 0; cycle--) {
+    decom_Frame heard = {.time = cycle * CYCLE_MICROSECONDS, .bytes = frame(0).bytes};
+    decom_Update update = decom_Feed_receive(&feed.ok, (decom_FrameSlice){&heard, 1}, INT64_MAX);
+    assert(update.cycles.size == 1 && !update.cycles.data[0].is_closed);
+    decom_drop_Update(&update);
+  }
+
+  decom_Update update = decom_Feed_end_pass(&feed.ok);
+  assert(update.cycles.size == CYCLES && update.outages.size == 0);
+  assert(clock() - began < 20 * CLOCKS_PER_SEC);
+  decom_drop_Update(&update);
+  decom_drop_Feed(&feed.ok);
+}
+
 int main(void) {
   decom_LayoutOrBadLayout layout = satellite_layout();
   assert(layout.kind == decom_LayoutOrBadLayout_ok);
@@ -224,5 +317,9 @@ int main(void) {
   test_layout_keeps_its_own_copy();
   test_invalid_kind();
   test_heap_limits_a_batch(&layout.ok);
+  test_feed_at_extremes(&layout.ok);
+  assert(feed_fits_in_heap(&layout.ok, 10 * CYCLE_MICROSECONDS));
+  assert(!feed_fits_in_heap(&layout.ok, INT64_MAX));
+  test_many_open_cycles(&layout.ok);
   decom_drop_Layout(&layout.ok);
 }
