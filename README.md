@@ -34,7 +34,8 @@ Slots may share bits if they're never in the same frame, or need different value
 - **Stamp each frame with the time of its first bit,** in microseconds, to within a quarter of a frame less a microsecond. Counters repeat, so times are what keep cycles apart.
 - **Drop damaged frames first.** The library has no checksum, and believes a possible counter.
 - **Cut a stream into batches between cycles,** using `decom_is_same_cycle` on frames in the order that they were sent. Nothing is remembered between calls, so a cycle that's cut in two gets gaps, and an outage is only listed if the batch has frames on both sides of it.
-- **To replay a recorded pass, encode each cycle by itself,** with its own start, number and readings. In a longer span, a reading that jitter made even a microsecond late misses its slot, which repeats the value before.
+- **To replay a recorded pass with its gaps, keep its frames,** and decode them again.
+- **To rebuild a pass from its readings, encode each cycle by itself,** with its own start and number. In a longer span, a reading that jitter made even a microsecond late misses its slot, which repeats the value before. **A cycle's own readings are usually refused once it has lost a frame** (`no_reading`), since the encoder never makes a value up. So add a stand-in for each channel, such as its last known value, a microsecond before the cycle's start. Each gap is then sent as its channel's latest value, which looks like a real reading.
 - **A result takes about 32 bytes for each reading or gap,** and even one stray frame brings a whole cycle of them. Bad stamps can make every frame a stray: with load.c's layout and stamps in milliseconds, 256 KiB of frames take 1.9 GiB. To cap that, make the call inside `decom_TRY` with a `decom_Heap` that has a `limit`, as [tests.c](hosts/c/tests.c) does.
 - Running out of memory, or a channel's `kind` that isn't one of the three, aborts the process, unless the call is inside `decom_TRY`.
 

@@ -65,6 +65,28 @@ test "a pass with jitter is only replayed faithfully a cycle at a time" {
   expect encode(small_layout(), Span { start: 0, cycle_count: 2 }, script) == rehearse([], 2)
 }
 
+test "a cycle that lost a frame can be replayed once each channel has a stand-in" {
+  var heard = rehearse([set(100, current, 11), set(100, fuel, 0x5678), set(100, thrust, 7)])
+  _ = heard.remove(each(0..4))
+  recorded = decode(small_layout(), heard).cycles[0]
+  span = Span { start: 0, cycle_count: 1 }
+  expect encode(small_layout(), span, recorded.readings) fails :no_reading(_)
+
+  stand_ins = burn.map(reading => Reading { ..reading, time: -1 })
+  frames = encode(small_layout(), span, stand_ins + recorded.readings)
+  replayed = decode(small_layout(), frames).cycles[0]
+  expect recorded.readings.all(reading => replayed.readings.has(reading))
+  expect replayed.gaps.is_empty()
+}
+
+test "a lost frame isn't refused if its channels had readings earlier in the cycle" {
+  layout = Layout.new(small_framing, small_channels[..1], small_slots[..2])
+  span = Span { start: 0, cycle_count: 1 }
+  sent = encode(layout, span, [set(0, current, 10), set(144, current, 11)])
+  recorded = decode(layout, sent[..3]).cycles[0]
+  expect encode(layout, span, recorded.readings) == sent[..3] + [nth_frame(3, [10, 0, 10, 0])]
+}
+
 test "a reading that's replaced before its slot comes is never sent" {
   expect rehearse([set(1, fuel, 1), set(2, fuel, 0x1234)]) == rehearse([])
 }
