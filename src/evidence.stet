@@ -88,6 +88,28 @@ pub spec fn is_shown_reason(
   }
 }
 
+// The frame at `place` has a piece of the slot, or of a mode that governs one of its pieces.
+pub spec fn needs_place(layout: Layout, slot: Slot, first_frame: Int, place: Int) -> Bool {
+  any piece in slot.pieces {
+    piece_needs_place(layout, slot.conditions, first_frame + piece.frame, place)
+  }
+}
+
+pub spec fn piece_needs_place(
+  layout: Layout,
+  conditions: [Condition],
+  frame: Int,
+  place: Int,
+) -> Bool {
+  place == frame or any condition in conditions { has_mode_piece(layout, condition, frame, place) }
+}
+
+pub spec fn has_mode_piece(layout: Layout, condition: Condition, frame: Int, place: Int) -> Bool {
+  slot = layout.slots.first_where(each => each.channel == condition.mode) else return false
+  slot.period > 0
+    and any piece in slot.pieces { frame - frame % slot.period + piece.frame == place }
+}
+
 pub spec fn arrival_at(cycle: any Arrivals, place: Int) -> Arrival? {
   if 0 <= place <= Int.max_value() { cycle.arrival(place) } else { none }
 }
