@@ -1,12 +1,26 @@
 // Keeps what a feed knows of one cycle until it closes, which is its frames and the turns that
 // it has already given readings for.
 
-import ./channels { Reading }
-import ./cycles { Arrival, Arrivals, LocatedFrame }
+part proofs/open_cycles
+
+import ./channels { Condition, Piece, Reading, Slot }
+import ./cycles { Arrival, Arrivals, LocatedFrame, fits }
 import ./decoder { Gap }
-import ./framing { Position }
+import ./dependents { are_dependents_of, depends_on }
+import ./evidence {
+  arrival_at, has_every_piece, has_mode_piece, is_confirmed, joined_bits, legible_value,
+  needs_place, piece_needs_place, shown_value, verdict,
+}
+import ./framing { Frame, Position }
 import ./layouts { Layout }
+import ./news {
+  are_gaps_for, are_readings_for, belongs_in, is_due_a_gap, is_due_a_reading, is_update_of,
+  is_with_frame, is_with_readings, differs_from_first,
+}
+import ./origins { is_in_time, is_position_of }
+import ./reports { is_lost, is_reason_for, value_of }
 import ./samples { read_sample }
+import ./schedule { Turn }
 
 // What's new in one cycle. Both lists are in order of time.
 pub data CycleUpdate {
@@ -20,83 +34,195 @@ pub data CycleUpdate {
 }
 
 // A disputed copy is kept, since later ones are still compared with it.
-data FirstCopy { position: Position, bytes: List<u8>, is_disputed: Bool = false }
+pub data FirstCopy { frame: Frame, position: Position, is_disputed: Bool = false }
 
-pub type OpenCycle {
-  pub readonly start: Moment,
-  pub readonly number: u64,
-  // For each place in the cycle.
-  copies: List<FirstCopy?>,
-  // For each of the layout's turns, whether its reading has been given.
-  is_reported: List<Bool>,
-  // The places that have been filled since the last update.
-  new_places: List<Size>,
-}
+// The first frame that came for each place in a cycle.
+pub data KeptFrames { copies: List<FirstCopy?> }
 
-pub OpenCycle is Arrivals {
+pub KeptFrames is Arrivals {
   fn arrival(self, place: Int) -> Arrival? {
     match try @copies.get(place) {
       none => :missing
       some(first) if first.is_disputed => :conflicting
-      some(first) => :received(LocatedFrame { position: first.position, bytes: first.bytes })
+      some(first) => :received(LocatedFrame { position: first.position, bytes: first.frame.bytes })
     }
   }
 }
 
+pub type OpenCycle {
+  pub readonly start: Moment,
+  pub readonly number: u64,
+  pub readonly frames: KeptFrames,
+  // For each of the layout's turns, whether its reading has been given.
+  pub readonly is_reported: List<Bool>,
+  // The places that have been filled since the last update.
+  pub readonly new_places: List<Size>,
+}
+
+// Each frame is at its own place, and is from this cycle. Each reading that's due needs a new one.
+pub spec fn OpenCycle.is_sound(self, layout: Layout) -> Bool {
+  opaque
+  @frames.copies.size == layout.framing.frames_per_cycle
+    and @is_reported.size == layout.turns.size
+    and is_in_time(@start.micros() + layout.framing.cycle_duration)
+    and (every place, kept in @frames.copies {
+      if kept is some(first) {
+        is_position_of(layout.framing, first.frame, first.position)
+          and first.position.frame == place
+          and belongs_in(layout.framing, first.frame, @start, @number)
+      }
+    })
+    and (every place in @new_places { place < layout.framing.frames_per_cycle })
+    and every index, turn in layout.turns {
+      if is_due_a_reading(layout, self, index) {
+        any place in @new_places { depends_on(layout, turn, place) }
+      }
+    }
+}
+
 pub fn OpenCycle.new(layout: Layout, start: Moment, number: u64) -> OpenCycle {
-  OpenCycle {
-    start,
-    number,
-    copies: List.filled(layout.framing.frames_per_cycle, none),
-    is_reported: List.filled(layout.turns.size, false),
-    new_places: [],
-  }
+  proved require is_in_time(start.micros() + layout.framing.cycle_duration)
+
+  claim never panics
+  claim result.is_sound(layout) and result.start == start and result.number == number
+  claim result.is_blank()
+
+  frames = KeptFrames { copies: List.filled(layout.framing.frames_per_cycle, none) }
+  proof no_frames_show_nothing(layout, frames)
+  is_reported = List.filled(layout.turns.size, false)
+  OpenCycle { start, number, frames, is_reported, new_places: [] }
+}
+
+pub spec fn OpenCycle.is_blank(self) -> Bool {
+  (every kept in @frames.copies { kept is none })
+    and not @is_reported.has(true)
+    and @new_places.is_empty()
 }
 
 // Returns false if the frame differs from the first copy of it, which is then disputed.
-pub fn OpenCycle.add(edit self, position: Position, bytes: [u8]) -> Bool {
+pub fn OpenCycle.add(edit self, position: Position, frame: Frame) -> Bool {
+  proved require position.frame < @frames.copies.size
+
+  claim never panics
+  claim result == not differs_from_first(old self, position.frame, frame)
+  claim is_with_frame(old self, position, frame, self)
+
   place = position.frame
-  if edit @copies[place] is some(first) {
-    if first.bytes == bytes { return true }
+  if edit @frames.copies[place] is some(first) {
+    if first.frame.bytes == frame.bytes { return true }
     first.is_disputed = true
     return false
   }
 
-  @copies[place] = FirstCopy { position, bytes }
+  @frames.copies[place] = FirstCopy { frame, position }
   @new_places.push(place)
   true
 }
 
 // Returns the readings that frames have completed since the last update.
 pub fn OpenCycle.update(edit self, layout: Layout, dependents: [List<Size>]) -> CycleUpdate {
-  var candidates = List<Size>()
-  for place in @new_places { candidates.extend(dependents[place]) }
-  candidates.sort()
-  @new_places.clear()
+  proved require @is_sound(layout) and are_dependents_of(layout, dependents)
 
+  claim never panics
+  claim is_update_of(layout, old self, result) and not result.is_closed
+  claim is_with_readings(layout, old self, self) and @is_sound(layout)
+
+  spec before = self
+  proof sound_cycle_fits(layout, self)
+  candidates = find_candidates(layout, self, dependents)
   var readings = List<Reading>()
-  for index in candidates {
+  spec var given: [Int] = []
+  for count, index in candidates {
+    invariant every i in 0..given.size, j in i + 1..given.size { given[i] < given[j] }
+    invariant every each in given {
+      is_due_a_reading(layout, before, each)
+        and every later in count..candidates.size { each < candidates[later] }
+    }
+
+    invariant every done in candidates[..count] {
+      if is_due_a_reading(layout, before, done) { given.has(done) }
+    }
+
+    invariant are_readings_for(layout, before, given, readings)
+    invariant @is_reported.size == layout.turns.size and every each, is_reported in @is_reported {
+      is_reported == (before.is_reported[each] or given.has(each))
+    }
+
     if @is_reported[index] { continue }
 
     turn = layout.turns[index]
     slot = layout.slots[turn.slot]
-    :value(value) = read_sample(layout, self, slot, turn.first_frame) else continue
+    prove value_of(layout, @frames, turn) == shown_value(layout, @frames, slot, turn.first_frame)
+    :value(value) = read_sample(layout, @frames, slot, turn.first_frame) else continue
     readings.push(Reading { time: (@start + turn.delay).micros(), channel: slot.channel, value })
     @is_reported[index] = true
+    spec given += [index]
   }
 
+  spec due = range_list(0, layout.turns.size).filter(each => is_due_a_reading(layout, before, each))
+  proof same_members_sorted(given, due, (a, b) => a < b)
+  @new_places.clear()
   CycleUpdate { start: @start, number: @number, is_closed: false, readings, gaps: [] }
+}
+
+// Returns the indexes of the turns that need any of the new frames, in order.
+fn find_candidates(layout: Layout, cycle: OpenCycle, dependents: [List<Size>]) -> List<Size> {
+  proved require cycle.is_sound(layout) and are_dependents_of(layout, dependents)
+
+  claim never panics
+  claim every index in result { index < layout.turns.size }
+  claim every i in 0..result.size, j in i + 1..result.size { result[i] < result[j] }
+  claim every index in 0..layout.turns.size {
+    if is_due_a_reading(layout, cycle, index) { result.has(index) }
+  }
+
+  var candidates = List<Size>()
+  for count, place in cycle.new_places {
+    invariant every index in candidates { index < layout.turns.size }
+    invariant every done in cycle.new_places[..count], index in dependents[done] {
+      candidates.has(index)
+    }
+
+    candidates.extend(dependents[place])
+  }
+
+  candidates.sort()
+  candidates.dedup()
+  candidates
 }
 
 // Returns what a batch would give for each turn that hasn't had a reading.
 pub fn OpenCycle.last_update(self, layout: Layout) -> CycleUpdate {
+  proved require @is_sound(layout)
+
+  claim never panics
+  claim is_update_of(layout, self, result) and result.is_closed
+
+  proof sound_cycle_fits(layout, self)
   var readings = List<Reading>(), gaps = List<Gap>()
   for index, turn in layout.turns {
+    invariant are_readings_for(
+      layout,
+      self,
+      range_list(0, index).filter(each => is_due_a_reading(layout, self, each)),
+      readings,
+    )
+    invariant are_gaps_for(
+      layout,
+      self,
+      range_list(0, index).filter(each => is_due_a_gap(layout, self, each)),
+      gaps,
+    )
+
     if @is_reported[index] { continue }
 
     slot = layout.slots[turn.slot]
     time = @start + turn.delay
-    match read_sample(layout, self, slot, turn.first_frame) {
+    outcome = read_sample(layout, @frames, slot, turn.first_frame)
+    prove value_of(layout, @frames, turn) == shown_value(layout, @frames, slot, turn.first_frame)
+    prove is_lost(layout, @frames, turn) == (outcome is :unavailable(_))
+    prove if outcome is :unavailable(reason) { is_reason_for(layout, @frames, turn, reason) }
+    match outcome {
       :value(value) => readings.push(Reading { time: time.micros(), channel: slot.channel, value })
       :unavailable(reason) => gaps.push(Gap { time, channel: slot.channel, reason })
       :not_sent => {}

@@ -10,9 +10,7 @@ fn empty_cycle() -> OpenCycle { OpenCycle.new(small_layout(), at(0), 0) }
 // The mode is relaying, and `last` is the last byte of the payload.
 fn relayed(place: Int, last: u8 = 0) -> Frame { nth_frame(place, [0, 1, 0, last]) }
 
-fn OpenCycle.offer(edit self, frame: Frame) -> Bool {
-  @add(small_framing.locate(frame), frame.bytes)
-}
+fn OpenCycle.offer(edit self, frame: Frame) -> Bool { @add(small_framing.locate(frame), frame) }
 
 // Returns the channels of the readings that the frames add.
 fn OpenCycle.hear(edit self, frames: [Frame]) -> List<u32> {
