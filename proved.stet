@@ -12,12 +12,15 @@ import ./src/evidence {
   as_number, has_every_piece, is_confirmed, is_ruled_out, joined_bits, legible_value, shown_value,
   verdict,
 }
+import ./src/feeds { CycleId }
 import ./src/framing { Frame, Framing }
 import ./src/layouts { Layout }
+import ./src/news { belongs_in }
 import ./src/origins {
   are_of_one_cycle, defect_of, held_number_is_read, is_at_most_half_frame, is_in_time, number_in,
   origin_of,
 }
+import ./src/passes { are_twins, is_implied_by }
 import ./src/rehearsals { Rehearsal, Scene, bits_of_piece, width_from }
 import ./src/reports {
   are_arrivals_of, are_cycles_of, are_rejections_of, channel_of, gives_start_of, is_at, is_from,
@@ -99,6 +102,27 @@ pub proof fn decoded_cycles_are_the_real_ones(
   if decode(layout, frames) returns decoded {
     real_cycle_is_not_split(layout.framing, frames, began, decoded.cycles, i, j)
   }
+}
+
+// With good time stamps, the feed's cycle that one frame opens takes just the frames of the same
+// real cycle. Any other that those could open would be its twin, which a feed never has open or
+// reopens.
+pub proof fn feed_cycles_are_the_real_ones(
+  framing: Framing,
+  frames: [Frame],
+  began: [Int],
+  i: Size,
+  j: Size,
+  opened: CycleId,
+  implied: CycleId,
+) {
+  require framing.is_well_formed()
+  require is_well_stamped(framing, frames, began), i < frames.size, j < frames.size
+  require defect_of(framing, frames[i]) is none, defect_of(framing, frames[j]) is none
+  require is_implied_by(framing, frames[i], opened), is_implied_by(framing, frames[j], implied)
+
+  claim belongs_in(framing, frames[j], opened.0, opened.1) == (began[i] == began[j])
+  claim are_twins(framing, opened, implied) == (began[i] == began[j])
 }
 
 // With good time stamps, jitter is never an outage, and a silence of a frame or more always is.

@@ -90,16 +90,19 @@ spec fn can_join(feed: Feed, frame: Frame, id: CycleId) -> Bool {
 
 // This is the earliest cycle that the frame can join, or if there's none, the one that it implies.
 pub spec fn is_home_of(feed: Feed, frame: Frame, id: CycleId) -> Bool {
-  origin = origin_of(feed.layout.framing, frame)
   if feed.open.has(id) {
     can_join(feed, frame, id) and every other: CycleId {
       if can_join(feed, frame, other) { id.0 <= other.0 }
     }
   } else {
-    id.0.micros() == origin.cycle_start
-      and id.1 == origin.cycle_number
+    is_implied_by(feed.layout.framing, frame, id)
       and every other: CycleId { not can_join(feed, frame, other) }
   }
+}
+
+pub spec fn is_implied_by(framing: Framing, frame: Frame, id: CycleId) -> Bool {
+  origin = origin_of(framing, frame)
+  id.0.micros() == origin.cycle_start and id.1 == origin.cycle_number
 }
 
 // `cycle` is the open one with this id, or else a blank one. It gains the frame, and that's all.
