@@ -307,6 +307,6 @@ fn Feed.update_open_cycles(edit self) -> List<CycleUpdate> {
     if not news.readings.is_empty() { cycles.push(news) }
   }
 
-  @joined.clear()
+  @joined = []  // `clear` would keep the room that the largest call took.
   cycles
 }
