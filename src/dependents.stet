@@ -2,7 +2,7 @@
 // rest.
 
 import ./channels { Condition, Slot }
-import ./evidence { has_mode_piece, needs_place, piece_needs_place }
+import ./evidence { has_mode_piece, needs_place }
 import ./layouts { Layout }
 import ./schedule { Turn }
 
@@ -35,7 +35,6 @@ pub fn list_dependents(layout: Layout) -> List<List<Size>> {
 
     places = needed_places(layout, layout.slots[turn.slot], turn.first_frame)
     for count, place in places {
-      invariant every indexes in dependents, each in indexes { each <= index }
       invariant every done in places[..count] { dependents[done].has(index) }
       invariant every done in 0..index, other, indexes in dependents {
         if depends_on(layout, layout.turns[done], other) { indexes.has(done) }
@@ -60,13 +59,8 @@ fn needed_places(layout: Layout, slot: Slot, first_frame: Size) -> List<Size> {
   }
 
   var places = List<Size>()
-  for index, piece in slot.pieces {
+  for piece in slot.pieces {
     invariant every place in places { place < layout.framing.frames_per_cycle }
-    invariant every done in slot.pieces[..index], place: Size {
-      if piece_needs_place(layout, slot.conditions, first_frame + done.frame, place) {
-        places.has(place)
-      }
-    }
 
     frame = first_frame + piece.frame
     places.push(frame)
@@ -88,12 +82,7 @@ fn mode_places(layout: Layout, conditions: [Condition], frame: Size) -> List<Siz
   }
 
   var places = List<Size>()
-  for index, condition in conditions {
-    invariant every place in places { place < layout.framing.frames_per_cycle }
-    invariant every done in conditions[..index], place: Size {
-      if has_mode_piece(layout, done, frame, place) { places.has(place) }
-    }
-
+  for condition in conditions {
     slot = layout.slot_of_mode(condition.mode)
     places.extend(slot.pieces.map(piece => slot.period_start(frame) + piece.frame))
   }

@@ -95,12 +95,7 @@ pub spec fn needs_place(layout: Layout, slot: Slot, first_frame: Int, place: Int
   }
 }
 
-pub spec fn piece_needs_place(
-  layout: Layout,
-  conditions: [Condition],
-  frame: Int,
-  place: Int,
-) -> Bool {
+spec fn piece_needs_place(layout: Layout, conditions: [Condition], frame: Int, place: Int) -> Bool {
   place == frame or any condition in conditions { has_mode_piece(layout, condition, frame, place) }
 }
 

@@ -7,13 +7,13 @@ import ./decoder { Outage, Rejection, outage_between }
 import ./dependents { are_dependents_of, list_dependents }
 import ./framing { Defect, Frame, Position }
 import ./layouts { Layout }
+import ./news { is_update_of, is_with_readings }
 import ./open_cycles { CycleUpdate, OpenCycle, frame_keeps_cycle_sound }
 import ./passes {
-  are_outages_since, are_twins, is_added_to, is_admission, is_home_of, is_intake, is_report,
-  keeps_closed, only_gains, has_same_settings, id_of, are_in_order, last_start, is_listed, has_news,
-  has_finished,
+  are_in_order, are_outages_since, are_twins, has_finished, has_news, has_same_settings, id_of,
+  is_added_to, is_admission, is_home_of, is_intake, is_listed, is_report, keeps_closed, last_start,
+  only_gains,
 }
-import ./news { is_due_a_reading, is_update_of, is_with_readings }
 
 // Why a feed couldn't be opened.
 pub type BadFeed = negative_wait
@@ -141,9 +141,9 @@ fn Feed.admit_all(edit self, frames: [Frame], now: Int) -> List<Rejection> {
 
   var rejections = List<Rejection>()
   for index, frame in frames {
+    // Each frame is judged by the feed as the frames before it left it.
     invariant is_intake(old self, frames[..index], now, rejections, self)
     invariant every rejection in rejections { rejection.frame < index }
-    invariant only_gains(old self, frames, self)
 
     spec middle = self
     found = @admit(frame, now)
@@ -266,7 +266,6 @@ fn Feed.update_open_cycles(edit self) -> List<CycleUpdate> {
 
   @joined.sort()
   @joined.dedup()
-  prove every i in 0..@joined.size, j in i + 1..@joined.size { @joined[i] < @joined[j] }
 
   var cycles = List<CycleUpdate>()
   for count, id in @joined {

@@ -8,17 +8,16 @@ import ./cycles { Arrival, Arrivals, LocatedFrame, fits }
 import ./decoder { Gap }
 import ./dependents { are_dependents_of, depends_on }
 import ./evidence {
-  arrival_at, has_every_piece, has_mode_piece, is_confirmed, joined_bits, legible_value,
-  needs_place, piece_needs_place, shown_value, verdict,
+  arrival_at, has_every_piece, has_mode_piece, joined_bits, legible_value, shown_value, verdict,
 }
 import ./framing { Frame, Position }
 import ./layouts { Layout }
 import ./news {
-  are_gaps_for, are_readings_for, belongs_in, is_due_a_gap, is_due_a_reading, is_update_of,
-  is_with_frame, is_with_readings, differs_from_first,
+  are_gaps_for, are_readings_for, belongs_in, differs_from_first, is_due_a_gap, is_due_a_reading,
+  is_update_of, is_with_frame, is_with_readings,
 }
 import ./origins { is_in_time, is_position_of }
-import ./reports { is_lost, is_reason_for, value_of }
+import ./reports { is_lost, value_of }
 import ./samples { read_sample }
 import ./schedule { Turn }
 
@@ -221,7 +220,6 @@ pub fn OpenCycle.last_update(self, layout: Layout) -> CycleUpdate {
     outcome = read_sample(layout, @frames, slot, turn.first_frame)
     prove value_of(layout, @frames, turn) == shown_value(layout, @frames, slot, turn.first_frame)
     prove is_lost(layout, @frames, turn) == (outcome is :unavailable(_))
-    prove if outcome is :unavailable(reason) { is_reason_for(layout, @frames, turn, reason) }
     match outcome {
       :value(value) => readings.push(Reading { time: time.micros(), channel: slot.channel, value })
       :unavailable(reason) => gaps.push(Gap { time, channel: slot.channel, reason })

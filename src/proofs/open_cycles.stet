@@ -71,10 +71,6 @@ proof fn old_value_was_shown(layout: Layout, before: KeptFrames, after: KeptFram
   claim value_of(layout, before, turn) is not none
 
   slot = layout.slots[turn.slot]
-  prove every place: Int {
-    is_old(before, after, place) or not needs_place(layout, slot, turn.first_frame, place)
-  }
-
   prove every piece in slot.pieces, condition in slot.conditions {
     verdict(layout, before, condition, turn.first_frame + piece.frame) == true
   } by {
@@ -108,10 +104,6 @@ pub proof fn frame_keeps_cycle_sound(
   require belongs_in(layout.framing, frame, before.start, before.number)
 
   claim after.is_sound(layout)
-
-  prove every place: Int {
-    is_old(before.frames, after.frames, place) or after.new_places.has(place)
-  }
 
   prove every index, turn in layout.turns {
     if is_due_a_reading(layout, after, index)
