@@ -38,7 +38,12 @@ pub type CycleFrames {
   }
 
 pub CycleFrames is Arrivals {
-  fn arrival(self, place: Int) -> Arrival? { @arrivals.get(place) }
+  fn arrival(self, place: Int) -> Arrival? {
+    // Other claims see a cycle's frames through this function, so its answer is spelled out.
+    claim result == @arrivals.get(place)
+
+    @arrivals.get(place)
+  }
 }
 
 // All that the cycle holds came from these frames, even its start.

@@ -43,6 +43,8 @@ pub type Feed {
   joined: List<CycleId>,
 }
   claim @open.is_valid() and are_dependents_of(@layout, @dependents)
+
+  // An open cycle has only its own frames, and has no news unless this call gave it one.
   claim every id: CycleId {
     if @open.get(id) is some(cycle) {
       id == (cycle.start, cycle.number)
@@ -181,6 +183,7 @@ fn Feed.admit(edit self, frame: Frame, now: Int) -> Defect? {
 // This is the map's own limit, named so that claims can except it. Memory runs out long before.
 fn map_is_full() -> never { panic("2^48 cycles are open") }
 
+// `put` is only proved not to panic under a `require` like this one.
 fn store(edit open: SortedMap<CycleId, OpenCycle>, id: CycleId, take cycle: OpenCycle) {
   require open.size < Size.max_items()
 

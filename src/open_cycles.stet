@@ -40,6 +40,16 @@ pub data KeptFrames { copies: List<FirstCopy?> }
 
 pub KeptFrames is Arrivals {
   fn arrival(self, place: Int) -> Arrival? {
+    // Other claims see a cycle's frames through this function, so its answer is spelled out.
+    claim match result {
+      none => @copies.get(place) is none
+      some(:missing) => @copies.get(place) is some(none)
+      some(:conflicting) => @copies.get(place) is some(some(first)) and first.is_disputed
+      some(:received(frame)) => @copies.get(place) is some(some(first))
+        and not first.is_disputed
+        and frame.bytes == first.frame.bytes
+    }
+
     match try @copies.get(place) {
       none => :missing
       some(first) if first.is_disputed => :conflicting
@@ -58,7 +68,8 @@ pub type OpenCycle {
   pub readonly new_places: List<Size>,
 }
 
-// Each frame is at its own place, and is from this cycle. Each reading that's due needs a new one.
+// Each frame is at its own place, and is from this cycle. A turn that's due a reading needs one of
+// the new places, so an update only has to look at those turns.
 pub spec fn OpenCycle.is_sound(self, layout: Layout) -> Bool {
   opaque
   @frames.copies.size == layout.framing.frames_per_cycle
