@@ -1,5 +1,5 @@
 # decom
-Decodes cycles of satellite telemetry whose slots carry different readings on different frames, and encodes matching cycles for rehearsals. It's a Stet library for a ground program in C, which keeps the radio link and the displays.
+Decodes cycles of satellite telemetry whose slots carry different readings on different frames, in batches or live, and encodes matching cycles for rehearsals. It's a Stet library for a ground program in C, which keeps the radio link and the displays.
 
 ## Try it
 ```sh
@@ -14,7 +14,7 @@ That rehearses a thruster burn over a link that loses some frames, and prints li
   8.72 s  thrust       gap: unknown mode
 outage from 5.12 s to 7.68 s
 ```
-Start your own program from [ground.c](hosts/c/ground.c) and its layout, [satellite.h](hosts/c/satellite.h). The header, dist/c/decom.h, documents every type and failure.
+Start your own program from [ground.c](hosts/c/ground.c), which decodes a batch, or [live.c](hosts/c/live.c), which shows a pass as its frames arrive and is built the same way. Their layout is in [satellite.h](hosts/c/satellite.h). The header, dist/c/decom.h, documents every type and failure.
 
 ## A layout
 - The **framing** gives a frame's size, a cycle's length in frames and in time, the frame counter, and any cycle counter and fixed markers, such as a sync word.
@@ -30,19 +30,33 @@ Slots may share bits if they're never in the same frame, or need different value
 | `decom_decode` | Turns frames, in any order, into each cycle's timed readings and gaps. It also lists outages between cycles, and rejected frames. | `decom_drop_Decoded` |
 | `decom_encode` | Builds whole cycles from a script of readings. A channel keeps its value until its next reading. | `decom_drop_FrameList` |
 | `decom_is_same_cycle` | Says whether two frames share a cycle. | |
+| `decom_Feed_new` | Opens a feed, with its own copy of a layout, and a wait. A negative wait is refused. | `decom_drop_Feed` |
+| `decom_Feed_receive` | Gives a feed any number of frames and the time now, and returns what's new. | `decom_drop_Update` |
+| `decom_Feed_end_pass` | Closes all of a feed's open cycles. | `decom_drop_Update` |
 
 - **Stamp each frame with the time of its first bit,** in microseconds, to within a quarter of a frame less a microsecond. Counters repeat, so times are what keep cycles apart.
 - **Drop damaged frames first.** The library has no checksum, and believes a possible counter.
-- **Cut a stream into batches between cycles,** using `decom_is_same_cycle` on frames in the order that they were sent. Nothing is remembered between calls, so a cycle that's cut in two gets gaps, and an outage is only listed if the batch has frames on both sides of it.
+- **Cut a stream into batches between cycles,** using `decom_is_same_cycle` on frames in the order that they were sent. `decom_decode` remembers nothing between calls, so a cycle that's cut in two gets gaps, and an outage is only listed if the batch has frames on both sides of it. A feed needs no cutting, and lists those outages too.
 - **To replay a recorded pass with its gaps, keep its frames,** and decode them again.
 - **To rebuild a pass from its readings, encode each cycle by itself,** with its own start and number. In a longer span, a reading that jitter made even a microsecond late misses its slot, which repeats the value before. **A cycle's own readings are usually refused once it has lost a frame** (`no_reading`), since the encoder never makes a value up. So add a stand-in for each channel, such as its last known value, a microsecond before the cycle's start. Each gap is then sent as its channel's latest value, which looks like a real reading.
 - **A result takes about 32 bytes for each reading or gap,** and even one stray frame brings a whole cycle of them. Bad stamps can make every frame a stray: with load.c's layout and stamps in milliseconds, 256 KiB of frames take 1.9 GiB. To cap that, make the call inside `decom_TRY` with a `decom_Heap` that has a `limit`, as [tests.c](hosts/c/tests.c) does.
 - Running out of memory, or a channel's `kind` that isn't one of the three, aborts the process, unless the call is inside `decom_TRY`.
 
-With 17,277 slots, [load.c](hosts/c/load.c) decodes 100 MiB of frames in 2 to 5 seconds on one core, depending on the machine, and encodes them in about the same.
+With 17,277 slots, [load.c](hosts/c/load.c) decodes 100 MiB of frames in 2 to 5 seconds on one core, depending on the machine, and encodes them in about the same. A feed that's given one frame in each call takes about 1.4 times as long.
+
+## A live pass
+A **feed** remembers its open cycles between calls. It returns each reading as soon as it has all of its pieces and modes. A cycle **closes** once `now` is at least its start plus its duration plus the feed's **wait**, and only then come its gaps, and any outage before it. `now` and the wait are in microseconds, on the clock that stamps the frames.
+
+- **Call it on a timer too, with no frames,** or nothing closes while the link is silent.
+- **Choose a wait that covers the link's longest delay,** plus the error in its stamps. A longer one only holds up gaps and outages.
+- **A feed rejects three more kinds of frame:** an `early` one is stamped after `now`, a `late` one is for a cycle that's too old to open, and a `conflicting` one differs from the first copy of that frame. After a conflict, readings from earlier calls stand, and all else that needs the frame becomes a gap.
+- **A cycle starts where its first frame to arrive says,** and not its earliest, so times may differ slightly from a batch's.
+- **If the clock is set back, open a new feed.** The old one goes on rejecting as late whatever is from before the last cycle that it closed, even after its pass has ended.
+- **Memory depends on the open cycles,** and not on the pass's length. With load.c's layout, a feed takes 10 MiB, and each open cycle up to 0.5 MiB. Each stray frame opens a cycle, and a huge wait never closes one. To cap that, make all of a feed's calls inside `decom_TRY` with one `decom_Heap`. Reaching its limit loses the feed.
+- Only one thread may use a feed at a time.
 
 ## What's proved
-These are claims about the four calls that C makes, down to the bits of the caller's frames. They're in [decom.stet](decom.stet) and [layouts.stet](src/layouts.stet), and those that take several calls are in [proved.stet](proved.stet).
+These are claims about the calls that C makes, down to the bits of the caller's frames. They're in [decom.stet](decom.stet), [layouts.stet](src/layouts.stet) and [feeds.stet](src/feeds.stet), and those that take several calls are in [proved.stet](proved.stet).
 
 **Layouts**
 - No accepted layout gives a bit two meanings in any frame and any combination of modes, counting its counters and markers.
@@ -56,9 +70,18 @@ These are claims about the four calls that C makes, down to the bits of the call
 - An outage is listed just where more than half a frame passes between two of a batch's cycles.
 - `is_same_cycle` is true of two usable frames just when they'd decode as one cycle in a batch of their own. It never parts two frames that `decode` puts together in any batch.
 
+**Feeds,** in each call, whatever calls came before
+- A feed is refused just when its wait is negative.
+- Each frame, in its turn, is rejected for the first defect that it has, or else joins the earliest open cycle that it can, or opens one. Only a conflicting frame is rejected and changes anything.
+- A cycle holds only frames that the caller gave, which have its number and put its start within half a frame of its own. Its readings and gaps come from those alone, by the rules for a batch, so no mode is guessed.
+- Each period of each slot gives its reading in the first call that ends with all that it needs, and then gives no other reading or gap in that cycle. The rest get a batch's gaps when the cycle closes, and no sooner.
+- A cycle closes just when it's due or the pass ends. Those that close or have new readings are listed, in order, with an outage just where more than half a frame passes after the one that closed before.
+- No two open cycles have one number and start within half a frame of each other, and once a cycle has closed, no such cycle is listed again.
+
 **With time stamps that are less than a quarter of a frame off** their frames' times, rounded down to a microsecond, and cycles that really began a frame or more apart:
 - `decode` and `is_same_cycle` never split a real cycle, and never mix two, even if their counters match.
-- Jitter is never an outage, and a frame's time or more between two cycles always is.
+- A feed's cycle can be joined by just the frames of the real cycle that opened it, and those can't open a second one. So no slot is reported twice.
+- In a batch, jitter is never an outage, and a frame's time or more between two cycles always is.
 
 Nothing checks the stamps. With rougher ones a cycle may be split, a repeated frame may be reported twice, and `is_same_cycle` may pair frames that a larger batch puts in different cycles. **If two cycles' counters match, or there's no cycle counter, bad stamps can also mix them,** and a split value then has halves from both.
 
@@ -67,7 +90,7 @@ Nothing checks the stamps. With rougher ones a cycle may be split, a repeated fr
 - If they all come, every cycle decodes at its own time, every value that was sent whole has a reading, and the only gaps are where a mode changed between a value's pieces.
 - A script is refused if a reading doesn't fit its channel or contradicts another, or if a reading or a cycle is over 18,000 years from 1970. Otherwise it's accepted, as long as each channel with a slot has a value when the rehearsal starts. A refusal's reason is true of the reading or the time that it names.
 
-**No call panics,** whatever its layout, frames, script or times, apart from the run-time check below. The proofs assume that memory doesn't run out, and that Stet's standard library works as it says.
+**No call panics,** whatever its layout, frames, script, wait or times, apart from the run-time checks below. The proofs assume that memory doesn't run out, and that Stet's standard library works as it says.
 
 ## What's only tested
 Most of these are compared with a separate bit-by-bit model, on random layouts with markers, counters of up to 64 bits and any speed. Its radio link loses, repeats, damages and reorders frames, and stamps them roughly.
@@ -75,7 +98,8 @@ Most of these are compared with a separate bit-by-bit model, on random layouts w
 - That a script may leave out a channel until it has to be sent.
 - That the encoder leaves unused bits at 0.
 - That a well-stamped stream, in order, which is cut where `is_same_cycle` says decodes to the same cycles as it does whole.
-- Passing data to and from C, sharing a layout between threads, and speed. test/hosts.sh builds and runs the C programs.
+- That with exact stamps and no frame early, late or conflicting, an ended pass has given just the readings, gaps and outages of one batch.
+- Passing data to and from C, sharing a layout between threads, speed, and a feed's memory. test/hosts.sh builds and runs the C programs.
 
 ## What's checked at run time
-Each channel's `kind` is checked as it comes in from C, and a bad one aborts the process outside `decom_TRY`. test/hosts.sh sees that no other argument has such a check. Pointers and sizes are taken on trust.
+Each channel's `kind` is checked as it comes in from C, and a bad one aborts the process outside `decom_TRY`. test/hosts.sh sees that no other argument has such a check. A feed also aborts if it would have over 2^48 open cycles, which no memory could hold. Pointers and sizes are taken on trust.

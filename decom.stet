@@ -1,5 +1,6 @@
 // Decodes and encodes cycles of rotating telemetry frames, for a ground program in C. It calls
-// these functions with a layout that it got from `Layout.new`.
+// these functions with a layout that it got from `Layout.new`. To decode a pass live, it opens a
+// `Feed`, whose calls are exported from src/feeds.stet.
 
 import ./src/channels { Reading }
 import ./src/decoder { Decoded }
