@@ -8,19 +8,24 @@ None.
 2. A value with a missing piece is reported as a gap, and never as a number.
 3. A slot that depends on an unknown mode is never guessed.
 4. A layout that gives one bit two meanings at once is refused.
-5. A value that arrived whole, in a known mode, is reported once, with its own channel and time. For a feed, a frame that's early or late hasn't arrived.
+5. A value that arrived whole, in a known mode, is reported once, with its own channel and time. A damaged frame hasn't arrived, and for a feed, nor has one that's early or late.
 6. Rehearsal frames decode to the values that their script gives at each slot's time.
 7. A bad frame, script, time or wait is refused, and doesn't abort the call.
 8. With good stamps, a feed never reports a slot twice, or as both a reading and a gap, however frames are repeated, delayed or divided among calls.
 9. With exact stamps and no frame early, late or conflicting, an ended pass has given just the readings, gaps and outages of one batch of its frames.
 10. A feed never joins pieces from different cycles, or guesses a mode.
 11. A feed's memory depends on its open cycles, and not on the pass's length. Fed one frame per call, load.c's layout takes at most three times as long as in batches.
+12. A frame whose check word is wrong gives no reading, opens no cycle, and never conflicts with a good copy.
+13. A rehearsal's frames always pass their check.
+14. Nothing about check words affects a layout that doesn't ask for one.
 
 ## Other rules
 - Bit 0 is the highest bit of a frame's first byte. A little-endian value is written as one piece for each byte.
 - In a batch, a cycle starts at the earliest time that any of its frames implies. A reading's or a gap's time is that start plus the nominal time of the slot's first bit, rounded down to a microsecond.
 - A frame that comes twice counts once. If the copies differ, a batch uses neither.
-- A frame of the wrong size, or with a wrong marker or an impossible counter or time, is rejected, and the rest of its batch is decoded.
+- A frame is rejected for the first of these that it has: the wrong size, a wrong marker, a wrong check word, an impossible counter and an impossible time. Nothing is repaired, and the rest of its batch is decoded.
+- A check word that would cover no bytes is refused. So is a counter, a marker or a piece that's on the check word, with the same reason as one that's outside the frame.
+- Two copies that both pass their check still conflict if they differ, even in a byte that it doesn't cover.
 - A cycle with no usable frames has no gaps of its own. More than half a frame between two of a batch's cycles is an outage.
 - A mode governs all of the period that it's sent in, even the frames before it, and is never carried into a later one.
 - A mode that depends on another, or that's sent in several slots, is refused.
@@ -30,7 +35,7 @@ None.
 - If the modes allow only some of a value's pieces, the encoder sends those, and the decoder reports a gap. The modes of frames between the pieces don't count.
 - The encoder silently leaves out a reading that's replaced before its channel's next slot, or whose channel isn't sent again in the span.
 - The encoder refuses a script that lacks a value that it has to send, or has one that doesn't fit, an unlisted mode, or two values for a channel in the same microsecond. So a rehearsal can't vary a channel faster than that.
-- The encoder leaves unused bits at 0, and the decoder reads nothing from them.
+- The encoder leaves unused bits at 0, and the decoder reads no value from them. A check word covers them like any others.
 
 ## A feed's rules
 - A negative wait is refused. Any `now` is allowed, and each call goes by its own, so an earlier one reopens nothing.
