@@ -1,52 +1,17 @@
-// These use the example satellite, from hosts/c/satellite.h. Times are in milliseconds, unless
-// they're passed straight to the feed.
+// These use the example satellite. Times are in milliseconds, unless they're passed straight to the
+// feed.
 
-import ./bits { Field }
-import ./channels { Channel, Piece, Reading, Slot }
+import ./channels { Reading }
 import ./decoder { Gap }
 import ./encoder { Span, encode }
-import ./fixtures { at, burning, byte_of, in_mode, relaying }
-import ./fixtures { current, fuel, mode, power, temperature, thrust }
-import ./framing { Framing, Marker }
+import ./example { example_channels, example_framing, example_slots, reading, steady_script }
+import ./fixtures { at, current, fuel, mode, power, temperature, thrust }
 import ./samples { Reason }
 
-fn example_layout() -> Layout {
-  framing = Framing {
-    frame_size: 8,
-    frames_per_cycle: 4,
-    cycle_duration: 2_560_000,
-    frame_counter: Field { offset: 22, width: 2 },
-    cycle_counter: Field { offset: 16, width: 6 },
-    markers: [Marker { field: Field { offset: 0, width: 16 }, value: 0xeb90 }],
-  }
-
-  channels = [
-    Channel { width: 8 },
-    Channel { kind: :mode([relaying, burning]), width: 8 },
-    Channel { kind: :signed, width: 8 },
-    Channel { width: 16 },
-    Channel { width: 12 },
-    Channel { width: 12 },
-  ]
-
-  switched = Piece { frame: 0, field: Field { offset: 40, width: 12 } }
-  Layout.new(framing, channels, [
-    Slot { channel: current, pieces: [byte_of(0, 3)] },
-    Slot { channel: current, pieces: [byte_of(0, 7)] },
-    Slot { channel: mode, period: 4, pieces: [byte_of(0, 4)] },
-    Slot { channel: temperature, period: 4, pieces: [byte_of(1, 4)] },
-    Slot { channel: fuel, period: 4, pieces: [byte_of(2, 4), byte_of(3, 4)] },
-    Slot { channel: power, pieces: [switched], conditions: [in_mode(relaying)] },
-    Slot { channel: thrust, pieces: [switched], conditions: [in_mode(burning)] },
-  ])
-}
-
-// Each channel's value throughout the pass.
-const values: List<Int> = [41, relaying, -12, 51200, 1800]
+fn example_layout() -> Layout { Layout.new(example_framing, example_channels, example_slots) }
 
 fn sent() -> List<Frame> {
-  script = List.filled_by(values.size, index => reading(u32(index), 0))
-  encode(example_layout(), Span { start: 0, cycle_count: 4 }, script)
+  encode(example_layout(), Span { start: 0, cycle_count: 4 }, steady_script)
 }
 
 fn stamped(count: Int, micros: Int) -> Frame { Frame { ..sent()[count], time: micros } }
@@ -56,10 +21,6 @@ fn new_feed() -> Feed { Feed.new(example_layout(), 1_000_000) }
 // Gives the feed the frames with these numbers.
 fn Feed.hear(edit self, counts: [Int], now_ms: Int) -> Update {
   @receive(counts.map(count => sent()[count]), now_ms * 1000)
-}
-
-fn reading(channel: u32, ms: Int) -> Reading {
-  Reading { time: ms * 1000, channel, value: values[channel] }
 }
 
 // What each of cycle 0's frames gives when they come in order.
