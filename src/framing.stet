@@ -24,8 +24,12 @@ pub data Framing {
   // Counts the cycles, and may wrap around.
   cycle_counter: Field? = none,
   markers: List<Marker> = [],
+  // If each frame's last two bytes are a check word, this is the first byte that it covers, from 0.
+  // They count in `frame_size`, and no counter, marker or piece may use them.
+  check_from: u32? = none,
 }
 
+// Why a framing was refused. A field that's on the check word counts as outside the frame.
 pub type BadFraming =
   | no_frames
   // A frame has to last at least a microsecond, which is the unit of time.
@@ -38,6 +42,8 @@ pub type BadFraming =
   | bad_marker(Size)
   // No cycle that long could begin and end within 18,000 years of 1970.
   | too_slow
+  // The check word would cover no bytes.
+  | bad_check_word
 
 // Why a frame can't be used.
 pub type Defect =
@@ -66,11 +72,12 @@ pub data Position {
 
 pub spec fn Framing.is_well_formed(self) -> Bool {
   1 <= @frames_per_cycle <= @cycle_duration <= 1 << 60
-    and @frame_counter.fits_in(@frame_size)
+    and (if @check_from is some(first) { first + 2 < @frame_size })
+    and @has_room_for(@frame_counter)
     and @first_count + @frames_per_cycle <= 1 << @frame_counter.width
-    and (if @cycle_counter is some(field) { field.fits_in(@frame_size) })
+    and (if @cycle_counter is some(field) { @has_room_for(field) })
     and every marker in @markers {
-      marker.field.fits_in(@frame_size) and marker.value < 1 << marker.field.width
+      @has_room_for(marker.field) and marker.value < 1 << marker.field.width
     }
 }
 
@@ -79,11 +86,12 @@ pub spec fn Framing.has_problem(self, problem: BadFraming) -> Bool {
     :no_frames => @frames_per_cycle == 0
     :too_fast => @cycle_duration < @frames_per_cycle
     :too_slow => @cycle_duration > 1 << 60
-    :bad_frame_counter => not @frame_counter.fits_in(@frame_size)
+    :bad_check_word => @check_from is some(first) and first + 2 >= @frame_size
+    :bad_frame_counter => not @has_room_for(@frame_counter)
       or @first_count + @frames_per_cycle > 1 << @frame_counter.width
-    :bad_cycle_counter => @cycle_counter is some(field) and not field.fits_in(@frame_size)
+    :bad_cycle_counter => @cycle_counter is some(field) and not @has_room_for(field)
     :bad_marker(index) => @markers.get(index) is some(marker)
-      and (not marker.field.fits_in(@frame_size) or marker.value >= 1 << marker.field.width)
+      and (not @has_room_for(marker.field) or marker.value >= 1 << marker.field.width)
   }
 }
 
@@ -94,16 +102,30 @@ pub fn Framing.problem(self) -> BadFraming? {
   if @frames_per_cycle == 0 { return :no_frames }
   if @cycle_duration < @frames_per_cycle { return :too_fast }
   if Duration.checked_from_micros(@cycle_duration) is none { return :too_slow }
+  if @check_from is some(first) and first >= @check_word_at() { return :bad_check_word }
 
   last_count = u64(@first_count) + @frames_per_cycle - 1
   if not @can_hold(@frame_counter, last_count) { return :bad_frame_counter }
-  if @cycle_counter is some(field) and not field.fits_in(@frame_size) { return :bad_cycle_counter }
+  if @cycle_counter is some(field) and not @has_room_for(field) { return :bad_cycle_counter }
   :bad_marker(try @markers.find_where(marker => not @can_hold(marker.field, marker.value)))
 }
 
 fn Framing.can_hold(self, field: Field, value: u64) -> Bool {
-  field.fits_in(@frame_size) and value <= field.max_value()
+  @has_room_for(field) and value <= field.max_value()
 }
+
+// Returns whether the field is inside the frame, and clear of any check word.
+pub fn Framing.has_room_for(self, field: Field) -> Bool {
+  // Other claims use this function, so its answer is spelled out.
+  claim result
+    == (field.fits_in(@frame_size)
+      and (@check_from is none or field.offset + field.width + 16 <= @frame_size * 8))
+
+  field.fits_in(@frame_size) and (@check_from is none or field.end() <= @check_word_at() * 8)
+}
+
+// Returns the index of the check word's first byte, if the frames have one.
+fn Framing.check_word_at(self) -> Int { Int(@frame_size) - 2 }
 
 // Returns how long after its cycle's start a bit of a frame begins, rounded down.
 pub fn Framing.time_until(self, frame: Int, bit: Int = 0) -> Duration {

@@ -57,6 +57,27 @@ test "a framing that can't work is refused" {
   expect Framing { ..framing, markers: framing.markers + [marker] }.problem() == :bad_marker(1)
 }
 
+test "a check word has to cover a byte" {
+  checked = Framing { ..framing, frame_size: 10 }
+  expect Framing { ..checked, check_from: u32(each(0, 7)) }.problem() is none
+  expect Framing { ..checked, check_from: each(8, 9, 10, u32.max_value()) }.problem()
+    == :bad_check_word
+  expect Framing { ..framing, frame_size: each(0, 1, 2), check_from: 0 }.problem()
+    == :bad_check_word
+}
+
+test "a counter or a marker may touch the check word, but not share a bit with it" {
+  checked = Framing { ..framing, frame_size: 5, check_from: 0 }
+  field = Field { offset: each(20, 21, 36), width: 4 }
+  is_clear = field.offset == 20
+  expect Framing { ..checked, frame_counter: field }.problem()
+    == if is_clear { none } else { :bad_frame_counter }
+  expect Framing { ..checked, cycle_counter: field }.problem()
+    == if is_clear { none } else { :bad_cycle_counter }
+  expect Framing { ..checked, markers: [Marker { field, value: 1 }] }.problem()
+    == if is_clear { none } else { :bad_marker(0) }
+}
+
 test "the last bit of the largest and slowest cycle has a time" {
   most = u32.max_value()
   longest = 1 << 60

@@ -20,7 +20,7 @@ pub type BadLayout =
   | unknown_channel(Size)
   // The period doesn't divide the cycle.
   | bad_period(Size)
-  // A piece is empty, or is outside the frame or the period.
+  // A piece is empty, is outside the frame or the period, or is on the check word.
   | bad_piece(Size)
   // The pieces don't add up to the channel's width.
   | wrong_width(Size)
@@ -109,7 +109,7 @@ fn check_slot(index: Size, slot: Slot, framing: Framing, channels: [Channel]) fa
   if slot.period == 0 or framing.frames_per_cycle % slot.period != 0 { fail :bad_period(index) }
 
   for piece in slot.pieces {
-    if piece.frame >= slot.period or not piece.field.fits_in(framing.frame_size) {
+    if piece.frame >= slot.period or not framing.has_room_for(piece.field) {
       fail :bad_piece(index)
     }
   }

@@ -1,3 +1,5 @@
+import ./bits { Field }
+import ./channels { Piece }
 import ./fixtures { burning, byte_of, current, in_mode, mode, relaying }
 import ./fixtures { small_channels, small_framing, small_slots }
 
@@ -67,4 +69,21 @@ test "a slot on top of another is refused" {
     bit: 32,
     ..,
   })
+}
+
+// Returns a layout with a check word, and one slot that's the eight bits from `offset`.
+fn checked_layout(frame_size: u32, offset: u32) -> Layout {
+  slot = Slot { channel: 0, pieces: [Piece { frame: 0, field: Field { offset, width: 8 } }] }
+  Layout.new(Framing { ..small_framing, frame_size, check_from: 0 }, [Channel { width: 8 }], [slot])
+}
+
+test "a slot may touch the check word, but not share a bit with it" {
+  expect checked_layout(9, 48) succeeds
+  expect checked_layout(9, each(49, 56, 64)) fails :bad_piece(0)
+}
+
+test "that holds where the check word is past the last offset that a field can have" {
+  expect checked_layout((1 << 29) + 2, u32.max_value() - 7) succeeds
+  expect checked_layout((1 << 29) + 2, u32.max_value() - 6) fails :bad_piece(0)
+  expect checked_layout(u32.max_value(), u32.max_value()) succeeds
 }

@@ -46,7 +46,7 @@ spec fn has_good_period(slot: Slot, framing: Framing) -> Bool {
 
 spec fn has_good_pieces(slot: Slot, framing: Framing) -> Bool {
   every piece in slot.pieces {
-    piece.frame < slot.period and piece.field.fits_in(framing.frame_size)
+    piece.frame < slot.period and framing.has_room_for(piece.field)
   }
 }
 
