@@ -4,9 +4,10 @@ part proofs/encoder
 
 import ./bits { Field }
 import ./channels { Channel, Condition, Reading, Slot }
+import ./check_words { write_check_word }
 import ./framing { Frame }
 import ./layouts { Layout }
-import ./origins { is_in_time }
+import ./origins { is_in_time, passes_check }
 import ./overlap { PieceId, is_sent, piece_is_apart }
 import ./rehearsals { Rehearsal, Scene, bits_of_piece, width_from }
 import ./schedule { Turn, delay_is_in_cycle, delay_of, has_turn, is_turn, slot_delay }
@@ -63,6 +64,7 @@ fn encode_cycle(layout: Layout, timeline: Timeline, start: Moment, number: u64) 
     result.size == layout.framing.frames_per_cycle and every place, frame in result {
       layout.framing.is_framed(frame, scene.start, number, place)
         and scene.has_payload(place, frame.bytes)
+        and passes_check(layout.framing, frame.bytes)
     }
   }
 
@@ -76,6 +78,10 @@ fn encode_cycle(layout: Layout, timeline: Timeline, start: Moment, number: u64) 
   }
 
   proof turns_fill_the_cycle(scene, cycle)
+  if layout.framing.check_from is some(first) {
+    for edit frame in cycle { write_check_word(edit frame.bytes, first) }
+  }
+
   cycle
 }
 

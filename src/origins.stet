@@ -2,6 +2,7 @@
 // in microseconds.
 
 import ./bits { Field }
+import ./check_words { crc_of }
 import ./framing { Defect, Frame, Framing, Position }
 
 // Where a frame belongs, going by its own time and counters.
@@ -34,6 +35,19 @@ pub spec fn defect_of(framing: Framing, frame: Frame) -> Defect? {
 
   end = origin.cycle_start + framing.cycle_duration
   if is_in_time(origin.cycle_start) and is_in_time(end) { none } else { :bad_time }
+}
+
+// The frame's check word is right, if the framing has one.
+pub spec fn passes_check(framing: Framing, bytes: [u8]) -> Bool {
+  if framing.check_from is some(first) { ends_in_crc(bytes, first) }
+}
+
+// The last two bytes, high byte first, are the CRC of those from `first` up to them.
+pub spec fn ends_in_crc(bytes: [u8], first: Int) -> Bool {
+  opaque
+  end = bytes.size - 2
+  0 <= first < end <= u32.max_value()
+    and bytes[end] * 256 + bytes[end + 1] == crc_of(bytes[first..end])
 }
 
 // The time is within about 18,000 years of 1970.

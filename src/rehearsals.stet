@@ -5,7 +5,7 @@ import ./channels { Condition, Reading, Slot }
 import ./encoder { Span }
 import ./framing { Frame }
 import ./layouts { Layout }
-import ./origins { is_in_time }
+import ./origins { is_in_time, passes_check }
 import ./schedule { slot_delay }
 import ./scripts { is_script_problem, scripted_value }
 import ./timeline { BadRehearsal }
@@ -48,6 +48,7 @@ pub spec fn Rehearsal.has(self, count: Int, place: Int, frame: Frame) -> Bool {
   number = @span.first_cycle +% u64.wrap(count)
   @layout.framing.is_framed(frame, @scene(count).start, number, place)
     and @scene(count).has_payload(place, frame.bytes)
+    and passes_check(@layout.framing, frame.bytes)
 }
 
 // Each channel that has a slot has a value when the cycle begins.
