@@ -1,6 +1,7 @@
 // What every frame has in common, and how a frame says where it belongs.
 
 import ./bits { Field }
+import ./check_words { has_right_check_word }
 import ./origins {
   bit_delay, defect_of, frame_delay, is_at_most_half_frame, is_in_time, is_position_of,
 }
@@ -53,13 +54,15 @@ pub type Defect =
   | bad_counter
   // Its cycle would begin or end more than 18,000 years from 1970.
   | bad_time
-  // Only a feed finds this and the rest. The frame is stamped later than the call's `now`.
+  // Only a feed finds this and the next two. The frame is stamped later than the call's `now`.
   | early
   // It joins no open cycle, and puts its own cycle's start before that of the last one to close, or
   // at most half a frame after.
   | late
   // It differs from the first copy of that frame in its open cycle.
   | conflicting
+  // Its check word is wrong. That's checked after its size and markers, and before all else.
+  | damaged
 
 // Where a frame belongs, going by its own time and counters.
 pub data Position {
@@ -160,6 +163,7 @@ pub fn Framing.locate(self, frame: Frame) -> Position fails Defect {
   bytes = frame.bytes
   if bytes.size != @frame_size { fail :wrong_size }
   if @markers.any(marker => marker.field.read(bytes) != marker.value) { fail :wrong_marker }
+  if @check_from is some(first) and not has_right_check_word(bytes, first) { fail :damaged }
 
   count = @frame_counter.read(bytes)
   if count < @first_count or count - @first_count >= @frames_per_cycle { fail :bad_counter }

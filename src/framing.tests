@@ -25,6 +25,12 @@ test "a frame that doesn't match the framing has no position" {
   }) fails :bad_counter
 }
 
+test "an impossible counter is only blamed if the check word is right" {
+  checked = Framing { ..framing, frame_size: 4, check_from: 1 }
+  expect checked.locate(Frame { time: 0, bytes: [0xeb, 0x70, 0x9f, 0x67] }) fails :bad_counter
+  expect checked.locate(Frame { time: 0, bytes: [0xeb, 0x70, 0x9f, 0x66] }) fails :damaged
+}
+
 test "a cycle can't run off either end of time" {
   time = each(-(1 << 59), 1 << 59, Int.min_value(), Int.max_value())
   expect framing.locate(Frame { time, bytes: [0xeb, 0x72] }) fails :bad_time

@@ -30,6 +30,8 @@ pub spec fn defect_of(framing: Framing, frame: Frame) -> Defect? {
     return :wrong_marker
   }
 
+  if not passes_check(framing, frame.bytes) { return :damaged }
+
   origin = origin_of(framing, frame)
   if not 0 <= origin.place < framing.frames_per_cycle { return :bad_counter }
 

@@ -24,6 +24,7 @@ static const char *const defect_names[] = {
   [decom_Defect_early] = "early",
   [decom_Defect_late] = "late",
   [decom_Defect_conflicting] = "conflicting",
+  [decom_Defect_damaged] = "damaged",
 };
 
 static void show_update(const decom_Update *update) {
