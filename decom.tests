@@ -32,7 +32,10 @@ test "a layout is refused just when some bit would have two meanings" (seed: u32
   var satellite = grow_satellite(edit rng, 0)
   for _ in 0..40 {
     satellite.slots.push(satellite.propose_slot(edit rng))
-    if satellite.has_ambiguous_bit() {
+    if satellite.has_piece_on_check_word() {
+      expect layout_of(satellite) fails :bad_piece(index) and index == satellite.slots.size - 1
+      _ = satellite.slots.pop()
+    } else if satellite.has_ambiguous_bit() {
       expect layout_of(satellite) fails :overlap(_)
       _ = satellite.slots.pop()
     } else {

@@ -51,7 +51,16 @@ fn damage(satellite: Satellite, edit frame: Frame, edit rng: Rng) -> Defect {
   // A count has at most 32 bits, so a wider counter's other bits are 0.
   if rng.chance(0.5) and framing.frame_counter.width > 32 {
     flip_bit(edit frame, framing.frame_counter.offset + rng.below(framing.frame_counter.width - 32))
-    return :bad_counter
+    if rng.chance(0.5) { satellite.seal(edit frame) }
+    return if satellite.is_sealed(frame) { :bad_counter } else { :damaged }
+  }
+
+  // A check word shows any one flipped bit, whether it's one that it covers or one of its own.
+  if rng.chance(0.7) and framing.check_from is some(first) {
+    bit = rng.between(Int(first) * 8, Int(framing.frame_size) * 8 - 1)
+    flip_bit(edit frame, bit)
+    is_marker = framing.markers.any(marker => 0 <= bit - marker.field.offset < marker.field.width)
+    return if is_marker { :wrong_marker } else { :damaged }
   }
 
   if rng.chance(0.5) { frame.bytes.push(0) } else { _ = frame.bytes.pop() }

@@ -53,15 +53,21 @@ pub fn Satellite.new(edit rng: Rng) -> Satellite {
   // In microseconds. A bit may last much less than one, and seldom lasts a whole number of them.
   longest_frame = [2, 100, 1_000_000, 1 << 50][rng.below(4)]
   highest_count = (1 << min(widths[0], 32)) - frame_count
+
+  // Half of the satellites add a check word, which covers anything from one byte to all of them.
+  size = widths.sum().ceil_div(8)
+  has_check_word = rng.chance(0.5)
+  check_from = u32([0, rng.below(size), size - 1][rng.below(3)])
   Satellite {
     framing: Framing {
-      frame_size: u32(widths.sum().ceil_div(8)),
+      frame_size: u32(if has_check_word { size + 2 } else { size }),
       frames_per_cycle: u32(frame_count),
       cycle_duration: rng.between(frame_count, frame_count * longest_frame),
       frame_counter: fields[0],
       first_count: u32([0, 1, rng.between(0, highest_count), highest_count][rng.below(4)]),
       cycle_counter: if rng.chance(0.7) { fields[1] } else { none },
       markers: fields[3..].map(field => Marker { field, value: rng.next() >> (64 - field.width) }),
+      check_from: if has_check_word { check_from } else { none },
     },
     channels: kinds,
     slots: [],
@@ -106,6 +112,36 @@ fn Satellite.header(self, count: Int) -> List<(Field, u64)> {
 
 pub fn flip_bit(edit frame: Frame, bit: Int) { frame.bytes[bit / 8] ^= u8(128 >> (bit % 8)) }
 
+// Puts the right check word in the frame, if the satellite sends one.
+pub fn Satellite.seal(self, edit frame: Frame) {
+  first = @framing.check_from else return
+  end = @frame_bits() - 16
+
+  // The register's highest bit is first, and its taps are those of x^12 + x^5 + 1.
+  var register = List.filled(16, true)
+  for bit in Int(first) * 8..end {
+    feedback = register.remove(0) != is_set(frame, bit)
+    register.push(false)
+    for power in [12, 5, 0] { register[15 - power] = register[15 - power] != feedback }
+  }
+
+  for place, digit in register {
+    if is_set(frame, end + place) != digit { flip_bit(edit frame, end + place) }
+  }
+}
+
+pub fn Satellite.is_sealed(self, frame: Frame) -> Bool {
+  var sealed = copy frame
+  @seal(edit sealed)
+  sealed == frame
+}
+
+pub fn Satellite.has_piece_on_check_word(self) -> Bool {
+  @framing.check_from is not none and @slots.any(slot => {
+    slot.pieces.any(piece => Int(piece.field.offset) + piece.field.width > @frame_bits() - 16)
+  })
+}
+
 // Returns a well-formed slot, which may be on top of something else.
 pub fn Satellite.propose_slot(self, edit rng: Rng) -> Slot {
   is_mode = @slots.size < 2
@@ -143,6 +179,10 @@ pub fn Satellite.has_ambiguous_bit(self) -> Bool {
   var header_meanings = List.filled(@frame_bits(), 0)
   for (field, _) in @header(0) {
     for bit in 0..Int(field.width) { header_meanings[field.offset + bit] += 1 }
+  }
+
+  if @framing.check_from is not none {
+    for bit in @frame_bits() - 16..@frame_bits() { header_meanings[bit] += 1 }
   }
 
   for frame in 0..@framing.frames_per_cycle {
@@ -266,12 +306,15 @@ pub fn Satellite.transmit(self, measured: [Measurement], frame_count: Int) -> Li
     }
   }
 
+  for edit frame in frames { @seal(edit frame) }
+
   frames
 }
 
-// Flips one bit that's neither a counter's nor a marker's.
+// Flips one bit that's neither a counter's nor a marker's, in a way that no check word shows.
 pub fn Satellite.garble_payload(self, edit frame: Frame, edit rng: Rng) {
   flip_bit(edit frame, @payload_offset + rng.below(payload_bits))
+  @seal(edit frame)
 }
 
 // Returns what the ground should report of a measurement, given what became of each frame.
