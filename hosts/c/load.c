@@ -2,6 +2,7 @@
 // reading, and prints the times.
 // A frame has 512 words of 16 bits, and a cycle has 256 frames. Word 0 is the frame counter, word 1
 // is the mode, the next 64 rotate through 16,384 channels, and the rest depend on the mode.
+// A shorter pass then adds a check word to each frame.
 #undef NDEBUG
 #include <assert.h>
 #include <stdio.h>
@@ -10,7 +11,7 @@
 #include "decom.h"
 
 enum { WORDS = 512, FRAMES = 256, ROTATING = 64, SWITCHED = WORDS - 2 - ROTATING };
-enum { CHANNELS = 1 + ROTATING * FRAMES + SWITCHED * 2, BATCHES = 50, CYCLES_PER_BATCH = 8 };
+enum { CHANNELS = 1 + ROTATING * FRAMES + SWITCHED * 2, CYCLES_PER_BATCH = 8 };
 
 static int64_t modes[] = {0, 1};
 static decom_Condition in_mode[] = {{.values = {&modes[0], 1, 0}}, {.values = {&modes[1], 1, 0}}};
@@ -79,20 +80,21 @@ static int feed_singly(decom_Feed *feed, decom_FrameList frames) {
 
 static double now(void) { return (double)clock() / CLOCKS_PER_SEC; }
 
-int main(void) {
-  add_channels();
+static void run_pass(int batches, bool has_check_word) {
   decom_Framing framing = {
-    .frame_size = WORDS * 2,
+    .frame_size = WORDS * 2 + (has_check_word ? 2 : 0),
     .frames_per_cycle = FRAMES,
     .cycle_duration = 10000000,
     .frame_counter = {.offset = 0, .width = 16},
+    .check_from = {.is_some = has_check_word, .value = 0},
   };
 
   double began = now(), encoding = 0, decoding = 0;
   decom_LayoutOrBadLayout layout = decom_Layout_new(
     &framing, (decom_ChannelSlice){channels, CHANNELS}, (decom_SlotSlice){slots, CHANNELS});
   assert(layout.kind == decom_LayoutOrBadLayout_ok);
-  printf("%d slots: checked in %.2f s\n", CHANNELS, now() - began);
+  printf("%d slots%s: checked in %.2f s\n", CHANNELS, has_check_word ? " and a check word" : "",
+         now() - began);
 
   began = now();
   decom_FeedOrBadFeed feed = decom_Feed_new(&layout.ok, 1000000);
@@ -101,7 +103,7 @@ int main(void) {
   int closed = 0;
 
   decom_Span span = {.cycle_count = CYCLES_PER_BATCH};
-  for (int batch = 0; batch < BATCHES; batch++) {
+  for (int batch = 0; batch < batches; batch++) {
     began = now();
     decom_FrameListOrBadRehearsal frames =
       decom_encode(&layout.ok, &span, (decom_ReadingSlice){script, CHANNELS});
@@ -125,9 +127,15 @@ int main(void) {
   }
 
   printf("%d frames of 1 KiB: encoded in %.2f s, decoded in %.2f s, fed singly in %.2f s\n",
-         BATCHES * CYCLES_PER_BATCH * FRAMES, encoding, decoding, feeding);
-  assert(closed == BATCHES * CYCLES_PER_BATCH - 1);
+         batches * CYCLES_PER_BATCH * FRAMES, encoding, decoding, feeding);
+  assert(closed == batches * CYCLES_PER_BATCH - 1);
   assert(feeding <= 3 * decoding);
   decom_drop_Feed(&feed.ok);
   decom_drop_Layout(&layout.ok);
+}
+
+int main(void) {
+  add_channels();
+  run_pass(50, false);
+  run_pass(10, true);
 }

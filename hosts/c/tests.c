@@ -299,6 +299,83 @@ static void test_many_open_cycles(const decom_Layout *layout) {
   decom_drop_Feed(&feed.ok);
 }
 
+// The example satellite, with two more bytes in each frame for a check word.
+static decom_LayoutOrBadLayout checked_layout(uint32_t check_from) {
+  decom_Framing checked = framing;
+  checked.frame_size += 2;
+  checked.check_from.is_some = true;
+  checked.check_from.value = check_from;
+  return decom_Layout_new(&checked, (decom_ChannelSlice){channels, COUNT(channels)},
+                          (decom_SlotSlice){slots, COUNT(slots)});
+}
+
+static void test_check_word_that_covers_nothing(uint32_t check_from) {
+  decom_LayoutOrBadLayout layout = checked_layout(check_from);
+  assert(layout.kind == decom_LayoutOrBadLayout_failed);
+  assert(layout.failed.kind == decom_BadLayout_bad_framing);
+  assert(layout.failed.bad_framing.kind == decom_BadFraming_bad_check_word);
+}
+
+// Flips one bit in 10,000, and returns whether any was flipped.
+static bool add_noise(decom_Frame *frame, uint64_t *seed) {
+  bool is_hit = false;
+  for (size_t bit = 0; bit < frame->bytes.size * 8; bit++) {
+    *seed = *seed * 6364136223846793005u + 1442695040888963407u;
+    if ((*seed >> 33) % 10000 != 0) continue;
+    frame->bytes.data[bit / 8] ^= 128 >> bit % 8;
+    is_hit = true;
+  }
+  return is_hit;
+}
+
+// Just the frames that noise hits are rejected, and no wrong value or false cycle gets through.
+static void test_noisy_pass(void) {
+  enum { CYCLES = 10000 };
+  static const int64_t values[] = {
+    [CURRENT] = 41, [MODE] = RELAYING, [TEMPERATURE] = -12, [FUEL] = 51200, [POWER] = 1800,
+  };
+  decom_Reading script[COUNT(values)];
+  for (uint32_t i = 0; i < COUNT(values); i++) {
+    script[i] = (decom_Reading){.channel = i, .value = values[i]};
+  }
+
+  decom_LayoutOrBadLayout layout = checked_layout(2);
+  assert(layout.kind == decom_LayoutOrBadLayout_ok);
+  decom_FrameListOrBadRehearsal built = decom_encode(
+    &layout.ok, &(decom_Span){.cycle_count = CYCLES}, (decom_ReadingSlice){script, COUNT(script)});
+  assert(built.kind == decom_FrameListOrBadRehearsal_ok);
+  decom_Frame *frames = built.ok.data;
+  assert(memcmp(frames[0].bytes.data, "\xeb\x90\x00\x29\x01\x70\x80\x29\xae\xb7", 10) == 0);
+
+  static bool is_hit[CYCLES * 4];
+  size_t hits = 0;
+  uint64_t seed = 1;
+  for (size_t i = 0; i < COUNT(is_hit); i++) hits += is_hit[i] = add_noise(&frames[i], &seed);
+
+  decom_Decoded decoded = decom_decode(&layout.ok, (decom_FrameSlice){frames, built.ok.size});
+  assert(hits > 200 && decoded.rejections.size == hits);
+  for (size_t i = 0; i < hits; i++) {
+    decom_Rejection rejection = decoded.rejections.data[i];
+    bool has_sync = memcmp(frames[rejection.frame].bytes.data, "\xeb\x90", 2) == 0;
+    assert(is_hit[rejection.frame]);
+    assert(rejection.defect == (has_sync ? decom_Defect_damaged : decom_Defect_wrong_marker));
+  }
+
+  assert(decoded.cycles.size == CYCLES && decoded.outages.size == 0);
+  for (size_t i = 0; i < CYCLES; i++) {
+    decom_ReadingList readings = decoded.cycles.data[i].readings;
+    assert((readings.size == 15) == !memchr(&is_hit[i * 4], true, 4));
+    for (size_t j = 0; j < readings.size; j++) {
+      assert(readings.data[j].channel != THRUST);
+      assert(readings.data[j].value == values[readings.data[j].channel]);
+    }
+  }
+
+  decom_drop_Decoded(&decoded);
+  decom_drop_FrameList(&built.ok);
+  decom_drop_Layout(&layout.ok);
+}
+
 int main(void) {
   decom_LayoutOrBadLayout layout = satellite_layout();
   assert(layout.kind == decom_LayoutOrBadLayout_ok);
@@ -321,5 +398,8 @@ int main(void) {
   assert(feed_fits_in_heap(&layout.ok, 10 * CYCLE_MICROSECONDS));
   assert(!feed_fits_in_heap(&layout.ok, INT64_MAX));
   test_many_open_cycles(&layout.ok);
+  test_check_word_that_covers_nothing(FRAME_SIZE);
+  test_check_word_that_covers_nothing(UINT32_MAX);
+  test_noisy_pass();
   decom_drop_Layout(&layout.ok);
 }
