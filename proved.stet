@@ -18,7 +18,7 @@ import ./src/layouts { Layout }
 import ./src/news { belongs_in }
 import ./src/origins {
   are_of_one_cycle, defect_of, held_number_is_read, is_at_most_half_frame, is_in_time, number_in,
-  origin_of,
+  origin_of, passes_check,
 }
 import ./src/passes { are_twins, is_implied_by }
 import ./src/rehearsals { Rehearsal, Scene, bits_of_piece, width_from }
@@ -48,6 +48,20 @@ pub proof fn no_cut_splits_a_cycle(layout: Layout, frames: [Frame], a: Frame, b:
         is_same_cycle(layout, a, b)
       }
     }
+  }
+}
+
+// A batch's cycles, readings and gaps are those of just the frames that pass their check. So a
+// damaged one gives no reading, opens no cycle and disputes no good copy.
+pub proof fn damaged_frames_count_as_missing(layout: Layout, frames: [Frame]) {
+  spec intact = frames.filter(frame => passes_check(layout.framing, frame.bytes))
+  claim if decode(layout, frames) returns decoded {
+    are_cycles_of(layout.framing, intact, decoded.cycles)
+      and every cycle in decoded.cycles { is_shown_by(layout, intact, cycle) }
+  }
+
+  if decode(layout, frames) returns decoded {
+    unusable_frames_can_be_dropped(layout, frames, intact, decoded.cycles)
   }
 }
 
@@ -157,6 +171,12 @@ pub proof fn outages_are_the_real_ones(
 // The reading has the value of its channel's latest reading in the script, as of its own time.
 spec fn is_scripted(script: [Reading], reading: Reading) -> Bool {
   scripted_value(script, reading.channel, reading.time) == reading.value
+}
+
+pub proof fn rehearsal_passes_its_check(layout: Layout, span: Span, script: [Reading]) {
+  claim if encode(layout, span, script) returns frames {
+    every frame in frames { passes_check(layout.framing, frame.bytes) }
+  }
 }
 
 // However a rehearsal's frames are lost, repeated or reordered, none is rejected, and controllers

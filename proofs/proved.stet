@@ -114,3 +114,29 @@ proof fn count_cycles_of_pair(framing: Framing, a: Frame, b: Frame, cycles: [Cyc
     }
   }
 }
+
+// `kept` has some of the batch's frames, including all of the usable ones.
+proof fn unusable_frames_can_be_dropped(
+  layout: Layout,
+  frames: [Frame],
+  kept: [Frame],
+  cycles: [Cycle],
+) {
+  spec framing = layout.framing
+
+  require every frame in kept { frames.has(frame) }
+  require every frame in frames { defect_of(framing, frame) is not none or kept.has(frame) }
+  require are_cycles_of(framing, frames, cycles)
+  require every cycle in cycles { is_shown_by(layout, frames, cycle) }
+
+  claim are_cycles_of(framing, kept, cycles)
+  claim every cycle in cycles { is_shown_by(layout, kept, cycle) } by {
+    prove every gathered: CycleFrames {
+      if is_shown_through(layout, frames, gathered, cycle) {
+        is_shown_through(layout, kept, gathered, cycle)
+      }
+    } by {
+      prove are_arrivals_of(framing, kept, cycle, gathered.arrivals)
+    }
+  }
+}

@@ -29,7 +29,7 @@ spec fn is_placed(rehearsal: Rehearsal, count: Int, place: Int, frame: Frame) ->
 
 proof fn framed_is_usable(framing: Framing, frame: Frame, start: Int, number: u64, place: Int) {
   require framing.is_well_formed(), framing.is_framed(frame, start, number, place)
-  require 0 <= place < framing.frames_per_cycle
+  require 0 <= place < framing.frames_per_cycle, passes_check(framing, frame.bytes)
   require is_in_time(start), is_in_time(start + framing.cycle_duration)
 
   spec origin = origin_of(framing, frame)

@@ -9,6 +9,7 @@ import ./framing { Defect, Frame, Position }
 import ./layouts { Layout }
 import ./news { is_update_of, is_with_readings }
 import ./open_cycles { CycleUpdate, OpenCycle, frame_keeps_cycle_sound }
+import ./origins { passes_check }
 import ./passes {
   are_in_order, are_outages_since, are_twins, has_finished, has_news, has_same_settings, id_of,
   is_added_to, is_admission, is_home_of, is_intake, is_listed, is_report, keeps_closed, last_start,
@@ -160,6 +161,11 @@ fn Feed.admit_all(edit self, frames: [Frame], now: Int) -> List<Rejection> {
 fn Feed.admit(edit self, frame: Frame, now: Int) -> Defect? {
   claim never panics except [map_is_full]
   claim is_admission(old self, frame, now, result, self)
+
+  // A frame whose check word is wrong leaves no trace, so it can't dispute a good copy.
+  claim if not passes_check(@layout.framing, frame.bytes) {
+    result is some(:wrong_size | :wrong_marker | :damaged) and identical(self, old self)
+  }
 
   position = @layout.framing.locate(frame) catch defect { return defect }
   if frame.time > now { return :early }

@@ -159,6 +159,7 @@ pub fn Framing.locate(self, frame: Frame) -> Position fails Defect {
   claim never panics
   claim if succeeds { is_position_of(self, frame, result) }
   claim if fails defect { defect_of(self, frame) == defect }
+  claim if fails :damaged { @check_from is not none }
 
   bytes = frame.bytes
   if bytes.size != @frame_size { fail :wrong_size }
