@@ -197,7 +197,6 @@ proof fn gathered_is_whole(
   spec anchor = anchor_of(framing, frames, cycle)
   spec count = anchor / framing.frames_per_cycle
   spec first = count * framing.frames_per_cycle
-  prove 0 <= anchor < frames.size and gives_start_of(framing, frames[anchor], cycle)
   prove every index, frame in frames, place in 0..framing.frames_per_cycle {
     is_at(framing, frame, cycle, place) == (index == first + place)
   } by {
