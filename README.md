@@ -18,6 +18,7 @@ Start your own program from [ground.c](hosts/c/ground.c), which decodes a batch,
 
 ## A layout
 - The **framing** gives a frame's size, a cycle's length in frames and in time, the frame counter, and any cycle counter and fixed markers, such as a sync word.
+- A framing may also ask for a **check word**, which is each frame's last two bytes, high byte first, and counts in its size. `check_from` is the first byte that it covers, so `.check_from = {.is_some = true, .value = 2}` leaves out a two-byte sync word. It covers the rest up to itself, which has to be at least one byte. It's the usual 16-bit CRC: polynomial 0x1021, starting from 0xFFFF, highest bit first, with no final inversion. A zeroed `check_from`, as any C initializer that leaves it out gives, means that there's none.
 - A **channel** is something that the satellite reports: an unsigned number of up to 63 bits, a signed one of up to 64, or a *mode* with a list of known values. Values are raw counts. Declare any other 64-bit word as signed, and reinterpret it in C.
 - A **slot** carries a channel once in every `period` frames, in one or more **pieces**, which may be in different frames. Its **conditions** say which modes it's sent in. To send a channel several times in a frame, give it several slots.
 
@@ -35,14 +36,15 @@ Slots may share bits if they're never in the same frame, or need different value
 | `decom_Feed_end_pass` | Closes all of a feed's open cycles. | `decom_drop_Update` |
 
 - **Stamp each frame with the time of its first bit,** in microseconds, to within a quarter of a frame less a microsecond. Counters repeat, so times are what keep cycles apart.
-- **Drop damaged frames first.** The library has no checksum, and believes a possible counter.
+- **If the satellite sends a check word, say so in the framing.** A frame whose check word is wrong is then rejected as `damaged`, unless its size or a marker is wrong too, and what it carried counts as missing. Nothing is repaired. Rehearsals put the right check word in every frame. Without a check word, drop damaged frames first, since the library believes any value and any possible counter.
+- **A check word misses about one badly garbled frame in 65,536, and says nothing of the bytes that it doesn't cover,** or of the frame's time stamp. Damage that it misses is believed.
 - **Cut a stream into batches between cycles,** using `decom_is_same_cycle` on frames in the order that they were sent. `decom_decode` remembers nothing between calls, so a cycle that's cut in two gets gaps, and an outage is only listed if the batch has frames on both sides of it. A feed needs no cutting, and lists those outages too.
 - **To replay a recorded pass with its gaps, keep its frames,** and decode them again.
 - **To rebuild a pass from its readings, encode each cycle by itself,** with its own start and number. In a longer span, a reading that jitter made even a microsecond late misses its slot, which repeats the value before. **A cycle's own readings are usually refused once it has lost a frame** (`no_reading`), since the encoder never makes a value up. So add a stand-in for each channel, such as its last known value, a microsecond before the cycle's start. Each gap is then sent as its channel's latest value, which looks like a real reading.
 - **A result takes about 32 bytes for each reading or gap,** and even one stray frame brings a whole cycle of them. Bad stamps can make every frame a stray: with load.c's layout and stamps in milliseconds, 256 KiB of frames take 1.9 GiB. To cap that, make the call inside `decom_TRY` with a `decom_Heap` that has a `limit`, as [tests.c](hosts/c/tests.c) does.
 - Running out of memory, or a channel's `kind` that isn't one of the three, aborts the process, unless the call is inside `decom_TRY`.
 
-With 17,277 slots, [load.c](hosts/c/load.c) decodes 100 MiB of frames in 2 to 5 seconds on one core, depending on the machine, and encodes them in about the same. A feed that's given one frame in each call takes about 1.4 times as long.
+With 17,277 slots, [load.c](hosts/c/load.c) decodes 100 MiB of frames in 2 to 5 seconds on one core, depending on the machine, and encodes them in about the same. A feed that's given one frame in each call takes about 1.4 times as long. A check word adds under 1% to that work.
 
 ## A live pass
 A **feed** remembers its open cycles between calls. It returns each reading as soon as it has all of its pieces and modes. A cycle **closes** once `now` is at least its start plus its duration plus the feed's **wait**, and only then come its gaps, and any outage before it. `now` and the wait are in microseconds, on the clock that stamps the frames.
@@ -59,7 +61,7 @@ A **feed** remembers its open cycles between calls. It returns each reading as s
 These are claims about the calls that C makes, down to the bits of the caller's frames. They're in [decom.stet](decom.stet), [layouts.stet](src/layouts.stet) and [feeds.stet](src/feeds.stet), and those that take several calls are in [proved.stet](proved.stet).
 
 **Layouts**
-- No accepted layout gives a bit two meanings in any frame and any combination of modes, counting its counters and markers.
+- No accepted layout gives a bit two meanings in any frame and any combination of modes, counting its counters, markers and check word.
 - A layout is refused only if it's malformed or gives a bit two meanings, and a malformed one always is. A refusal's reason is true of the part that it names.
 
 **Decoding**
@@ -78,6 +80,11 @@ These are claims about the calls that C makes, down to the bits of the caller's 
 - A cycle closes just when it's due or the pass ends. Those that close or have new readings are listed, in order, with an outage just where more than half a frame passes after the one that closed before.
 - No two open cycles have one number and start within half a frame of each other, and once a cycle has closed, no such cycle is listed again.
 
+**Check words,** taking the CRC's own arithmetic as right
+- A frame is rejected as damaged just when the framing has a check word, the frame's size and markers are right, and its last two bytes aren't the CRC of those that are covered. That goes for batches, feeds and `is_same_cycle`.
+- A frame whose check word is wrong gives no reading, opens no cycle and never conflicts with a good copy. A batch's cycles, readings and gaps come from its other frames alone, and a feed is left as it was by that frame.
+- Each of a rehearsal's frames passes its check.
+
 **With time stamps that are less than a quarter of a frame off** their frames' times, rounded down to a microsecond, and cycles that really began a frame or more apart:
 - `decode` and `is_same_cycle` never split a real cycle, and never mix two, even if their counters match.
 - A feed's cycle can be joined by just the frames of the real cycle that opened it, and those can't open a second one. So no slot is reported twice.
@@ -93,10 +100,11 @@ Nothing checks the stamps. With rougher ones a cycle may be split, a repeated fr
 **No call panics,** whatever its layout, frames, script, wait or times, apart from the run-time checks below. The proofs assume that memory doesn't run out, and that Stet's standard library works as it says.
 
 ## What's only tested
-Most of these are compared with a separate bit-by-bit model, on random layouts with markers, counters of up to 64 bits and any speed. Its radio link loses, repeats, damages and reorders frames, and stamps them roughly.
+Most of these are compared with a separate bit-by-bit model, on random layouts with markers, counters of up to 64 bits and any speed, with and without a check word. Its radio link loses, repeats, damages and reorders frames, and stamps them roughly.
 - Which reason is given for a gap or a refusal, when several are true.
 - That a script may leave out a channel until it has to be sent.
 - That the encoder leaves unused bits at 0.
+- That the CRC, which comes from Stet's standard library, is the one described above, and that it catches a flipped bit or a changed byte.
 - That a well-stamped stream, in order, which is cut where `is_same_cycle` says decodes to the same cycles as it does whole.
 - That with exact stamps and no frame early, late or conflicting, an ended pass has given just the readings, gaps and outages of one batch.
 - Passing data to and from C, sharing a layout between threads, speed, and a feed's memory. test/hosts.sh builds and runs the C programs.
