@@ -35,7 +35,7 @@ Slots may share bits if they're never in the same frame, or need different value
 | `decom_Feed_receive` | Gives a feed any number of frames and the time now, and returns what's new. | `decom_drop_Update` |
 | `decom_Feed_end_pass` | Closes all of a feed's open cycles. | `decom_drop_Update` |
 
-- **Stamp each frame with the time of its first bit,** in microseconds, to within a quarter of a frame less a microsecond. Counters repeat, so times are what keep cycles apart.
+- **Stamp each frame with the time of its first bit,** in microseconds, to within a quarter of a frame less a microsecond. Counters repeat, so times are what keep cycles apart. **Drift counts as an error in the stamps,** since the library expects frames at just the framing's rate. A satellite that's 100 ppm slow drifts by a quarter of a frame in 2,500 frames.
 - **If the satellite sends a check word, say so in the framing.** A frame whose check word is wrong is then rejected as `damaged`, unless its size or a marker is wrong too, and what it carried counts as missing. Nothing is repaired. Rehearsals put the right check word in every frame. Without a check word, drop damaged frames first, since the library believes any value and any possible counter.
 - **A check word misses about one badly garbled frame in 65,536, and says nothing of the bytes that it doesn't cover,** or of the frame's time stamp. Damage that it misses is believed.
 - **Cut a stream into batches between cycles,** using `decom_is_same_cycle` on frames in the order that they were sent. `decom_decode` remembers nothing between calls, so a cycle that's cut in two gets gaps, and an outage is only listed if the batch has frames on both sides of it. A feed needs no cutting, and lists those outages too.
@@ -74,7 +74,7 @@ These are claims about the calls that C makes, down to the bits of the caller's 
 
 **Feeds,** in each call, whatever calls came before
 - A feed is refused just when its wait is negative.
-- Each frame, in its turn, is rejected for the first defect that it has, or else joins the earliest open cycle that it can, or opens one. Only a conflicting frame is rejected and changes anything.
+- Each frame, in its turn, is rejected for the first defect that it has, or else joins the earliest open cycle that it can, or opens one. A rejected frame changes nothing, unless it's a conflicting one.
 - A cycle holds only frames that the caller gave, which have its number and put its start within half a frame of its own. Its readings and gaps come from those alone, by the rules for a batch, so no mode is guessed.
 - Each period of each slot gives its reading in the first call that ends with all that it needs, and then gives no other reading or gap in that cycle. The rest get a batch's gaps when the cycle closes, and no sooner.
 - A cycle closes just when it's due or the pass ends. Those that close or have new readings are listed, in order, with an outage just where more than half a frame passes after the one that closed before.
@@ -85,16 +85,16 @@ These are claims about the calls that C makes, down to the bits of the caller's 
 - A frame whose check word is wrong gives no reading, opens no cycle and never conflicts with a good copy. A batch's cycles, readings and gaps come from its other frames alone, and a feed is left as it was by that frame.
 - Each of a rehearsal's frames passes its check.
 
-**With time stamps that are less than a quarter of a frame off** their frames' times, rounded down to a microsecond, and cycles that really began a frame or more apart:
+**Real cycles,** as long as they began a frame or more apart, no usable frame has a damaged counter, and the stamps are good. A stamp is good if it's less than a quarter of a frame from when its frame was due, going by the cycle's real start and the framing's rate, rounded down to a microsecond.
 - `decode` and `is_same_cycle` never split a real cycle, and never mix two, even if their counters match.
 - A feed's cycle can be joined by just the frames of the real cycle that opened it, and those can't open a second one. So no slot is reported twice.
 - In a batch, jitter is never an outage, and a frame's time or more between two cycles always is.
 
-Nothing checks the stamps. With rougher ones a cycle may be split, a repeated frame may be reported twice, and `is_same_cycle` may pair frames that a larger batch puts in different cycles. **If two cycles' counters match, or there's no cycle counter, bad stamps can also mix them,** and a split value then has halves from both.
+Nothing checks that stamps are good, and even exact ones aren't if the satellite's clock drifts too far within a cycle. With bad stamps a cycle may be split, a repeated frame may be reported twice, and `is_same_cycle` may pair frames that a larger batch puts in different cycles. **If two cycles' counters match, or there's no cycle counter, bad stamps can also mix them,** and a split value then has halves from both.
 
 **Rehearsals**
-- However `encode`'s frames are lost, repeated or reordered, none is rejected, and each reading that they decode to has the script's value for its channel and time.
-- If they all come, every cycle decodes at its own time, every value that was sent whole has a reading, and the only gaps are where a mode changed between a value's pieces.
+- However `encode`'s frames are lost, repeated or reordered, `decode` rejects none of them, and each reading has the script's value for its channel and time. That's with the stamps that `encode` gave them. A feed may still reject one as early or late.
+- If a batch has them all, every cycle decodes at its own time, every value that was sent whole has a reading, and the only gaps are where a mode changed between a value's pieces.
 - A script is refused if a reading doesn't fit its channel or contradicts another, or if a reading or a cycle is over 18,000 years from 1970. Otherwise it's accepted, as long as each channel with a slot has a value when the rehearsal starts. A refusal's reason is true of the reading or the time that it names.
 
 **No call panics,** whatever its layout, frames, script, wait or times, apart from the run-time checks below. The proofs assume that memory doesn't run out, and that Stet's standard library works as it says.
