@@ -85,7 +85,7 @@ fn compare_rehearsal(satellite: Satellite, edit rng: Rng) {
   intact = List.filled(frame_count, Delivery.intact)
   sent = measured.filter(measurement => satellite.fate(measurement, measured, intact) is :reading)
   expect decode(layout, frames).cycles.flat_map(cycle => cycle.readings)
-    == sent.map(measurement => measurement.reading).sorted_by(reading => reading.time)
+    == satellite.in_order_sent(sent).map(measurement => measurement.reading)
 }
 
 test "a bad link gives true readings, gaps, outages and rejections" (seed: u32) {

@@ -113,7 +113,7 @@ fn Reception.report_cycle(self, index: Int, measured: [Measurement]) -> Cycle? {
 
   deliveries = List.filled_by(@sent_count, count => @delivery(count))
   due = measured.filter(measurement => measurement.first_frame / framing.frames_per_cycle == index)
-  for measurement in due.sorted_by(each => each.reading.time) {
+  for measurement in @satellite.in_order_sent(due) {
     var reading = measurement.reading
     reading.time += shift.micros()
     time = Moment.epoch() + reading.time * 1us

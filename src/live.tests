@@ -126,7 +126,7 @@ fn ModelCycle.tell(edit self, satellite: Satellite, is_closed: Bool) -> CycleUpd
   start = moment(@start)
   measured = Satellite { ..satellite, start }.read_back(@first_copies)
   var news = CycleUpdate { start, number: @number, is_closed, readings: [], gaps: [] }
-  for measurement in measured.sorted_by(each => each.reading.time) {
+  for measurement in satellite.in_order_sent(measured) {
     turn = (measurement.slot, measurement.first_frame)
     if @told.has(turn) { continue }
 

@@ -268,6 +268,17 @@ pub fn Satellite.read_back(self, frames: [Frame?]) -> List<Measurement> {
   measured
 }
 
+// Sorts by how many bits were sent before each one's first, and then by slot.
+pub fn Satellite.in_order_sent(self, measured: [Measurement]) -> List<Measurement> {
+  measured.sorted_by(each => {
+    counts = @slots[each.slot].pieces.map(
+      piece => (each.first_frame + piece.frame) * @frame_bits() + piece.field.offset
+    )
+
+    (counts.sorted()[0], each.slot)
+  })
+}
+
 fn is_set(frame: Frame, bit: Int) -> Bool { (frame.bytes[bit / 8] >> (7 - bit % 8)) % 2 == 1 }
 
 fn Satellite.mode_during(self, measured: [Measurement], mode: Int, frame: Int) -> Measurement {

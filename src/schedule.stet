@@ -13,12 +13,26 @@ pub data Turn {
   delay: Duration,
 }
 
-// The list has each period of each slot once, with its own time, earliest first.
+// The list has each period of each slot once, with its own time, in the order that they're sent.
 pub spec fn is_schedule(framing: Framing, slots: [Slot], turns: [Turn]) -> Bool {
   (every turn in turns { is_turn(framing, slots, turn) })
     and has_every_turn(framing, slots, turns)
     and has_no_repeats(turns)
     and every i in 0..turns.size, j in i..turns.size { turns[i].delay <= turns[j].delay }
+    and every i in 0..turns.size, j in i + 1..turns.size { comes_before(slots, turns[i], turns[j]) }
+}
+
+// The first begins in an earlier frame, or on an earlier bit of the same one. If they begin on the
+// same bit, its slot is earlier in the layout.
+spec fn comes_before(slots: [Slot], a: Turn, b: Turn) -> Bool {
+  ours = first_piece_of(slots, a) else return false
+  theirs = first_piece_of(slots, b) else return false
+  (a.first_frame + ours.frame, ours.field.offset, a.slot)
+    < (b.first_frame + theirs.frame, theirs.field.offset, b.slot)
+}
+
+spec fn first_piece_of(slots: [Slot], turn: Turn) -> Piece? {
+  first_piece(try slots.get(turn.slot))
 }
 
 spec fn has_every_turn(framing: Framing, slots: [Slot], turns: [Turn]) -> Bool {
@@ -51,9 +65,12 @@ pub spec fn begins_period(slot: Slot, frame: Int) -> Bool {
 // The microseconds from a cycle's start to the piece that's sent first in a period of the slot.
 pub spec fn slot_delay(framing: Framing, slot: Slot, first_frame: Int) -> Int {
   opaque
-  first = slot.pieces.first_where(each => not slot.pieces.any(other => is_sent_before(other, each)))
-    else return 0
+  first = first_piece(slot) else return 0
   bit_delay(framing, first_frame + first.frame, first.field.offset)
+}
+
+spec fn first_piece(slot: Slot) -> Piece? {
+  slot.pieces.first_where(each => not slot.pieces.any(other => is_sent_before(other, each)))
 }
 
 spec fn is_sent_before(a: Piece, b: Piece) -> Bool {
