@@ -18,6 +18,7 @@ None.
 12. A frame whose check word is wrong gives no reading, opens no cycle, and never conflicts with a good copy.
 13. A rehearsal's frames always pass their check.
 14. Nothing about check words affects a layout that doesn't ask for one.
+15. A cycle's readings and gaps are listed in the order that they were sent, however fast the link is.
 
 ## Other rules
 - Bit 0 is the highest bit of a frame's first byte. A little-endian value is written as one piece for each byte.

@@ -35,6 +35,7 @@ Slots may share bits if they're never in the same frame, or need different value
 | `decom_Feed_receive` | Gives a feed any number of frames and the time now, and returns what's new. | `decom_drop_Update` |
 | `decom_Feed_end_pass` | Closes all of a feed's open cycles. | `decom_drop_Update` |
 
+- **A cycle's readings are listed in the order that their first bits were sent,** even if they share a microsecond, and so are its gaps. Slots that begin on the same bit are in the layout's order. A feed lists each call's readings and gaps that way too.
 - **Stamp each frame with the time of its first bit,** in microseconds, to within a quarter of a frame less a microsecond. Counters repeat, so times are what keep cycles apart. **Drift counts as an error in the stamps,** since the library expects frames at just the framing's rate. A satellite that's 100 ppm slow drifts by a quarter of a frame in 2,500 frames.
 - **If the satellite sends a check word, say so in the framing.** A frame whose check word is wrong is then rejected as `damaged`, unless its size or a marker is wrong too, and what it carried counts as missing. Nothing is repaired. Rehearsals put the right check word in every frame. Without a check word, drop damaged frames first, since the library believes any value and any possible counter.
 - **A check word misses about one badly garbled frame in 65,536, and says nothing of the bytes that it doesn't cover,** or of the frame's time stamp. Damage that it misses is believed.
@@ -68,6 +69,7 @@ These are claims about the calls that C makes, down to the bits of the caller's 
 - Each frame of a batch is either rejected, with its own defect, or belongs to just one cycle. A cycle's frames have the same cycle number, and put its start within half a frame of the earliest.
 - A cycle's readings come only from the batch's frames of that cycle. Copies of a frame count once, and aren't used if they differ.
 - Each period of each slot gives one reading, with its own channel and time, just when all of its pieces came, all of the modes that it depends on are known and match, and it isn't itself an unlisted mode. Otherwise it gives one gap, with a true reason, unless known modes rule out all of it.
+- A cycle's readings and gaps are each in the order that they were sent: by frame, then by bit, and then by slot.
 - A mode is known only if its own bits came, for that period of that cycle, and hold a listed value.
 - An outage is listed just where more than half a frame passes between two of a batch's cycles.
 - `is_same_cycle` is true of two usable frames just when they'd decode as one cycle in a batch of their own. It never parts two frames that `decode` puts together in any batch.
@@ -75,7 +77,7 @@ These are claims about the calls that C makes, down to the bits of the caller's 
 **Feeds,** in each call, whatever calls came before
 - A feed is refused just when its wait is negative.
 - Each frame, in its turn, is rejected for the first defect that it has, or else joins the earliest open cycle that it can, or opens one. A rejected frame changes nothing, unless it's a conflicting one.
-- A cycle holds only frames that the caller gave, which have its number and put its start within half a frame of its own. Its readings and gaps come from those alone, by the rules for a batch, so no mode is guessed.
+- A cycle holds only frames that the caller gave, which have its number and put its start within half a frame of its own. Its readings and gaps come from those alone, by the rules for a batch, so no mode is guessed, and a call lists them in the order that they were sent.
 - Each period of each slot gives its reading in the first call that ends with all that it needs, and then gives no other reading or gap in that cycle. The rest get a batch's gaps when the cycle closes, and no sooner.
 - A cycle closes just when it's due or the pass ends. Those that close or have new readings are listed, in order, with an outage just where more than half a frame passes after the one that closed before.
 - No two open cycles have one number and start within half a frame of each other, and once a cycle has closed, no such cycle is listed again.

@@ -17,7 +17,8 @@ import ./samples { Reason, read_sample }
 // A reading that was due at `time`, or may have been, but is unavailable.
 pub data Gap { time: Moment, channel: u32, reason: Reason }
 
-// What one cycle carried. Both lists are in order of time.
+// What one cycle carried. Both lists are in the order that their slots' first bits were sent, and
+// slots that begin on the same bit are in the layout's order.
 pub data Cycle {
   start: Moment,
   // This is 0 if there's no cycle counter.

@@ -21,7 +21,7 @@ import ./reports { is_lost, value_of }
 import ./samples { read_sample }
 import ./schedule { Turn }
 
-// What's new in one cycle. Both lists are in order of time.
+// What's new in one cycle. Both lists are in the order that they were sent, as in a `Cycle`.
 pub data CycleUpdate {
   start: Moment,
   // This is 0 if there's no cycle counter.

@@ -83,7 +83,7 @@ spec fn fits_in_period(framing: Framing, slot: Slot) -> Bool {
   }
 }
 
-// Returns every turn of a cycle, earliest first.
+// Returns every turn of a cycle, in the order that they're sent.
 pub fn list_turns(framing: Framing, slots: [Slot]) -> List<Turn> {
   proved require framing.is_well_formed()
   proved require every slot in slots {
@@ -115,8 +115,30 @@ pub fn list_turns(framing: Framing, slots: [Slot]) -> List<Turn> {
     }
   }
 
-  turns.sort_by_int(turn => turn.delay.micros())
+  // Delays are rounded, so they can't tell the order on a fast link.
+  leaders = slots.map(leading_piece)
+  turns.sort_by(turn => {
+    leader = leaders[turn.slot]
+    (turn.first_frame + leader.frame, leader.field.offset, turn.slot)
+  })
+
+  prove every a in turns, b in turns {
+    if comes_before(slots, a, b) { a.delay <= b.delay }
+  } by {
+    delays_follow_bits(framing, slots, a, b)
+  }
+
   turns
+}
+
+fn leading_piece(slot: Slot) -> Piece {
+  proved require not slot.pieces.is_empty()
+
+  claim never panics
+  claim first_piece(slot) == result
+
+  slot.pieces.min_by(piece => (piece.frame, piece.field.offset))
+    else panic("a checked slot has a piece")
 }
 
 pub fn delay_of(framing: Framing, slot: Slot, first_frame: Size) -> Duration {
@@ -127,9 +149,7 @@ pub fn delay_of(framing: Framing, slot: Slot, first_frame: Size) -> Duration {
   claim never panics
   claim result.micros() == slot_delay(framing, slot, first_frame)
 
-  first = slot.pieces.min_by(piece => (piece.frame, piece.field.offset))
-    else panic("a checked slot has a piece")
-
+  first = leading_piece(slot)
   framing.time_until(first_frame + first.frame, first.field.offset)
 }
 
@@ -139,4 +159,36 @@ pub proof fn delay_is_in_cycle(framing: Framing, slot: Slot, first_frame: Int) {
   require 0 <= first_frame, first_frame + slot.period <= framing.frames_per_cycle
 
   claim 0 <= slot_delay(framing, slot, first_frame) <= framing.cycle_duration
+}
+
+proof fn delays_follow_bits(framing: Framing, slots: [Slot], a: Turn, b: Turn) {
+  require framing.is_well_formed(), every slot in slots { fits_in_period(framing, slot) }
+  require is_turn(framing, slots, a), is_turn(framing, slots, b), comes_before(slots, a, b)
+
+  claim a.delay <= b.delay
+
+  if first_piece_of(slots, a) is some(ours) and first_piece_of(slots, b) is some(theirs) {
+    later_bit_is_no_sooner(
+      framing,
+      a.first_frame + ours.frame,
+      ours.field.offset,
+      b.first_frame + theirs.frame,
+      theirs.field.offset,
+    )
+  }
+}
+
+proof fn later_bit_is_no_sooner(
+  framing: Framing,
+  frame: Int,
+  bit: Int,
+  later_frame: Int,
+  later_bit: Int,
+) {
+  require framing.is_well_formed(), 0 <= frame, 0 <= bit < framing.frame_size * 8, 0 <= later_bit
+  require (frame, bit) <= (later_frame, later_bit)
+
+  claim bit_delay(framing, frame, bit) <= bit_delay(framing, later_frame, later_bit)
+
+  prove frame * framing.frame_size * 8 + bit <= later_frame * framing.frame_size * 8 + later_bit
 }
