@@ -1,0 +1,228 @@
+// Times passes whose modes have many choices, against passes that give as many readings without
+// them. A frame has a 16-bit counter, a 16-bit mode and 64 words of 16 bits, and lasts 40 ms.
+#undef NDEBUG
+#include <assert.h>
+#include <stdio.h>
+#include <string.h>
+#include <time.h>
+
+#include "decom.h"
+
+enum { WORDS = 64, FRAME_SIZE = 4 + WORDS * 2, FRAME_MICROSECONDS = 40000, MODE = 0 };
+enum { FRAMES = 256, PAGES = 256, TWO_HOURS = 704, MAX_SLOTS = 1 + WORDS * PAGES };
+
+// The layout and the script that are being built. Each channel has one slot, at its own index.
+static decom_Framing framing;
+static decom_Channel channels[MAX_SLOTS];
+static decom_Slot slots[MAX_SLOTS];
+static decom_Piece pieces[MAX_SLOTS];
+static decom_Condition conditions[MAX_SLOTS];
+static decom_Reading script[MAX_SLOTS + TWO_HOURS * FRAMES];
+static size_t slot_count, script_size;
+
+static int64_t counting[PAGES];
+
+static void begin_layout(uint32_t frames_per_cycle) {
+  slot_count = script_size = 0;
+  framing = (decom_Framing){
+    .frame_size = FRAME_SIZE,
+    .frames_per_cycle = frames_per_cycle,
+    .cycle_duration = frames_per_cycle * FRAME_MICROSECONDS,
+    .frame_counter = {.offset = 0, .width = 16},
+  };
+}
+
+static void set_from(int64_t frame, uint32_t channel, int64_t value) {
+  script[script_size++] = (decom_Reading){frame * FRAME_MICROSECONDS, channel, value};
+}
+
+static uint32_t add_slot(uint32_t offset, uint32_t period, uint32_t frame) {
+  uint32_t id = slot_count++;
+  channels[id] = (decom_Channel){.width = 16};
+  pieces[id] = (decom_Piece){.frame = frame, .field = {.offset = offset, .width = 16}};
+  slots[id] = (decom_Slot){.channel = id, .period = period, .pieces = {&pieces[id], 1, 0}};
+  return id;
+}
+
+static void make_mode(uint32_t id, int64_t *values, size_t count) {
+  channels[id].kind = (decom_Kind){.kind = decom_Kind_mode, .mode = {values, count, 0}};
+}
+
+// Adds a channel whose value is always its own index.
+static uint32_t add_word(uint32_t word, uint32_t period, uint32_t frame) {
+  uint32_t id = add_slot(32 + word * 16, period, frame);
+  set_from(0, id, id);
+  return id;
+}
+
+static void add_condition(uint32_t id, uint32_t mode, int64_t *values, size_t count) {
+  conditions[id] = (decom_Condition){.mode = mode, .values = {values, count, 0}};
+  slots[id].conditions = (decom_ConditionList){&conditions[id], 1, 0};
+}
+
+static decom_LayoutOrBadLayout check_layout(void) {
+  return decom_Layout_new(&framing, (decom_ChannelSlice){channels, slot_count},
+                          (decom_SlotSlice){slots, slot_count});
+}
+
+static decom_FrameList rehearse(const decom_Layout *layout, uint32_t cycles) {
+  decom_FrameListOrBadRehearsal frames = decom_encode(
+    layout, &(decom_Span){.cycle_count = cycles}, (decom_ReadingSlice){script, script_size});
+  assert(frames.kind == decom_FrameListOrBadRehearsal_ok);
+  return frames.ok;
+}
+
+typedef struct { size_t readings, gaps; } Tally;
+
+static void add_to(Tally *tally, decom_ReadingList readings, decom_GapList gaps) {
+  for (size_t i = 0; i < readings.size; i++) {
+    decom_Reading reading = readings.data[i];
+    assert(reading.value == reading.channel || channels[reading.channel].kind.kind == decom_Kind_mode);
+  }
+  tally->readings += readings.size;
+  tally->gaps += gaps.size;
+}
+
+static void add_update_to(Tally *tally, decom_Update update) {
+  for (size_t i = 0; i < update.cycles.size; i++) {
+    add_to(tally, update.cycles.data[i].readings, update.cycles.data[i].gaps);
+  }
+  decom_drop_Update(&update);
+}
+
+static Tally decode_batch(const decom_Layout *layout, decom_FrameList frames) {
+  Tally tally = {0};
+  decom_Decoded decoded = decom_decode(layout, (decom_FrameSlice){frames.data, frames.size});
+  for (size_t i = 0; i < decoded.cycles.size; i++) {
+    add_to(&tally, decoded.cycles.data[i].readings, decoded.cycles.data[i].gaps);
+  }
+  decom_drop_Decoded(&decoded);
+  return tally;
+}
+
+static Tally feed_singly(const decom_Layout *layout, decom_FrameList frames) {
+  Tally tally = {0};
+  decom_FeedOrBadFeed feed = decom_Feed_new(layout, 1000000);
+  assert(feed.kind == decom_FeedOrBadFeed_ok);
+  for (size_t i = 0; i < frames.size; i++) {
+    decom_FrameSlice one = {&frames.data[i], 1};
+    add_update_to(&tally, decom_Feed_receive(&feed.ok, one, frames.data[i].time));
+  }
+  add_update_to(&tally, decom_Feed_end_pass(&feed.ok));
+  decom_drop_Feed(&feed.ok);
+  return tally;
+}
+
+// Returns the processor time since the last call, in seconds.
+static double lap(void) {
+  static clock_t last;
+  clock_t before = last;
+  last = clock();
+  return (double)(last - before) / CLOCKS_PER_SEC;
+}
+
+typedef struct {
+  double checking, encoding, decoding, feeding;
+  decom_FrameList frames;
+  Tally tally;
+} Pass;
+
+// Rehearses the script with the layout, and decodes it in a batch and with a feed.
+static Pass run_pass(const char *name, uint32_t cycles) {
+  Pass pass;
+  lap();
+  decom_LayoutOrBadLayout layout = check_layout();
+  assert(layout.kind == decom_LayoutOrBadLayout_ok);
+  pass.checking = lap();
+  pass.frames = rehearse(&layout.ok, cycles);
+  pass.encoding = lap();
+  pass.tally = decode_batch(&layout.ok, pass.frames);
+  pass.decoding = lap();
+  Tally live = feed_singly(&layout.ok, pass.frames);
+  pass.feeding = lap();
+  assert(live.readings == pass.tally.readings && live.gaps == pass.tally.gaps);
+  decom_drop_Layout(&layout.ok);
+
+  printf("%s: checked in %.2f s, encoded in %.2f s, decoded in %.2f s, fed singly in %.2f s\n", name,
+         pass.checking, pass.encoding, pass.decoding, pass.feeding);
+  fflush(stdout);
+  return pass;
+}
+
+// Frees both passes' frames.
+static void compare(Pass pass, Pass plain, int factor) {
+  assert(pass.tally.readings == plain.tally.readings && pass.tally.gaps == plain.tally.gaps);
+  assert(pass.encoding <= factor * plain.encoding);
+  assert(pass.decoding <= factor * plain.decoding);
+  assert(pass.feeding <= factor * plain.feeding);
+  decom_drop_FrameList(&pass.frames);
+  decom_drop_FrameList(&plain.frames);
+}
+
+// Each word has a channel for each page, which either the mode or the frame counter chooses.
+static void build_pages(bool is_by_mode) {
+  begin_layout(FRAMES);
+  make_mode(add_slot(16, 1, 0), counting, PAGES);
+  for (uint32_t page = 0; page < PAGES; page++) {
+    for (uint32_t word = 0; word < WORDS; word++) {
+      if (is_by_mode) add_condition(add_word(word, 1, 0), MODE, &counting[page], 1);
+      else add_word(word, FRAMES, page);
+    }
+  }
+}
+
+static Pass run_pages(bool is_by_mode) {
+  build_pages(is_by_mode);
+  for (int frame = 0; frame < TWO_HOURS * FRAMES; frame++) set_from(frame, MODE, frame % PAGES);
+  return run_pass(is_by_mode ? "256 pages" : "rotating words", TWO_HOURS);
+}
+
+static void test_pass_of_pages(void) {
+  Pass rotating = run_pages(false), paged = run_pages(true);
+  assert(paged.tally.readings == 11714560 && paged.tally.gaps == 0);
+  for (size_t i = 0; i < paged.frames.size; i++) {
+    decom_Frame ours = paged.frames.data[i], theirs = rotating.frames.data[i];
+    assert(ours.time == theirs.time && memcmp(ours.bytes.data, theirs.bytes.data, FRAME_SIZE) == 0);
+  }
+  compare(paged, rotating, 10);
+}
+
+static void test_lost_and_unlisted_pages(void) {
+  build_pages(true);
+  for (int frame = 0; frame < FRAMES; frame++) set_from(frame, MODE, 255 - frame);
+  decom_LayoutOrBadLayout layout = check_layout();
+  decom_FrameList sent = rehearse(&layout.ok, 1);
+  memcpy(&sent.data[6].bytes.data[2], "\x01\x00", 2);
+
+  decom_Frame heard[FRAMES - 1];
+  for (int i = 0; i < FRAMES - 1; i++) heard[i] = sent.data[i < 5 ? i : i + 1];
+  decom_Decoded decoded = decom_decode(&layout.ok, (decom_FrameSlice){heard, FRAMES - 1});
+  decom_Cycle cycle = decoded.cycles.data[0];
+  assert(decoded.cycles.size == 1 && cycle.readings.size == 16510);
+  for (size_t i = 0; i < cycle.readings.size; i++) {
+    decom_Reading reading = cycle.readings.data[i];
+    int64_t page = reading.channel == MODE ? reading.value : (reading.channel - 1) / WORDS;
+    assert(page == 255 - reading.time / FRAME_MICROSECONDS);
+  }
+
+  int missing = 0, unlisted = 0, unknown = 0;
+  for (size_t i = 0; i < cycle.gaps.size; i++) {
+    decom_Reason reason = cycle.gaps.data[i].reason;
+    missing += reason.kind == decom_Reason_missing_frame;
+    unlisted += reason.kind == decom_Reason_unlisted_mode && reason.unlisted_mode == 256;
+    unknown += reason.kind == decom_Reason_unknown_mode;
+  }
+  assert(missing == 1 && unlisted == 1 && unknown == 32768 && cycle.gaps.size == 32770);
+
+  Tally live = feed_singly(&layout.ok, (decom_FrameList){heard, FRAMES - 1, 0});
+  assert(live.readings == 16510 && live.gaps == 32770);
+  decom_drop_Decoded(&decoded);
+  decom_drop_FrameList(&sent);
+  decom_drop_Layout(&layout.ok);
+}
+
+int main(void) {
+  for (int i = 0; i < PAGES; i++) counting[i] = i;
+  test_lost_and_unlisted_pages();
+  test_pass_of_pages();
+}
