@@ -9,14 +9,14 @@
 #include "decom.h"
 
 enum { WORDS = 64, FRAME_SIZE = 4 + WORDS * 2, FRAME_MICROSECONDS = 40000, MODE = 0 };
-enum { FRAMES = 256, PAGES = 256, TWO_HOURS = 704, MAX_SLOTS = 1 + WORDS * PAGES };
+enum { FRAMES = 256, PAGES = 256, TWO_HOURS = 704, MAX_SLOTS = 2 + WORDS * PAGES };
 
 // The layout and the script that are being built. Each channel has one slot, at its own index.
 static decom_Framing framing;
 static decom_Channel channels[MAX_SLOTS];
 static decom_Slot slots[MAX_SLOTS];
-static decom_Piece pieces[MAX_SLOTS];
-static decom_Condition conditions[MAX_SLOTS];
+static decom_Piece pieces[MAX_SLOTS][2];
+static decom_Condition conditions[MAX_SLOTS][2];
 static decom_Reading script[MAX_SLOTS + TWO_HOURS * FRAMES];
 static size_t slot_count, script_size;
 
@@ -39,8 +39,8 @@ static void set_from(int64_t frame, uint32_t channel, int64_t value) {
 static uint32_t add_slot(uint32_t offset, uint32_t period, uint32_t frame) {
   uint32_t id = slot_count++;
   channels[id] = (decom_Channel){.width = 16};
-  pieces[id] = (decom_Piece){.frame = frame, .field = {.offset = offset, .width = 16}};
-  slots[id] = (decom_Slot){.channel = id, .period = period, .pieces = {&pieces[id], 1, 0}};
+  pieces[id][0] = (decom_Piece){.frame = frame, .field = {.offset = offset, .width = 16}};
+  slots[id] = (decom_Slot){.channel = id, .period = period, .pieces = {pieces[id], 1, 0}};
   return id;
 }
 
@@ -56,8 +56,8 @@ static uint32_t add_word(uint32_t word, uint32_t period, uint32_t frame) {
 }
 
 static void add_condition(uint32_t id, uint32_t mode, int64_t *values, size_t count) {
-  conditions[id] = (decom_Condition){.mode = mode, .values = {values, count, 0}};
-  slots[id].conditions = (decom_ConditionList){&conditions[id], 1, 0};
+  slots[id].conditions.data = conditions[id];
+  conditions[id][slots[id].conditions.size++] = (decom_Condition){mode, {values, count, 0}};
 }
 
 static decom_LayoutOrBadLayout check_layout(void) {
@@ -221,8 +221,75 @@ static void test_lost_and_unlisted_pages(void) {
   decom_drop_Layout(&layout.ok);
 }
 
+static uint32_t draw_below(uint32_t limit) {
+  static uint64_t seed = 1;
+  seed = seed * 6364136223846793005u + 1442695040888963407u;
+  return (seed >> 33) % limit;
+}
+
+// One way to choose among 256 pages. If there are banks, a second mode chooses among those.
+typedef struct {
+  uint32_t mode_period, mode_frame, slot_period, banks, sent_pages[2];
+  bool is_split, is_bank_first;
+} Paging;
+
+static void add_page(Paging paging, uint32_t page) {
+  uint32_t per_bank = paging.banks ? PAGES / paging.banks : PAGES;
+  for (uint32_t word = 0; word < 16; word++) {
+    for (uint32_t frame = 0; frame < paging.slot_period; frame++) {
+      uint32_t id = add_word(word, paging.slot_period, frame);
+      if (paging.is_split) {
+        pieces[id][0].field.width = 8;
+        pieces[id][1] = (decom_Piece){(frame + 1) % paging.slot_period, {40 + word * 16, 8}};
+        slots[id].pieces.size = 2;
+      }
+
+      if (paging.banks && paging.is_bank_first) add_condition(id, 1, &counting[page / per_bank], 1);
+      add_condition(id, MODE, &counting[page % per_bank], 1);
+      if (paging.banks && !paging.is_bank_first) add_condition(id, 1, &counting[page / per_bank], 1);
+    }
+  }
+}
+
+static Pass run_paging(Paging paging, bool has_every_page) {
+  enum { PER_CYCLE = 64, CYCLES = 500 };
+  begin_layout(PER_CYCLE);
+  make_mode(add_slot(16, paging.mode_period, paging.mode_frame), counting, PAGES);
+  make_mode(add_slot(FRAME_SIZE * 8 - 16, 1, 0), counting, PAGES);
+  for (uint32_t page = 0; page < PAGES; page++) {
+    bool is_sent = page == paging.sent_pages[0] || page == paging.sent_pages[1];
+    if (is_sent || has_every_page) add_page(paging, page);
+  }
+
+  uint32_t per_bank = paging.banks ? PAGES / paging.banks : PAGES;
+  for (uint32_t frame = 0; frame < CYCLES * PER_CYCLE; frame += paging.mode_period) {
+    uint32_t page = paging.sent_pages[frame / paging.mode_period % 3 == 0];
+    set_from(frame, MODE, page % per_bank);
+    set_from(frame, 1, page / per_bank);
+  }
+  return run_pass(has_every_page ? "  every page" : "  just the pages that are sent", CYCLES);
+}
+
+// However the modes choose, pages that aren't sent cost little.
+static void test_drawn_paging(void) {
+  Paging paging;
+  paging.mode_period = 1 << 2 * draw_below(4);
+  paging.mode_frame = draw_below(paging.mode_period);
+  paging.slot_period = 1 << draw_below(3);
+  paging.banks = (uint32_t[]){0, 1, 2, 16}[draw_below(4)];
+  for (int i = 0; i < 2; i++) paging.sent_pages[i] = draw_below(PAGES);
+  paging.is_split = draw_below(2);
+  paging.is_bank_first = draw_below(2);
+
+  printf("a mode in every %u frames, %s words in every %u, and %u banks\n", paging.mode_period,
+         paging.is_split ? "split" : "whole", paging.slot_period, paging.banks);
+  Pass plain = run_paging(paging, false);
+  compare(run_paging(paging, true), plain, 10);
+}
+
 int main(void) {
   for (int i = 0; i < PAGES; i++) counting[i] = i;
   test_lost_and_unlisted_pages();
+  for (int i = 0; i < 16; i++) test_drawn_paging();
   test_pass_of_pages();
 }
