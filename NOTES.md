@@ -19,6 +19,8 @@ None.
 13. A rehearsal's frames always pass their check.
 14. Nothing about check words affects a layout that doesn't ask for one.
 15. A cycle's readings and gaps are listed in the order that they were sent, however fast the link is.
+16. A slot that depends on an unknown mode gets its gap, however many pages there are.
+17. A pass whose mode chooses among 256 pages takes at most ten times as long to encode, decode or feed as one whose words rotate by the frame counter.
 
 ## Other rules
 - Bit 0 is the highest bit of a frame's first byte. A little-endian value is written as one piece for each byte.

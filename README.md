@@ -47,6 +47,8 @@ Slots may share bits if they're never in the same frame, or need different value
 
 With 17,277 slots, [load.c](hosts/c/load.c) decodes 100 MiB of frames in 2 to 5 seconds on one core, depending on the machine, and encodes them in about the same. A feed that's given one frame in each call takes about 1.4 times as long. A check word adds under 1% to that work.
 
+Pages that a known mode rules out are skipped without being looked at. In [modes.c](hosts/c/modes.c), a two-hour pass of 23 MiB whose mode chooses among 256 pages takes about a second to encode, decode or feed. A layout still takes memory for every period of every slot, which is 130 MiB for that one, and a frame whose page is unknown gives a gap for each slot of every page.
+
 ## A live pass
 A **feed** remembers its open cycles between calls. It returns each reading as soon as it has all of its pieces and modes. A cycle **closes** once `now` is at least its start plus its duration plus the feed's **wait**, and only then come its gaps, and any outage before it. `now` and the wait are in microseconds, on the clock that stamps the frames.
 
@@ -102,7 +104,7 @@ Nothing checks that stamps are good, and even exact ones aren't if the satellite
 **No call panics,** whatever its layout, frames, script, wait or times, apart from the run-time checks below. The proofs assume that memory doesn't run out, and that Stet's standard library works as it says.
 
 ## What's only tested
-Most of these are compared with a separate bit-by-bit model, on random layouts with markers, counters of up to 64 bits and any speed, with and without a check word. Its radio link loses, repeats, damages and reorders frames, and stamps them roughly.
+Most of these are compared with a separate bit-by-bit model, on random layouts with pages, markers, counters of up to 64 bits and any speed, with and without a check word. Its radio link loses, repeats, damages and reorders frames, and stamps them roughly.
 - Which reason is given for a gap or a refusal, when several are true.
 - That a script may leave out a channel until it has to be sent.
 - That the encoder leaves unused bits at 0.

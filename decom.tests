@@ -14,16 +14,24 @@ fn layout_of(satellite: Satellite) -> Layout {
   Layout.new(satellite.framing, satellite.channels, satellite.slots)
 }
 
-// Places the two modes, and then proposes more slots, keeping those that there's room for.
+// Places the two modes, and then proposes more slots, keeping those that there's room for. Half of
+// the satellites first get many pages of one slot, which is usually enough for an index.
 fn grow_satellite(edit rng: Rng, proposals: Int) -> Satellite {
   var satellite = Satellite.new(edit rng)
-  while satellite.slots.size < 2 { try_slot(edit satellite, edit rng) }
-  for _ in 0..proposals { try_slot(edit satellite, edit rng) }
+  while satellite.slots.size < 2 { try_slot(edit satellite, satellite.propose_slot(edit rng)) }
+  if rng.chance(0.5) {
+    first = satellite.propose_slot(edit rng)
+    for _ in 0..2 * proposals {
+      try_slot(edit satellite, satellite.propose_page(first, edit rng))
+    }
+  }
+
+  for _ in 0..proposals { try_slot(edit satellite, satellite.propose_slot(edit rng)) }
   satellite
 }
 
-fn try_slot(edit satellite: Satellite, edit rng: Rng) {
-  satellite.slots.push(satellite.propose_slot(edit rng))
+fn try_slot(edit satellite: Satellite, take slot: Slot) {
+  satellite.slots.push(slot)
   if satellite.has_ambiguous_bit() { _ = satellite.slots.pop() }
 }
 

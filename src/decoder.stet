@@ -2,6 +2,7 @@
 
 part proofs/decoder
 
+import ./candidates { is_reportable, possible_turns }
 import ./channels { Reading }
 import ./cycles { CycleFrames, LocatedFrame, fits, gather_cycles }
 import ./evidence { shown_value }
@@ -99,9 +100,16 @@ fn decode_cycle(layout: Layout, cycle: CycleFrames) -> Cycle {
 
   start = cycle.anchor.cycle_start
   var readings = List<Reading>(), gaps = List<Gap>()
-  for index, turn in layout.turns {
-    invariant are_readings_of(layout, cycle, layout.turns[..index], readings)
+  possible = possible_turns(layout, cycle)
+  spec var next: Int = 0
+  for count, index in possible {
+    invariant next == if count == 0 { 0 } else { possible[count - 1] + 1 }
+    invariant are_readings_of(layout, cycle, layout.turns[..next], readings)
+    invariant are_gaps_of(layout, cycle, layout.turns[..next], gaps)
 
+    proof silent_turns_add_nothing(layout, cycle, next, index)
+    spec next = index + 1
+    turn = layout.turns[index]
     slot = layout.slots[turn.slot]
     time = start + turn.delay
     outcome = read_sample(layout, cycle, slot, turn.first_frame)
@@ -114,6 +122,7 @@ fn decode_cycle(layout: Layout, cycle: CycleFrames) -> Cycle {
     }
   }
 
+  proof silent_turns_add_nothing(layout, cycle, next, layout.turns.size)
   Cycle { start, number: cycle.anchor.cycle_number, readings, gaps }
 }
 

@@ -4,6 +4,7 @@
 import ./channels { Condition, Slot }
 import ./evidence { has_mode_piece, needs_place }
 import ./layouts { Layout }
+import ./outlines { every_turn_has_a_lead, shared_pattern, stands_for }
 import ./schedule { Turn }
 
 pub spec fn depends_on(layout: Layout, turn: Turn, place: Int) -> Bool {
@@ -11,40 +12,62 @@ pub spec fn depends_on(layout: Layout, turn: Turn, place: Int) -> Bool {
   layout.slots.get(turn.slot) is some(slot) and needs_place(layout, slot, turn.first_frame, place)
 }
 
-// Each place lists only the layout's turns, and all of those that need it.
+// Each place lists only the layout's turns, and a lead for each of those that need it.
 pub spec fn are_dependents_of(layout: Layout, dependents: [List<Size>]) -> Bool {
   dependents.size == layout.framing.frames_per_cycle
     and (every indexes in dependents, index in indexes { index < layout.turns.size })
     and every index, turn in layout.turns, place, indexes in dependents {
-      if depends_on(layout, turn, place) { indexes.has(index) }
+      if depends_on(layout, turn, place) {
+        any lead in indexes { stands_for(layout, lead, index) }
+      }
     }
 }
 
-// Returns, for each place in a cycle, the indexes of the turns that need its frame, for a piece or
-// for a piece of a mode.
+// Returns, for each place in a cycle, the leads that need its frame, for a piece or for a piece of
+// a mode.
 pub fn list_dependents(layout: Layout) -> List<List<Size>> {
   claim never panics
   claim are_dependents_of(layout, result)
 
+  proof every_turn_has_a_lead(layout)
+  leads = layout.outline.leads
   var dependents = List.filled(layout.framing.frames_per_cycle, List<Size>())
-  for index, turn in layout.turns {
-    invariant every indexes in dependents, each in indexes { each < index }
-    invariant every done in 0..index, place, indexes in dependents {
+  for at, lead in leads {
+    invariant every indexes in dependents, each in indexes { each < layout.turns.size }
+    invariant every done in leads[..at], place, indexes in dependents {
       if depends_on(layout, layout.turns[done], place) { indexes.has(done) }
     }
 
+    turn = layout.turns[lead]
     places = needed_places(layout, layout.slots[turn.slot], turn.first_frame)
     for count, place in places {
-      invariant every done in places[..count] { dependents[done].has(index) }
-      invariant every done in 0..index, other, indexes in dependents {
+      invariant every done in places[..count] { dependents[done].has(lead) }
+      invariant every done in leads[..at], other, indexes in dependents {
         if depends_on(layout, layout.turns[done], other) { indexes.has(done) }
       }
 
-      if dependents[place].last() != index { dependents[place].push(index) }
+      if dependents[place].last() != lead { dependents[place].push(lead) }
     }
   }
 
+  prove every lead in leads, index, turn in layout.turns, place in 0..dependents.size {
+    if stands_for(layout, lead, index) and depends_on(layout, turn, place) {
+      depends_on(layout, layout.turns[lead], place)
+    }
+  } by {
+    lead_needs_the_same(layout, lead, index, place)
+  }
+
   dependents
+}
+
+proof fn lead_needs_the_same(layout: Layout, lead: Size, index: Size, place: Int) {
+  require lead < layout.turns.size, index < layout.turns.size, stands_for(layout, lead, index)
+  require depends_on(layout, layout.turns[index], place)
+
+  claim depends_on(layout, layout.turns[lead], place)
+
+  prove index == lead or shared_pattern(layout, lead) is not none
 }
 
 // A place may be listed several times.

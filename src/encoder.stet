@@ -6,8 +6,12 @@ import ./bits { Field }
 import ./channels { Channel, Condition, Reading, Slot }
 import ./check_words { write_check_word }
 import ./framing { Frame }
+import ./groups { Pattern, Setting }
 import ./layouts { Layout }
 import ./origins { is_in_time, passes_check }
+import ./outlines {
+  add_allowed, every_turn_has_a_lead, has_groups, only_adds_turns, shared_pattern, stands_for,
+}
 import ./overlap { PieceId, is_sent, piece_is_apart }
 import ./rehearsals { Rehearsal, Scene, bits_of_piece, width_from }
 import ./schedule { Turn, delay_is_in_cycle, delay_of, has_turn, is_turn, slot_delay }
@@ -69,12 +73,18 @@ fn encode_cycle(layout: Layout, timeline: Timeline, start: Moment, number: u64) 
   }
 
   var cycle = layout.framing.blank_cycle(start, number)
-  for turn in layout.turns {
+  possible = possible_turns(layout, timeline, start)
+  for count, index in possible {
+    invariant every done in possible[..count] { is_written(scene, cycle, layout.turns[done]) }
     invariant every place, frame in cycle {
       layout.framing.is_framed(frame, scene.start, number, place)
     }
 
-    write_turn(layout, timeline, start, turn, edit cycle)
+    write_turn(layout, timeline, start, layout.turns[index], edit cycle)
+  }
+
+  prove every turn in layout.turns { is_written(scene, cycle, turn) } by {
+    unsent_turn_is_written(scene, cycle, turn)
   }
 
   proof turns_fill_the_cycle(scene, cycle)
@@ -83,6 +93,105 @@ fn encode_cycle(layout: Layout, timeline: Timeline, start: Moment, number: u64) 
   }
 
   cycle
+}
+
+// Returns the indexes of the turns that may have a piece to send, in order.
+fn possible_turns(layout: Layout, timeline: Timeline, start: Moment) -> List<Size> {
+  proved require is_ready(layout, timeline, start)
+
+  claim never panics
+  claim every index in result { index < layout.turns.size }
+
+  spec scene = scene_at(layout, timeline, start)
+  claim every index, turn in layout.turns {
+    if sends_any(scene, turn) { result.has(index) }
+  }
+
+  proof every_turn_has_a_lead(layout)
+  var found = copy layout.outline.leads
+  if not has_groups(layout) { return found }
+
+  for count, lead in layout.outline.leads {
+    invariant only_adds_turns(layout, layout.outline.leads, found)
+    invariant every done in layout.outline.leads[..count], index, turn in layout.turns {
+      if stands_for(layout, done, index) and sends_any(scene, turn) { found.has(index) }
+    }
+
+    add_possible(layout, timeline, start, lead, edit found)
+  }
+
+  prove every index, turn in layout.turns {
+    if sends_any(scene, turn) { found.has(index) }
+  }
+
+  found.sort()
+  found.dedup()
+  found
+}
+
+// Adds the other turns that the lead stands for, unless the script's modes rule out all of their
+// pieces.
+fn add_possible(
+  layout: Layout,
+  timeline: Timeline,
+  start: Moment,
+  lead: Size,
+  edit found: List<Size>,
+) {
+  proved require is_ready(layout, timeline, start) and lead < layout.turns.size
+
+  claim never panics
+  claim only_adds_turns(layout, old found, found)
+
+  spec scene = scene_at(layout, timeline, start)
+  claim every index, turn in layout.turns {
+    if index != lead and stands_for(layout, lead, index) and sends_any(scene, turn) {
+      found.has(index)
+    }
+  }
+
+  pattern = shared_pattern(layout, lead) else return
+  first_frame = layout.turns[lead].first_frame
+  for count, frame in pattern.frames {
+    invariant only_adds_turns(layout, old found, found)
+    invariant every done in pattern.frames[..count], index, turn in layout.turns {
+      if index != lead
+          and stands_for(layout, lead, index)
+          and scene.allows(first_frame + done, layout.slots[turn.slot].conditions) {
+        found.has(index)
+      }
+    }
+
+    settings = scripted_settings(layout, timeline, start, pattern, first_frame + frame)
+    add_allowed(layout, lead, settings, edit found)
+  }
+}
+
+// If the script lacks one of the modes, there are no settings. That rules nothing out, so it's
+// refused by the first turn that needs the mode.
+fn scripted_settings(
+  layout: Layout,
+  timeline: Timeline,
+  start: Moment,
+  pattern: Pattern,
+  frame: Size,
+) -> List<Setting> {
+  proved require frame < layout.framing.frames_per_cycle and is_ready(layout, timeline, start)
+  proved require every mode in pattern.modes { layout.is_mode(mode) }
+
+  claim never panics
+  claim every setting in result {
+    pattern.modes.has(setting.mode)
+      and scene_at(layout, timeline, start).mode_during(frame, setting.mode) == setting.value
+  }
+
+  var settings = List<Setting>()
+  for mode in pattern.modes {
+    value = scripted_mode(layout, timeline, start, mode, frame) catch _ { return [] }
+    settings.push(Setting { mode, value })
+  }
+
+  settings
 }
 
 // If a mode changes partway through a split value, only some of its pieces are sent.
@@ -125,8 +234,6 @@ fn write_turn(layout: Layout, timeline: Timeline, start: Moment, turn: Turn, edi
   }
 }
 
-// This goes by what the mode's slot carries, which is all that a decoder can see, and not by the
-// mode at the frame's own time.
 fn holds(
   layout: Layout,
   timeline: Timeline,
@@ -147,9 +254,26 @@ fn holds(
       and result == condition.values.has(value)
   }
 
-  slot = layout.slot_of_mode(condition.mode)
+  condition.values.has(scripted_mode(layout, timeline, start, condition.mode, frame))
+}
+
+// This goes by what the mode's slot carries, which is all that a decoder can see, and not by the
+// mode at the frame's own time.
+fn scripted_mode(layout: Layout, timeline: Timeline, start: Moment, mode: u32, frame: Size) -> Int
+    fails BadRehearsal {
+  proved require frame < layout.framing.frames_per_cycle and is_ready(layout, timeline, start)
+  proved require layout.is_mode(mode)
+
+  claim never panics
+
+  spec scene = scene_at(layout, timeline, start)
+  claim if scene.sets_every_slot() { succeeds }
+  claim if fails problem { is_script_problem(layout.channels, scene.script, problem) }
+  claim if succeeds { scene.mode_during(frame, mode) == result }
+
+  slot = layout.slot_of_mode(mode)
   proof sample_is_in_cycle(scene, frame, slot)
   time = start + delay_of(layout.framing, slot, slot.period_start(frame))
-  prove scene.mode_during(frame, condition.mode) == scene.sample(frame, slot)
-  condition.values.has(timeline.value_at(condition.mode, time))
+  prove scene.mode_during(frame, mode) == scene.sample(frame, slot)
+  timeline.value_at(mode, time)
 }

@@ -35,9 +35,14 @@ pub spec fn verdict(
   condition: Condition,
   frame: Int,
 ) -> Bool? {
-  slot = try layout.slots.first_where(each => each.channel == condition.mode)
+  condition.values.has(try known_mode(layout, cycle, condition.mode, frame))
+}
+
+// A mode's value for the period that includes `frame`, if that's legible.
+pub spec fn known_mode(layout: Layout, cycle: any Arrivals, mode: u32, frame: Int) -> Int? {
+  slot = try layout.slots.first_where(each => each.channel == mode)
   if slot.period == 0 { return none }
-  condition.values.has(try legible_value(layout, cycle, slot, frame - frame % slot.period))
+  legible_value(layout, cycle, slot, frame - frame % slot.period)
 }
 
 pub spec fn is_confirmed(

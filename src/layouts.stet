@@ -2,6 +2,7 @@
 
 import ./channels { Channel, Condition, Slot }
 import ./framing { BadFraming, Framing }
+import ./outlines { Outline }
 import ./overlap { Overlap, find_overlap, header_fields_are_separate, is_unambiguous }
 import ./schedule { Turn, is_schedule, list_turns }
 import ./shapes {
@@ -35,12 +36,14 @@ pub type Layout {
   pub readonly channels: List<Channel>,
   pub readonly slots: List<Slot>,
   pub readonly turns: List<Turn>,
+  pub readonly outline: Outline,
   // For each channel that's a mode, the index of its slot.
   mode_slots: List<Int?>,
 }
   claim is_well_formed(@framing, @channels, @slots)
   claim is_unambiguous(@framing, @slots) and @framing.has_separate_fields()
   claim is_schedule(@framing, @slots, @turns)
+  claim @outline.is_of(@slots, @turns)
   claim @mode_slots.size == @channels.size and every mode, found in @mode_slots {
     if @channels[mode].kind is :mode(_) {
       found == @slots.find_where(slot => slot.channel == mode)
@@ -73,7 +76,9 @@ export fn Layout.new(framing: Framing, channels: [Channel], slots: [Slot]) -> La
     slots.find_where(slot => slot.channel == index)
   })
 
-  Layout { framing, channels, slots, turns: list_turns(framing, slots), mode_slots }
+  turns = list_turns(framing, slots)
+  outline = Outline.new(framing, slots, turns)
+  Layout { framing, channels, slots, turns, outline, mode_slots }
 }
 
 pub spec fn Layout.is_mode(self, channel: u32) -> Bool {

@@ -174,6 +174,22 @@ pub fn Satellite.propose_slot(self, edit rng: Rng) -> Slot {
   Slot { channel: u32(channel), period: u32(period), pieces, conditions }
 }
 
+// Returns a slot that's in the same frames as this one, and depends on the same modes. Its bits and
+// its modes' values are its own, and it may be on top of something else.
+pub fn Satellite.propose_page(self, slot: Slot, edit rng: Rng) -> Slot {
+  var page = copy slot
+  for edit piece in page.pieces {
+    piece.field.offset = u32(@payload_offset + rng.between(0, payload_bits - piece.field.width))
+  }
+
+  for edit condition in page.conditions {
+    condition.values = List.filled_by(1 + rng.below(2), _ => known_modes[rng.below(3)])
+  }
+
+  rng.shuffle(edit page.conditions)
+  page
+}
+
 // Counts the meanings of every bit of every frame, in every pair of modes.
 pub fn Satellite.has_ambiguous_bit(self) -> Bool {
   var header_meanings = List.filled(@frame_bits(), 0)

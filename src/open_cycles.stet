@@ -3,6 +3,7 @@
 
 part proofs/open_cycles
 
+import ./candidates { add_readable, is_reportable, possible_turns }
 import ./channels { Condition, Piece, Reading, Slot }
 import ./cycles { Arrival, Arrivals, LocatedFrame, fits }
 import ./decoder { Gap }
@@ -17,6 +18,7 @@ import ./news {
   is_update_of, is_with_frame, is_with_readings,
 }
 import ./origins { is_in_time, is_position_of }
+import ./outlines { has_groups, only_adds_turns, stands_for }
 import ./reports { is_lost, value_of }
 import ./samples { read_sample }
 import ./schedule { Turn }
@@ -175,7 +177,7 @@ pub fn OpenCycle.update(edit self, layout: Layout, dependents: [List<Size>]) -> 
   CycleUpdate { start: @start, number: @number, is_closed: false, readings, gaps: [] }
 }
 
-// Returns the indexes of the turns that need any of the new frames, in order.
+// Returns the indexes of the turns that the new frames may have completed, in order.
 fn find_candidates(layout: Layout, cycle: OpenCycle, dependents: [List<Size>]) -> List<Size> {
   proved require cycle.is_sound(layout) and are_dependents_of(layout, dependents)
 
@@ -186,14 +188,26 @@ fn find_candidates(layout: Layout, cycle: OpenCycle, dependents: [List<Size>]) -
     if is_due_a_reading(layout, cycle, index) { result.has(index) }
   }
 
+  proof sound_cycle_fits(layout, cycle)
   var candidates = List<Size>()
   for count, place in cycle.new_places {
     invariant every index in candidates { index < layout.turns.size }
-    invariant every done in cycle.new_places[..count], index in dependents[done] {
-      candidates.has(index)
+    invariant every done in cycle.new_places[..count], lead in dependents[done] {
+      has_due_turns_of(layout, cycle, lead, candidates)
     }
 
     candidates.extend(dependents[place])
+    if not has_groups(layout) { continue }
+
+    spec before = candidates
+    for at, lead in dependents[place] {
+      invariant only_adds_turns(layout, before, candidates)
+      invariant every done in dependents[place][..at] {
+        has_due_turns_of(layout, cycle, done, candidates)
+      }
+
+      add_readable(layout, cycle.frames, lead, edit candidates)
+    }
   }
 
   candidates.sort()
@@ -210,22 +224,28 @@ pub fn OpenCycle.last_update(self, layout: Layout) -> CycleUpdate {
 
   proof sound_cycle_fits(layout, self)
   var readings = List<Reading>(), gaps = List<Gap>()
-  for index, turn in layout.turns {
+  possible = possible_turns(layout, @frames)
+  spec var next: Int = 0
+  for count, index in possible {
+    invariant next == if count == 0 { 0 } else { possible[count - 1] + 1 }
     invariant are_readings_for(
       layout,
       self,
-      range_list(0, index).filter(each => is_due_a_reading(layout, self, each)),
+      range_list(0, next).filter(each => is_due_a_reading(layout, self, each)),
       readings,
     )
     invariant are_gaps_for(
       layout,
       self,
-      range_list(0, index).filter(each => is_due_a_gap(layout, self, each)),
+      range_list(0, next).filter(each => is_due_a_gap(layout, self, each)),
       gaps,
     )
 
+    proof silent_turns_are_not_due(layout, self, next, index)
+    spec next = index + 1
     if @is_reported[index] { continue }
 
+    turn = layout.turns[index]
     slot = layout.slots[turn.slot]
     time = @start + turn.delay
     outcome = read_sample(layout, @frames, slot, turn.first_frame)
@@ -238,5 +258,6 @@ pub fn OpenCycle.last_update(self, layout: Layout) -> CycleUpdate {
     }
   }
 
+  proof silent_turns_are_not_due(layout, self, next, layout.turns.size)
   CycleUpdate { start: @start, number: @number, is_closed: true, readings, gaps }
 }

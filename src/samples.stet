@@ -3,7 +3,8 @@
 import ./channels { Condition, Slot }
 import ./cycles { Arrivals, fits }
 import ./evidence {
-  is_confirmed, is_ruled_out, is_shown_reason, joined_bits, legible_value, shown_value, verdict,
+  is_confirmed, is_ruled_out, is_shown_reason, joined_bits, known_mode, legible_value, shown_value,
+  verdict,
 }
 import ./layouts { Layout }
 
@@ -97,8 +98,6 @@ fn presence(layout: Layout, cycle: any Arrivals, conditions: [Condition], frame:
   if is_known { :present } else { :unknown }
 }
 
-// A mode's sample governs just the period that it's sent in, so an older one never stands in for
-// it.
 fn test_condition(layout: Layout, cycle: any Arrivals, condition: Condition, frame: Size) -> Bool? {
   proved require fits(cycle, layout.framing) and frame < layout.framing.frames_per_cycle
   proved require layout.is_mode(condition.mode)
@@ -106,9 +105,21 @@ fn test_condition(layout: Layout, cycle: any Arrivals, condition: Condition, fra
   claim never panics
   claim result == verdict(layout, cycle, condition, frame)
 
-  slot = layout.slot_of_mode(condition.mode)
+  condition.values.has(try read_mode(layout, cycle, condition.mode, frame))
+}
+
+// A mode's sample governs just the period that it's sent in, so an older one never stands in for
+// it.
+pub fn read_mode(layout: Layout, cycle: any Arrivals, mode: u32, frame: Size) -> Int? {
+  proved require fits(cycle, layout.framing) and frame < layout.framing.frames_per_cycle
+  proved require layout.is_mode(mode)
+
+  claim never panics
+  claim result == known_mode(layout, cycle, mode, frame)
+
+  slot = layout.slot_of_mode(mode)
   :value(value) = assemble(layout, cycle, slot, slot.period_start(frame)) else return none
-  condition.values.has(value)
+  value
 }
 
 fn assemble(layout: Layout, cycle: any Arrivals, slot: Slot, first_frame: Size) -> Outcome {

@@ -84,3 +84,17 @@ proof fn cycles_are_the_batchs(
 
   claim are_cycles_of(framing, frames, cycles)
 }
+
+// Turns with neither a reading nor a gap can be skipped.
+proof fn silent_turns_add_nothing(layout: Layout, cycle: CycleFrames, first: Int, end: Int) {
+  require 0 <= first <= end <= layout.turns.size
+  require every index in first..end { not is_reportable(layout, cycle, layout.turns[index]) }
+  decreases end
+
+  claim layout.turns[..end].filter(turn => value_of(layout, cycle, turn) is not none)
+    == layout.turns[..first].filter(turn => value_of(layout, cycle, turn) is not none)
+  claim layout.turns[..end].filter(turn => is_lost(layout, cycle, turn))
+    == layout.turns[..first].filter(turn => is_lost(layout, cycle, turn))
+
+  if first < end { silent_turns_add_nothing(layout, cycle, first, end - 1) }
+}

@@ -39,6 +39,20 @@ spec fn is_written(scene: Scene, cycle: [Frame], turn: Turn) -> Bool {
   has_pieces_of(scene, cycle, turn, slot.pieces.size)
 }
 
+// The script's modes allow at least one of the turn's pieces.
+spec fn sends_any(scene: Scene, turn: Turn) -> Bool {
+  opaque
+  scene.layout.slots.get(turn.slot) is some(slot) and any piece in slot.pieces {
+    scene.allows(turn.first_frame + piece.frame, slot.conditions)
+  }
+}
+
+proof fn unsent_turn_is_written(scene: Scene, cycle: [Frame], turn: Turn) {
+  require cycle.size == scene.layout.framing.frames_per_cycle, scene.layout.turns.has(turn)
+
+  claim sends_any(scene, turn) or is_written(scene, cycle, turn)
+}
+
 spec fn modes_during(scene: Scene, place: Int) -> [Int] {
   range_list(0, scene.layout.channels.size)
     .map(mode => scene.mode_during(place, u32.wrap(mode)) else 0)

@@ -1,0 +1,192 @@
+// A cycle's turns, with each group's first member standing in for the rest. Going through these
+// takes no longer if a mode has more pages.
+
+part proofs/outlines
+
+import ./channels { Slot }
+import ./framing { Framing }
+import ./groups { Group, Pattern, Setting, is_ascending, list_groups }
+import ./layouts { Layout }
+import ./schedule { Turn, has_turn, is_schedule }
+
+pub type Outline {
+  // The indexes of the turns whose slots are first in their group, or aren't in one.
+  pub readonly leads: List<Size>,
+  groups: List<Group>,
+  // For each slot, the index of its group.
+  group_indexes: List<Size?>,
+  // For each slot that's in a group, the index of its turn in each period.
+  turn_indexes: List<List<Size>>,
+}
+
+// The two are the same turn, or turns of one group in one period.
+pub spec fn stands_for(layout: Layout, lead: Int, index: Int) -> Bool {
+  opaque
+  are_companions(layout.turns, layout.outline.group_indexes, lead, index)
+}
+
+pub spec fn only_adds_turns(layout: Layout, before: [Size], after: [Size]) -> Bool {
+  (every index in before { after.has(index) })
+    and every index in after { before.has(index) or index < layout.turns.size }
+}
+
+pub fn Outline.new(framing: Framing, slots: [Slot], turns: [Turn]) -> Outline {
+  proved require is_schedule(framing, slots, turns) and framing.frames_per_cycle > 0
+  proved require every slot in slots { slot.period > 0 }
+
+  claim never panics
+  claim result.is_of(slots, turns)
+
+  groups = list_groups(slots)
+  group_indexes = index_groups(slots, groups)
+  turn_indexes = index_turns(framing, slots, turns, groups, group_indexes)
+  leads = list_leads(framing, slots, turns, groups, group_indexes)
+  Outline { leads, groups, group_indexes, turn_indexes }
+}
+
+fn index_groups(slots: [Slot], groups: [Group]) -> List<Size?> {
+  proved require every slot in slots { slot.period > 0 }
+  proved require every group in groups { group.is_from(slots) }
+  proved require every i, a in groups, j, b in groups, index in a.members {
+    i == j or not b.members.has(index)
+  }
+
+  claim never panics
+  claim are_groups_of(slots, groups, result)
+
+  var indexes = List<Size?>.filled(slots.size, none)
+  for at, group in groups {
+    for slot in group.members { indexes[slot] = at }
+  }
+
+  indexes
+}
+
+fn index_turns(
+  framing: Framing,
+  slots: [Slot],
+  turns: [Turn],
+  groups: [Group],
+  group_indexes: [Size?],
+) -> List<List<Size>> {
+  proved require is_schedule(framing, slots, turns) and are_groups_of(slots, groups, group_indexes)
+  proved require framing.frames_per_cycle > 0
+
+  claim never panics
+  claim are_turn_indexes_of(turns, groups, group_indexes, result)
+
+  var indexes = List.filled_by(slots.size, slot => {
+    if group_indexes[slot] is none { return List<Size>() }
+    List<Size>.filled(framing.frames_per_cycle / slots[slot].period, 0)
+  })
+
+  for index, turn in turns {
+    invariant indexes.size == slots.size and every slot, each in indexes {
+      group_indexes[slot] is none or each.size == framing.frames_per_cycle / slots[slot].period
+    }
+
+    invariant every each in indexes, found in each { found < turns.size }
+    invariant every done in 0..index {
+      slot = turns[done].slot
+      group_indexes[slot] is none
+        or indexes[slot].get(turns[done].first_frame / slots[slot].period) == done
+    }
+
+    if group_indexes[turn.slot] is not none {
+      indexes[turn.slot][turn.first_frame / slots[turn.slot].period] = index
+    }
+  }
+
+  indexes
+}
+
+fn list_leads(
+  framing: Framing,
+  slots: [Slot],
+  turns: [Turn],
+  groups: [Group],
+  group_indexes: [Size?],
+) -> List<Size> {
+  proved require is_schedule(framing, slots, turns) and are_groups_of(slots, groups, group_indexes)
+
+  claim never panics
+  claim are_leads_of(turns, group_indexes, result)
+
+  var leads = List<Size>()
+  for index, turn in turns {
+    invariant is_ascending(leads) and every lead in leads { lead < index }
+    invariant every done in 0..index {
+      if is_leading(groups, group_indexes, turns[done].slot) { leads.has(done) }
+    }
+
+    if group_indexes[turn.slot] is some(at) and turn.slot != groups[at].members[0] { continue }
+    leads.push(index)
+  }
+
+  prove every index, turn in turns {
+    any lead in leads { are_companions(turns, group_indexes, lead, index) }
+  } by {
+    if group_indexes[turn.slot] is some(at) {
+      spec first = groups[at].members[0]
+      prove has_turn(turns, first, turn.first_frame)
+      if turns.find_where(each => each.slot == first and each.first_frame == turn.first_frame)
+          is some(lead) {
+        prove leads.has(lead) and are_companions(turns, group_indexes, lead, index)
+      }
+    } else {
+      prove leads.has(index) and are_companions(turns, group_indexes, index, index)
+    }
+  }
+
+  leads
+}
+
+// Without groups, every turn is a lead.
+pub fn has_groups(layout: Layout) -> Bool {
+  claim result or every lead: Size, index: Size {
+    if stands_for(layout, lead, index) { lead == index }
+  }
+
+  not layout.outline.groups.is_empty()
+}
+
+// Returns the pattern of the lead's group, or none if the lead stands only for itself.
+pub fn shared_pattern(layout: Layout, lead: Size) -> read Pattern? {
+  proved require lead < layout.turns.size
+
+  claim never panics
+  claim if result is some(pattern) { pattern.fits(layout.slots[layout.turns[lead].slot]) }
+  claim every index, turn in layout.turns {
+    if stands_for(layout, lead, index) {
+      turn.first_frame == layout.turns[lead].first_frame
+        and if result is some(pattern) {
+          pattern.fits(layout.slots[turn.slot])
+        } else {
+          index == lead
+        }
+    }
+  }
+
+  layout.outline.groups[try layout.outline.group_indexes[layout.turns[lead].slot]].pattern
+}
+
+// Adds the turns of the lead's group and period that all of the settings allow.
+pub fn add_allowed(layout: Layout, lead: Size, settings: [Setting], edit found: List<Size>) {
+  proved require lead < layout.turns.size
+
+  claim never panics
+  claim only_adds_turns(layout, old found, found)
+  claim every index, turn in layout.turns {
+    if index != lead
+        and stands_for(layout, lead, index)
+        and every setting in settings { setting.allows(layout.slots[turn.slot]) } {
+      found.has(index)
+    }
+  }
+
+  outline = layout.outline
+  turn = layout.turns[lead]
+  group = outline.groups[outline.group_indexes[turn.slot] else return]
+  count = turn.first_frame / group.pattern.period
+  found.extend(group.allowed_members(settings).map(slot => outline.turn_indexes[slot][count]))
+}
