@@ -10,6 +10,7 @@
 
 enum { WORDS = 64, FRAME_SIZE = 4 + WORDS * 2, FRAME_MICROSECONDS = 40000, MODE = 0 };
 enum { FRAMES = 256, PAGES = 256, TWO_HOURS = 704, MAX_SLOTS = 2 + WORDS * PAGES };
+enum { ADDRESSES = 65536, HOUSEKEEPING = ADDRESSES - 1 };
 
 // The layout and the script that are being built. Each channel has one slot, at its own index.
 static decom_Framing framing;
@@ -20,7 +21,7 @@ static decom_Condition conditions[MAX_SLOTS][2];
 static decom_Reading script[MAX_SLOTS + TWO_HOURS * FRAMES];
 static size_t slot_count, script_size;
 
-static int64_t counting[PAGES];
+static int64_t counting[ADDRESSES], counting_down[ADDRESSES];
 
 static void begin_layout(uint32_t frames_per_cycle) {
   slot_count = script_size = 0;
@@ -221,6 +222,56 @@ static void test_lost_and_unlisted_pages(void) {
   decom_drop_Layout(&layout.ok);
 }
 
+// The mode lists `count` addresses. Each word is housekeeping at the highest, and a dump at the rest.
+static void build_addresses(size_t count, bool is_backwards) {
+  int64_t *all = is_backwards ? &counting_down[ADDRESSES - count] : counting;
+  begin_layout(FRAMES);
+  make_mode(add_slot(16, 1, 0), all, count);
+  for (uint32_t word = 0; word < WORDS; word++) {
+    add_condition(add_word(word, 1, 0), MODE, is_backwards ? &all[1] : all, count - 1);
+    add_condition(add_word(word, 1, 0), MODE, &counting[count - 1], 1);
+  }
+}
+
+static Pass run_addresses(size_t count, bool is_backwards) {
+  build_addresses(count, is_backwards);
+  for (int frame = 0; frame < TWO_HOURS * FRAMES; frame++) {
+    set_from(frame, MODE, 64 * frame % (count - 1));
+  }
+  return run_pass(count == 2 ? "2 addresses" : "65,536 addresses", TWO_HOURS);
+}
+
+static void test_pass_of_addresses(bool is_backwards) {
+  Pass plain = run_addresses(2, is_backwards), pass = run_addresses(ADDRESSES, is_backwards);
+  assert(pass.tally.readings == 11714560 && pass.tally.gaps == 0 && pass.checking <= 2);
+  compare(pass, plain, 5);
+}
+
+static void test_edge_of_a_long_list(void) {
+  build_addresses(ADDRESSES, true);
+  set_from(0, MODE, HOUSEKEEPING - 1);
+  set_from(1, MODE, HOUSEKEEPING);
+  set_from(2, MODE, 0);
+  decom_LayoutOrBadLayout layout = check_layout();
+  decom_FrameList sent = rehearse(&layout.ok, 1);
+  decom_Decoded decoded = decom_decode(&layout.ok, (decom_FrameSlice){sent.data, sent.size});
+  for (uint32_t frame = 0; frame < 3; frame++) {
+    const decom_Reading *own = &decoded.cycles.data[0].readings.data[frame * (1 + WORDS)];
+    assert(own[0].channel == MODE && own[1 + WORDS].channel == MODE);
+    for (uint32_t word = 0; word < WORDS; word++) {
+      assert(own[1 + word].channel == 1 + 2 * word + (frame == 1));
+    }
+  }
+  decom_drop_Decoded(&decoded);
+  decom_drop_FrameList(&sent);
+  decom_drop_Layout(&layout.ok);
+
+  conditions[2][0].values = (decom_IntList){(int64_t[]){HOUSEKEEPING, 40000}, 2, 0};
+  layout = check_layout();
+  assert(layout.kind == decom_LayoutOrBadLayout_failed);
+  assert(layout.failed.kind == decom_BadLayout_overlap && layout.failed.overlap.bit == 32);
+}
+
 static uint32_t draw_below(uint32_t limit) {
   static uint64_t seed = 1;
   seed = seed * 6364136223846793005u + 1442695040888963407u;
@@ -288,8 +339,11 @@ static void test_drawn_paging(void) {
 }
 
 int main(void) {
-  for (int i = 0; i < PAGES; i++) counting[i] = i;
+  for (int i = 0; i < ADDRESSES; i++) counting[i] = counting_down[ADDRESSES - 1 - i] = i;
   test_lost_and_unlisted_pages();
   for (int i = 0; i < 16; i++) test_drawn_paging();
   test_pass_of_pages();
+  test_edge_of_a_long_list();
+  test_pass_of_addresses(false);
+  test_pass_of_addresses(true);
 }
