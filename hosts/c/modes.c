@@ -338,12 +338,66 @@ static void test_drawn_paging(void) {
   compare(run_paging(paging, true), plain, 10);
 }
 
+// One way to deal a mode's values out among the slots of each word.
+typedef struct {
+  uint32_t words, slots_per_word, spacing;
+  bool is_shuffled, is_dealt_for_each_word;
+} Dealing;
+
+static void shuffle(int64_t *values, size_t count) {
+  for (size_t i = 1; i < count; i++) {
+    size_t other = draw_below(i + 1);
+    int64_t value = values[i];
+    values[i] = values[other];
+    values[other] = value;
+  }
+}
+
+static Pass run_dealing(Dealing dealing, size_t count) {
+  static int64_t lists[1 + WORDS][ADDRESSES];
+  for (size_t i = 0; i < count; i++) lists[0][i] = i * dealing.spacing;
+  if (dealing.is_shuffled) shuffle(lists[0], count);
+  begin_layout(FRAMES);
+  make_mode(add_slot(16, 1, 0), lists[0], count);
+
+  size_t share = count / dealing.slots_per_word;
+  for (uint32_t word = 0; word < dealing.words; word++) {
+    int64_t *list = memcpy(lists[1 + word], lists[0], sizeof lists[0]);
+    if (dealing.is_dealt_for_each_word) shuffle(list, count);
+    for (size_t at = 0; at < count; at += share) {
+      add_condition(add_word(word, 1, 0), MODE, &list[at], share);
+    }
+  }
+
+  for (int frame = 0; frame < TWO_HOURS * FRAMES; frame++) {
+    set_from(frame, MODE, lists[0][draw_below(count)]);
+  }
+  return run_pass(share == 1 ? "  a value for each slot" : "  every value", TWO_HOURS);
+}
+
+// However a mode's values are listed and shared out, having many costs little.
+static void test_drawn_dealing(void) {
+  Dealing dealing;
+  dealing.words = 8 << draw_below(2);
+  dealing.slots_per_word = 2 << draw_below(4);
+  dealing.spacing = 1 + draw_below(2);
+  dealing.is_shuffled = draw_below(2);
+  dealing.is_dealt_for_each_word = draw_below(2);
+
+  printf("%u words of %u slots each\n", dealing.words, dealing.slots_per_word);
+  Pass plain = run_dealing(dealing, dealing.slots_per_word);
+  Pass pass = run_dealing(dealing, ADDRESSES / dealing.spacing);
+  assert(pass.checking <= 2);
+  compare(pass, plain, 5);
+}
+
 int main(void) {
   for (int i = 0; i < ADDRESSES; i++) counting[i] = counting_down[ADDRESSES - 1 - i] = i;
   test_lost_and_unlisted_pages();
   for (int i = 0; i < 16; i++) test_drawn_paging();
   test_pass_of_pages();
   test_edge_of_a_long_list();
+  for (int i = 0; i < 8; i++) test_drawn_dealing();
   test_pass_of_addresses(false);
   test_pass_of_addresses(true);
 }
