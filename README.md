@@ -47,7 +47,7 @@ Slots may share bits if they're never in the same frame, or need different value
 
 With 17,277 slots, [load.c](hosts/c/load.c) decodes 100 MiB of frames in 2 to 5 seconds on one core, depending on the machine, and encodes them in about the same. A feed that's given one frame in each call takes about 1.4 times as long. A check word adds under 1% to that work.
 
-Pages that a known mode rules out are skipped without being looked at. In [modes.c](hosts/c/modes.c), a two-hour pass of 23 MiB whose mode chooses among 256 pages takes about a second to encode, decode or feed. A layout still takes memory for every period of every slot, which is 130 MiB for that one, and a frame whose page is unknown gives a gap for each slot of every page.
+Pages that a known mode rules out are skipped without being looked at. In [modes.c](hosts/c/modes.c), a two-hour pass of 23 MiB whose mode chooses among 256 pages takes about a second to encode, decode or feed. A layout still takes memory for every period of every slot, which is 130 MiB for that one, and a frame whose page is unknown gives a gap for each slot of every page. A mode or a condition may list its values in any order, and with 65,536 of them, a pass takes two or three times as long as with two.
 
 ## A live pass
 A **feed** remembers its open cycles between calls. It returns each reading as soon as it has all of its pieces and modes. A cycle **closes** once `now` is at least its start plus its duration plus the feed's **wait**, and only then come its gaps, and any outage before it. `now` and the wait are in microseconds, on the clock that stamps the frames.
@@ -57,7 +57,7 @@ A **feed** remembers its open cycles between calls. It returns each reading as s
 - **A feed rejects three more kinds of frame:** an `early` one is stamped after `now`, a `late` one is for a cycle that's too old to open, and a `conflicting` one differs from the first copy of that frame. After a conflict, readings from earlier calls stand, and all else that needs the frame becomes a gap.
 - **A cycle starts where its first frame to arrive says,** and not its earliest, so times may differ slightly from a batch's.
 - **If the clock is set back, open a new feed.** The old one goes on rejecting as late whatever is from before the last cycle that it closed, even after its pass has ended.
-- **Memory depends on the open cycles,** and not on the pass's length. With load.c's layout, a feed takes 10 MiB, and each open cycle up to 0.5 MiB. Each stray frame opens a cycle, and a huge wait never closes one. To cap that, make all of a feed's calls inside `decom_TRY` with one `decom_Heap`. Reaching its limit loses the feed.
+- **Memory depends on the open cycles,** and not on the pass's length. With load.c's layout, a feed takes 11 MiB, and each open cycle up to 0.5 MiB. Each stray frame opens a cycle, and a huge wait never closes one. To cap that, make all of a feed's calls inside `decom_TRY` with one `decom_Heap`. Reaching its limit loses the feed.
 - Only one thread may use a feed at a time.
 
 ## What's proved

@@ -65,10 +65,6 @@ pub spec fn Channel.can_carry(self, value: Int) -> Bool {
   }
 }
 
-pub fn Channel.is_unlisted_mode(self, value: Int) -> Bool {
-  @kind is :mode(values) and not values.has(value)
-}
-
 pub fn Channel.to_value(self, raw: u64) -> Int {
   spare = 64 - Int(@width)
   if @kind is :signed { Int.wrap(raw <<% spare) >> spare } else { Int(raw) }

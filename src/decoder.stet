@@ -112,7 +112,7 @@ fn decode_cycle(layout: Layout, cycle: CycleFrames) -> Cycle {
     turn = layout.turns[index]
     slot = layout.slots[turn.slot]
     time = start + turn.delay
-    outcome = read_sample(layout, cycle, slot, turn.first_frame)
+    outcome = read_sample(layout, cycle, turn.slot, turn.first_frame)
     prove value_of(layout, cycle, turn) == shown_value(layout, cycle, slot, turn.first_frame)
     prove is_lost(layout, cycle, turn) == (outcome is :unavailable(_))
     match outcome {

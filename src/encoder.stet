@@ -10,7 +10,8 @@ import ./groups { Pattern, Setting }
 import ./layouts { Layout }
 import ./origins { is_in_time, passes_check }
 import ./outlines {
-  add_allowed, every_turn_has_a_lead, has_groups, only_adds_turns, shared_pattern, stands_for,
+  add_allowed, every_turn_has_a_lead, has_groups, has_value, only_adds_turns, shared_pattern,
+  stands_for,
 }
 import ./overlap { PieceId, is_sent, piece_is_apart }
 import ./rehearsals { Rehearsal, Scene, bits_of_piece, width_from }
@@ -40,7 +41,7 @@ pub fn encode(layout: Layout, span: Span, readings: [Reading]) -> List<Frame> fa
   first_start = Moment.checked_from_micros(span.start) else fail :too_late
   if not framing.can_time(span.start, span.cycle_count) { fail :too_late }
 
-  timeline = Timeline.new(layout.channels, readings)
+  timeline = Timeline.new(layout, readings)
   var frames = List<Frame>()
   for count in 0..Int(span.cycle_count) {
     invariant frames.size == count * framing.frames_per_cycle
@@ -220,7 +221,9 @@ fn write_turn(layout: Layout, timeline: Timeline, start: Moment, turn: Turn, edi
     frame = turn.first_frame + piece.frame
     prove frame % slot.period == piece.frame
     proof sample_is_in_cycle(scene, frame, slot)
-    if slot.conditions.all(condition => holds(layout, timeline, start, condition, frame)) {
+    if slot.conditions.all(
+      condition => holds(layout, timeline, start, turn.slot, condition, frame)
+    ) {
       value = timeline.value_at(slot.channel, start + turn.delay)
       prove scene.sample(frame, slot) == value
       proof piece_is_cut_rightly(channel, slot, index, value, bits_left)
@@ -238,11 +241,13 @@ fn holds(
   layout: Layout,
   timeline: Timeline,
   start: Moment,
+  slot_index: Size,
   condition: Condition,
   frame: Size,
 ) -> Bool fails BadRehearsal {
   proved require frame < layout.framing.frames_per_cycle and is_ready(layout, timeline, start)
-  proved require layout.is_mode(condition.mode)
+  proved require slot_index < layout.slots.size
+    and layout.slots[slot_index].conditions.has(condition)
 
   claim never panics
 
@@ -254,7 +259,8 @@ fn holds(
       and result == condition.values.has(value)
   }
 
-  condition.values.has(scripted_mode(layout, timeline, start, condition.mode, frame))
+  found = scripted_mode(layout, timeline, start, condition.mode, frame)
+  has_value(layout, slot_index, condition, found)
 }
 
 // This goes by what the mode's slot carries, which is all that a decoder can see, and not by the

@@ -2,9 +2,13 @@
 // modes then lead straight to the slots that it has, however many others they could have chosen.
 
 import ./channels { Condition, Slot }
+import ./sorted_lists { is_among }
 
-// Up to this many things are quicker to try one by one than to look up.
-const few = 8
+// Up to this many slots are quicker to try one by one than to look up.
+const few_slots = 8
+
+// Up to this many values are quicker to go through than to look up.
+const few_values = 128
 
 // Which frames of its period a slot's pieces are in, and which modes it depends on.
 pub data Pattern { period: u32, frames: List<u32>, modes: List<u32> }
@@ -57,7 +61,7 @@ spec fn is_listed(allowed: Map<Setting, List<Size>>, setting: Setting, index: Si
   allowed.get(setting) is some(found) and found.has(index)
 }
 
-// Returns the groups that are worth an index. Other slots aren't in any.
+// Returns the groups that have many members or a long list of values. Other slots aren't in any.
 pub fn list_groups(slots: [Slot]) -> List<Group> {
   claim never panics
   claim every group in result { group.is_from(slots) }
@@ -77,13 +81,16 @@ pub fn list_groups(slots: [Slot]) -> List<Group> {
 
     invariant every i, a in groups, j, b in groups { i == j or a.pattern != b.pattern }
 
-    if not pattern.modes.is_empty() and members.size > few {
+    has_choices = not pattern.modes.is_empty() and members.size > few_slots
+    if has_choices or members.any(index => slots[index].conditions.any(is_long)) {
       groups.push(Group.new(slots, pattern, members))
     }
   }
 
   groups
 }
+
+pub fn is_long(condition: Condition) -> Bool { condition.values.size > few_values }
 
 fn pattern_of(slot: Slot) -> Pattern {
   claim never panics
@@ -181,12 +188,15 @@ pub fn Group.allowed_members(self, settings: [Setting]) -> List<Size> {
   members
 }
 
-fn Group.allowed_by(self, setting: Setting) -> [Size] {
-  if @allowed.get(setting) is some(found) { found } else { [] }
+pub fn Group.allows(self, setting: Setting, index: Size) -> Bool {
+  claim never panics
+  claim every slots: List<Slot> {
+    if @is_from(slots) and @members.has(index) { result == setting.allows(slots[index]) }
+  }
+
+  is_among(@allowed_by(setting), index)
 }
 
-fn is_among(indexes: [Size], index: Size) -> Bool {
-  claim if is_ascending(indexes) { result == indexes.has(index) }
-
-  indexes.get(indexes.partition_point(each => each < index)) == index
+fn Group.allowed_by(self, setting: Setting) -> [Size] {
+  if @allowed.get(setting) is some(found) { found } else { [] }
 }

@@ -9,6 +9,7 @@ import ./shapes {
   is_channel_problem, is_layout_problem, is_slot_problem, is_well_formed, is_well_formed_channel,
   is_well_formed_slot, well_formed_parts_are_sent,
 }
+import ./sorted_lists { is_among, is_sorted }
 
 // Why a layout was refused. A number is the index of the slot, unless the case says otherwise.
 pub type BadLayout =
@@ -39,11 +40,14 @@ pub type Layout {
   pub readonly outline: Outline,
   // For each channel that's a mode, the index of its slot.
   mode_slots: List<Int?>,
+  // For each channel that's a mode, its values in order.
+  mode_values: List<List<Int>>,
 }
   claim is_well_formed(@framing, @channels, @slots)
   claim is_unambiguous(@framing, @slots) and @framing.has_separate_fields()
   claim is_schedule(@framing, @slots, @turns)
   claim @outline.is_of(@slots, @turns)
+  claim are_mode_values_of(@channels, @mode_values)
   claim @mode_slots.size == @channels.size and every mode, found in @mode_slots {
     if @channels[mode].kind is :mode(_) {
       found == @slots.find_where(slot => slot.channel == mode)
@@ -51,6 +55,16 @@ pub type Layout {
       found is none
     }
   }
+
+spec fn are_mode_values_of(channels: [Channel], mode_values: [List<Int>]) -> Bool {
+  opaque
+  mode_values.size == channels.size and every index, values in mode_values {
+    is_sorted(values)
+      and if channels[index].kind is :mode(listed) {
+        every value: Int { values.has(value) == listed.has(value) }
+      }
+  }
+}
 
 // Checks a layout, and keeps its own copy.
 export fn Layout.new(framing: Framing, channels: [Channel], slots: [Slot]) -> Layout
@@ -66,7 +80,8 @@ export fn Layout.new(framing: Framing, channels: [Channel], slots: [Slot]) -> La
 
   if framing.problem() is some(problem) { fail :bad_framing(problem) }
   for index, channel in channels { check_channel(index, channel, slots) }
-  for index, slot in slots { check_slot(index, slot, framing, channels) }
+  mode_values = sort_mode_values(channels)
+  for index, slot in slots { check_slot(index, slot, framing, channels, mode_values) }
   proof well_formed_parts_are_sent(framing, channels, slots)
   if find_overlap(framing, slots) is some(found) { fail :overlap(found) }
   proof header_fields_are_separate(framing, slots)
@@ -78,7 +93,7 @@ export fn Layout.new(framing: Framing, channels: [Channel], slots: [Slot]) -> La
 
   turns = list_turns(framing, slots)
   outline = Outline.new(framing, slots, turns)
-  Layout { framing, channels, slots, turns, outline, mode_slots }
+  Layout { framing, channels, slots, turns, outline, mode_slots, mode_values }
 }
 
 pub spec fn Layout.is_mode(self, channel: u32) -> Bool {
@@ -94,6 +109,22 @@ pub fn Layout.slot_of_mode(self, mode: u32) -> read Slot {
   @slots[@mode_slots[mode] else panic("only a mode can be named in a condition")]
 }
 
+pub fn Layout.is_unlisted_mode(self, channel: u32, value: Int) -> Bool {
+  proved require channel < @channels.size
+
+  claim never panics
+  claim result == (@channels[channel].kind is :mode(listed) and not listed.has(value))
+
+  @channels[channel].kind is :mode(_) and not is_among(@mode_values[channel], value)
+}
+
+fn sort_mode_values(channels: [Channel]) -> List<List<Int>> {
+  claim never panics
+  claim are_mode_values_of(channels, result)
+
+  channels.map(channel => if channel.kind is :mode(values) { values.sorted() } else { [] })
+}
+
 fn check_channel(index: Size, channel: Channel, slots: [Slot]) fails BadLayout {
   claim succeeds == is_well_formed_channel(index, channel, slots)
   claim if fails problem { is_channel_problem(index, channel, slots, problem) }
@@ -106,7 +137,15 @@ fn check_channel(index: Size, channel: Channel, slots: [Slot]) fails BadLayout {
   if not slot.conditions.is_empty() { fail :bad_mode(index) }
 }
 
-fn check_slot(index: Size, slot: Slot, framing: Framing, channels: [Channel]) fails BadLayout {
+fn check_slot(
+  index: Size,
+  slot: Slot,
+  framing: Framing,
+  channels: [Channel],
+  mode_values: [List<Int>],
+) fails BadLayout {
+  proved require are_mode_values_of(channels, mode_values)
+
   claim succeeds == is_well_formed_slot(slot, framing, channels)
   claim if fails problem { is_slot_problem(index, slot, framing, channels, problem) }
 
@@ -123,12 +162,15 @@ fn check_slot(index: Size, slot: Slot, framing: Framing, channels: [Channel]) fa
 
   for condition in slot.conditions {
     is_repeated = slot.conditions.count(other => other.mode == condition.mode) > 1
-    if is_repeated or not can_hold(condition, channels) { fail :bad_condition(index) }
+    if is_repeated or not can_hold(condition, channels, mode_values) { fail :bad_condition(index) }
   }
 }
 
-fn can_hold(condition: Condition, channels: [Channel]) -> Bool {
+fn can_hold(condition: Condition, channels: [Channel], mode_values: [List<Int>]) -> Bool {
+  proved require are_mode_values_of(channels, mode_values)
+
   channel = channels.get(condition.mode) else return false
-  :mode(known) = channel.kind else return false
-  not condition.values.is_empty() and condition.values.all(value => known.has(value))
+  channel.kind is :mode(_)
+    and not condition.values.is_empty()
+    and condition.values.all(value => is_among(mode_values[condition.mode], value))
 }

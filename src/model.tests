@@ -9,7 +9,7 @@ import ./samples { Reason }
 
 // How many bits a frame has for slots, at least. The counters and markers are around them.
 const payload_bits = 88
-const known_modes: List<Int> = [0, 1, 2]
+const known_modes: List<Int> = [2, 0, 1]
 
 pub data Satellite {
   framing: Framing,
@@ -167,11 +167,19 @@ pub fn Satellite.propose_slot(self, edit rng: Rng) -> Slot {
   for mode in 0..2 {
     values = known_modes.filter(_ => rng.chance(0.4))
     if not is_mode and not values.is_empty() {
-      conditions.push(Condition { mode: u32(mode), values })
+      conditions.push(Condition { mode: u32(mode), values: jumble(values, edit rng) })
     }
   }
 
   Slot { channel: u32(channel), period: u32(period), pieces, conditions }
+}
+
+// Lists the values in any order, and sometimes so many times over that the list is a long one.
+fn jumble(values: [Int], edit rng: Rng) -> List<Int> {
+  count = if rng.chance(0.1) { 200 } else { values.size }
+  var jumbled = List.filled_by(count, index => values[index % values.size])
+  rng.shuffle(edit jumbled)
+  jumbled
 }
 
 // Returns a slot that's in the same frames as this one, and depends on the same modes. Its bits and

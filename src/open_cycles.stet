@@ -165,7 +165,7 @@ pub fn OpenCycle.update(edit self, layout: Layout, dependents: [List<Size>]) -> 
     turn = layout.turns[index]
     slot = layout.slots[turn.slot]
     prove value_of(layout, @frames, turn) == shown_value(layout, @frames, slot, turn.first_frame)
-    :value(value) = read_sample(layout, @frames, slot, turn.first_frame) else continue
+    :value(value) = read_sample(layout, @frames, turn.slot, turn.first_frame) else continue
     readings.push(Reading { time: (@start + turn.delay).micros(), channel: slot.channel, value })
     @is_reported[index] = true
     spec given += [index]
@@ -248,7 +248,7 @@ pub fn OpenCycle.last_update(self, layout: Layout) -> CycleUpdate {
     turn = layout.turns[index]
     slot = layout.slots[turn.slot]
     time = @start + turn.delay
-    outcome = read_sample(layout, @frames, slot, turn.first_frame)
+    outcome = read_sample(layout, @frames, turn.slot, turn.first_frame)
     prove value_of(layout, @frames, turn) == shown_value(layout, @frames, slot, turn.first_frame)
     prove is_lost(layout, @frames, turn) == (outcome is :unavailable(_))
     match outcome {

@@ -3,9 +3,9 @@
 
 part proofs/outlines
 
-import ./channels { Slot }
+import ./channels { Condition, Slot }
 import ./framing { Framing }
-import ./groups { Group, Pattern, Setting, is_ascending, list_groups }
+import ./groups { Group, Pattern, Setting, is_ascending, is_long, list_groups }
 import ./layouts { Layout }
 import ./schedule { Turn, has_turn, is_schedule }
 
@@ -189,4 +189,18 @@ pub fn add_allowed(layout: Layout, lead: Size, settings: [Setting], edit found: 
   group = outline.groups[outline.group_indexes[turn.slot] else return]
   count = turn.first_frame / group.pattern.period
   found.extend(group.allowed_members(settings).map(slot => outline.turn_indexes[slot][count]))
+}
+
+// Returns whether the condition, which is one of the slot's at `index`, lists the value.
+pub fn has_value(layout: Layout, index: Size, condition: Condition, value: Int) -> Bool {
+  proved require index < layout.slots.size and layout.slots[index].conditions.has(condition)
+
+  claim never panics
+  claim result == condition.values.has(value)
+
+  if is_long(condition) and layout.outline.group_indexes[index] is some(at) {
+    layout.outline.groups[at].allows(Setting { mode: condition.mode, value }, index)
+  } else {
+    condition.values.has(value)
+  }
 }

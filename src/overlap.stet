@@ -5,6 +5,7 @@ part proofs/overlap, proofs/clashes
 import ./bits { Field }
 import ./channels { Condition, Slot }
 import ./framing { Framing }
+import ./sorted_lists { is_sorted, share_a_number }
 
 // A slot's index in the layout, and a piece's index in that slot.
 pub data PieceId { slot: Size, piece: Size }
@@ -21,6 +22,7 @@ data Occupant {
   field: Field,
   period: u32 = 1,
   frame: u32 = 0,
+  // Each one's values are sorted.
   conditions: List<Condition> = [],
 }
 
@@ -97,7 +99,7 @@ pub spec fn are_all_sent(framing: Framing, slots: [Slot]) -> Bool {
 
 spec fn can_be_met(conditions: [Condition]) -> Bool {
   (every condition in conditions { not condition.values.is_empty() })
-    and every a in conditions, b in conditions { a.mode != b.mode or a == b }
+    and every a in conditions, b in conditions { a.mode != b.mode or have_same_values(a, b) }
 }
 
 pub fn find_overlap(framing: Framing, slots: [Slot]) -> Overlap? {
@@ -120,7 +122,9 @@ fn sweep(occupants: [Occupant]) -> Overlap? {
     occupants[i].field.offset <= occupants[j].field.offset
   }
 
-  proved require every occupant in occupants { occupant.period > 0 }
+  proved require every occupant in occupants {
+    occupant.period > 0 and have_sorted_values(occupant.conditions)
+  }
 
   claim never panics
   claim if result is none {
@@ -159,6 +163,7 @@ fn list_occupants(framing: Framing, slots: [Slot]) -> List<Occupant> {
   }
 
   claim every occupant in result { occupant.is_from(framing, slots) }
+  claim every occupant in result { have_sorted_values(occupant.conditions) }
   claim has_no_part_twice(result)
 
   var occupants: List<Occupant> = [Occupant { part: :frame_counter, field: framing.frame_counter }]
@@ -179,18 +184,26 @@ fn list_occupants(framing: Framing, slots: [Slot]) -> List<Occupant> {
       if occupant.part is :piece(id) { id.slot < slot_index }
     }
 
+    conditions = with_sorted_values(slot.conditions)
     for piece_index, piece in slot.pieces {
       occupants.push(Occupant {
         part: :piece(PieceId { slot: slot_index, piece: piece_index }),
         field: piece.field,
         period: slot.period,
         frame: piece.frame,
-        conditions: slot.conditions,
+        conditions,
       })
     }
   }
 
   occupants
+}
+
+fn with_sorted_values(conditions: [Condition]) -> List<Condition> {
+  claim never panics
+  claim are_alike(conditions, result) and have_sorted_values(result)
+
+  conditions.map(condition => Condition { mode: condition.mode, values: condition.values.sorted() })
 }
 
 // This is the Chinese remainder theorem. Both periods divide the cycle, so if the two ever meet,
@@ -206,11 +219,12 @@ fn share_a_frame(a: Occupant, b: Occupant) -> Bool {
 
 // Returns whether the two need different values of some mode.
 fn are_exclusive(these: [Condition], those: [Condition]) -> Bool {
+  proved require have_sorted_values(these) and have_sorted_values(those)
+
+  claim result or have_common_values(these, those)
   claim every situation: Situation {
     if situation.meets(these) and situation.meets(those) { not result }
   }
 
-  these.any(
-    a => those.any(b => a.mode == b.mode and not a.values.any(value => b.values.has(value)))
-  )
+  these.any(a => those.any(b => a.mode == b.mode and not share_a_number(a.values, b.values)))
 }

@@ -7,6 +7,7 @@ import ./evidence {
   verdict,
 }
 import ./layouts { Layout }
+import ./outlines { has_value }
 
 // Why a value is unavailable.
 pub type Reason =
@@ -30,25 +31,34 @@ spec fn has_period_at(layout: Layout, slot: Slot, first_frame: Int) -> Bool {
 }
 
 // `first_frame` is where this turn of the slot's period begins in the cycle.
-pub fn read_sample(layout: Layout, cycle: any Arrivals, slot: Slot, first_frame: Size) -> Outcome {
-  proved require fits(cycle, layout.framing) and has_period_at(layout, slot, first_frame)
+pub fn read_sample(
+  layout: Layout,
+  cycle: any Arrivals,
+  slot_index: Size,
+  first_frame: Size,
+) -> Outcome {
+  proved require fits(cycle, layout.framing) and slot_index < layout.slots.size
+  proved require has_period_at(layout, layout.slots[slot_index], first_frame)
 
   claim never panics
 
+  spec source = layout.slots[slot_index]
+
   // There's a value just when every piece came, in modes that are known to be the slot's.
-  spec shown = shown_value(layout, cycle, slot, first_frame)
+  spec shown = shown_value(layout, cycle, source, first_frame)
   claim if result is :value(value) { shown == value } else { shown is none }
 
   // Otherwise there's a gap, unless known modes rule out every piece.
   claim (result is :not_sent)
-    == (not slot.pieces.is_empty() and every piece in slot.pieces {
-      is_ruled_out(layout, cycle, slot.conditions, first_frame + piece.frame)
+    == (not source.pieces.is_empty() and every piece in source.pieces {
+      is_ruled_out(layout, cycle, source.conditions, first_frame + piece.frame)
     })
 
   claim if result is :unavailable(reason) {
-    is_shown_reason(layout, cycle, slot, first_frame, reason)
+    is_shown_reason(layout, cycle, source, first_frame, reason)
   }
 
+  slot = layout.slots[slot_index]
   var has_present = false, has_absent = false
   for index, piece in slot.pieces {
     invariant has_present == any done in slot.pieces[..index] {
@@ -64,7 +74,7 @@ pub fn read_sample(layout: Layout, cycle: any Arrivals, slot: Slot, first_frame:
       not is_confirmed(layout, cycle, slot.conditions, first_frame + done.frame)
     }
 
-    match presence(layout, cycle, slot.conditions, first_frame + piece.frame) {
+    match presence(layout, cycle, slot_index, first_frame + piece.frame) {
       :present => has_present = true
       :absent => has_absent = true
       :unknown => return :unavailable(:unknown_mode)
@@ -79,33 +89,25 @@ pub fn read_sample(layout: Layout, cycle: any Arrivals, slot: Slot, first_frame:
 }
 
 // One condition that's known to be false rules a slot out, even if another is unknown.
-fn presence(layout: Layout, cycle: any Arrivals, conditions: [Condition], frame: Size) -> Presence {
+fn presence(layout: Layout, cycle: any Arrivals, slot_index: Size, frame: Size) -> Presence {
   proved require fits(cycle, layout.framing) and frame < layout.framing.frames_per_cycle
-  proved require every condition in conditions { layout.is_mode(condition.mode) }
+  proved require slot_index < layout.slots.size
 
   claim never panics
+
+  spec conditions = layout.slots[slot_index].conditions
   claim (result is :present) == is_confirmed(layout, cycle, conditions, frame)
   claim (result is :absent) == is_ruled_out(layout, cycle, conditions, frame)
 
   var is_known = true
-  for condition in conditions {
-    match test_condition(layout, cycle, condition, frame) {
-      some(holds) => if not holds { return :absent }
+  for condition in layout.slots[slot_index].conditions {
+    match read_mode(layout, cycle, condition.mode, frame) {
+      some(value) => if not has_value(layout, slot_index, condition, value) { return :absent }
       none => is_known = false
     }
   }
 
   if is_known { :present } else { :unknown }
-}
-
-fn test_condition(layout: Layout, cycle: any Arrivals, condition: Condition, frame: Size) -> Bool? {
-  proved require fits(cycle, layout.framing) and frame < layout.framing.frames_per_cycle
-  proved require layout.is_mode(condition.mode)
-
-  claim never panics
-  claim result == verdict(layout, cycle, condition, frame)
-
-  condition.values.has(try read_mode(layout, cycle, condition.mode, frame))
 }
 
 // A mode's sample governs just the period that it's sent in, so an older one never stands in for
@@ -155,5 +157,9 @@ fn assemble(layout: Layout, cycle: any Arrivals, slot: Slot, first_frame: Size) 
   channel = layout.channels[slot.channel]
   prove channel.kind is :signed or not has_bit(raw, 63)
   value = channel.to_value(raw)
-  if channel.is_unlisted_mode(value) { :unavailable(:unlisted_mode(value)) } else { :value(value) }
+  if layout.is_unlisted_mode(slot.channel, value) {
+    :unavailable(:unlisted_mode(value))
+  } else {
+    :value(value)
+  }
 }

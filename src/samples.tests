@@ -44,7 +44,7 @@ fn outcome(
 
   cycles = gather_cycles(small_framing, located)
   layout = Layout.new(small_framing, two_mode_channels, slots)
-  read_sample(layout, cycles[0], slots[slot], first_frame)
+  read_sample(layout, cycles[0], slot, first_frame)
 }
 
 test "pieces are joined in the layout's order, under a mode that's sent after them" {

@@ -1,6 +1,7 @@
 // What each channel's value is at any time in a rehearsal.
 
-import ./channels { Channel, Reading }
+import ./channels { Reading }
+import ./layouts { Layout }
 import ./origins { is_in_time }
 import ./scripts { fits_channel, is_consistent, is_script_problem, is_sendable, scripted_value }
 
@@ -42,16 +43,15 @@ spec fn is_filed(by_channel: [List<Reading>], reading: Reading) -> Bool {
 
 pub spec fn Timeline.channel_count(self) -> Int { @by_channel.size }
 
-pub fn Timeline.new(channels: [Channel], readings: [Reading]) -> Timeline fails BadRehearsal {
-  proved require every channel in channels { channel.has_valid_width() }
-
+pub fn Timeline.new(layout: Layout, readings: [Reading]) -> Timeline fails BadRehearsal {
   claim never panics
-  claim succeeds == is_sendable(channels, readings)
-  claim if fails problem { is_script_problem(channels, readings, problem) }
+  claim succeeds == is_sendable(layout.channels, readings)
+  claim if fails problem { is_script_problem(layout.channels, readings, problem) }
   claim if succeeds {
-    result.script == readings and result.channel_count() == channels.size
+    result.script == readings and result.channel_count() == layout.channels.size
   }
 
+  channels = layout.channels
   var order = List.filled_by(readings.size, index => index)
   order.sort_by_int(index => readings[index].time)
 
@@ -74,7 +74,7 @@ pub fn Timeline.new(channels: [Channel], readings: [Reading]) -> Timeline fails 
     if Moment.checked_from_micros(reading.time) is none { fail :bad_time(index) }
     channel = channels.get(reading.channel) else fail :unknown_channel(index)
     if not channel.has_room_for(reading.value) { fail :out_of_range(index) }
-    if channel.is_unlisted_mode(reading.value) { fail :unlisted_mode(index) }
+    if layout.is_unlisted_mode(reading.channel, reading.value) { fail :unlisted_mode(index) }
 
     edit history = by_channel[reading.channel]
     if history.last() is some(last) and last.time == reading.time and last.value != reading.value {
