@@ -111,7 +111,7 @@ Most of these are compared with a separate bit-by-bit model, on random layouts w
 - That the CRC, which comes from Stet's standard library, is the one described above, and that it catches a flipped bit or a changed byte.
 - That a well-stamped stream, in order, which is cut where `is_same_cycle` says decodes to the same cycles as it does whole.
 - That with exact stamps and no frame early, late or conflicting, an ended pass has given just the readings, gaps and outages of one batch.
-- Passing data to and from C, sharing a layout between threads, speed, and a feed's memory. test/hosts.sh builds and runs the C programs.
+- Passing data to and from C, sharing a layout between threads, speed, and a feed's memory. The scripts in test/ build and run the C programs.
 
 ## What's checked at run time
 Each channel's `kind` is checked as it comes in from C, and a bad one aborts the process outside `decom_TRY`. test/hosts.sh sees that no other argument has such a check. A feed also aborts if it would have over 2^48 open cycles, which no memory could hold. Pointers and sizes are taken on trust.

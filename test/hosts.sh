@@ -29,6 +29,3 @@ done
 
 compile load
 dist/load
-
-compile modes
-dist/modes
