@@ -29,3 +29,6 @@ done
 
 compile load
 dist/load
+
+compile heaps
+dist/heaps
