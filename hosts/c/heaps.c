@@ -149,7 +149,46 @@ static void test_pass_that_ends_in_a_fade(void) {
   drop_pass();
 }
 
+static uint32_t draw_below(uint32_t limit) {
+  static uint64_t seed = 1;
+  seed = seed * 6364136223846793005u + 1442695040888963407u;
+  return (seed >> 33) % limit;
+}
+
+// Most are small, since a rule can be wrong at either end.
+static uint32_t draw_up_to(uint32_t bits) { return draw_below(1 << draw_below(bits + 1)); }
+
+// Whatever the layout and the wait, and whichever frames are lost, no call runs out of memory.
+static void test_drawn_fades(void) {
+  Shape shape;
+  shape.parts = 1 << draw_up_to(2);
+  shape.frames = shape.parts * (1 + draw_up_to(5));
+  shape.rotating = draw_up_to(5);
+  shape.switched = draw_up_to(8);
+  shape.modes = 1 + draw_up_to(5);
+  shape.padding = draw_up_to(17);
+
+  // Small cycles get the longest waits.
+  uint32_t cycle_size = shape.frames * (shape.rotating + shape.switched * shape.modes + shape.padding);
+  int64_t waited_cycles = draw_below(1 + 100000 / (10 + cycle_size));
+  begin_pass(shape, waited_cycles * CYCLE_MICROSECONDS + draw_up_to(23));
+
+  // A cycle may lose any run of its frames, all but one of them, or none.
+  uint32_t weather = draw_below(4);
+  for (int64_t cycle = 0; cycle < 2 * waited_cycles + 4; cycle++) {
+    uint32_t first = draw_below(shape.frames), end = first + draw_below(shape.frames - first + 1);
+    switch (weather < 3 ? weather : draw_below(3)) {
+      case 0: hear(cycle, 0, first), hear(cycle, end, shape.frames); break;
+      case 1: hear(cycle, first, first + 1); break;
+      case 2: hear(cycle, 0, shape.frames); break;
+    }
+  }
+  end_pass();
+  drop_pass();
+}
+
 int main(void) {
   test_deep_fade();
   test_pass_that_ends_in_a_fade();
+  for (int i = 0; i < 300; i++) test_drawn_fades();
 }
