@@ -22,6 +22,7 @@ None.
 16. A slot that depends on an unknown mode gets its gap, however many pages there are.
 17. A pass whose mode chooses among 256 pages takes at most ten times as long to encode, decode or feed as one whose words rotate by the frame counter.
 18. A pass whose mode lists 65,536 values, in any order, takes at most five times as long as one with two. Its layout is checked in a second or two.
+19. A feed whose heap has the limit from README.md's rule doesn't run out of memory, whichever frames are lost.
 
 ## Other rules
 - Bit 0 is the highest bit of a frame's first byte. A little-endian value is written as one piece for each byte.

@@ -57,8 +57,21 @@ A **feed** remembers its open cycles between calls. It returns each reading as s
 - **A feed rejects three more kinds of frame:** an `early` one is stamped after `now`, a `late` one is for a cycle that's too old to open, and a `conflicting` one differs from the first copy of that frame. After a conflict, readings from earlier calls stand, and all else that needs the frame becomes a gap.
 - **A cycle starts where its first frame to arrive says,** and not its earliest, so times may differ slightly from a batch's.
 - **If the clock is set back, open a new feed.** The old one goes on rejecting as late whatever is from before the last cycle that it closed, even after its pass has ended.
-- **Memory depends on the open cycles,** and not on the pass's length. With load.c's layout, a feed takes 11 MiB, and each open cycle up to 0.5 MiB. Each stray frame opens a cycle, and a huge wait never closes one. To cap that, make all of a feed's calls inside `decom_TRY` with one `decom_Heap`. Reaching its limit loses the feed.
+- **Memory depends on the open cycles,** and not on the pass's length. Each stray frame opens a cycle, and a huge wait never closes one. To cap it, see [Capping memory](#capping-memory).
 - Only one thread may use a feed at a time.
+
+## Capping memory
+**To cap a feed,** make all of its calls inside `decom_TRY` with one `decom_Heap`. Reaching the heap's limit loses the feed, and a fade takes the most memory, since the call that closes a cycle returns all of its gaps. So open the feed with no limit, and then set this one, in bytes:
+```text
+cycles = 3 + wait / cycle_duration, rounded down
+limit  = heap.size + 1 MiB + cycles * (frames_per_cycle * (frame_size + 512) + pieces * 128)
+```
+`pieces` is how many a cycle could have in all modes together, so each slot adds its number of pieces times `frames_per_cycle / period`. load.c's layout of 17,277 slots has 244,992, and its feed opens at 11 MiB. **With a wait of 1 s, its limit is 103 MiB.**
+
+That's enough whichever frames are lost, and whenever the pass ends. It assumes that:
+- Stamps are good and the clock isn't set back, so that no stray frame opens a cycle.
+- A call brings at most one frame. One that brings a backlog holds all of its cycles at once.
+- Each update is freed before the next call, and the heap holds nothing else.
 
 ## What's proved
 These are claims about the calls that C makes, down to the bits of the caller's frames. They're in [decom.stet](decom.stet), [layouts.stet](src/layouts.stet) and [feeds.stet](src/feeds.stet), and those that take several calls are in [proved.stet](proved.stet).
@@ -111,7 +124,7 @@ Most of these are compared with a separate bit-by-bit model, on random layouts w
 - That the CRC, which comes from Stet's standard library, is the one described above, and that it catches a flipped bit or a changed byte.
 - That a well-stamped stream, in order, which is cut where `is_same_cycle` says decodes to the same cycles as it does whole.
 - That with exact stamps and no frame early, late or conflicting, an ended pass has given just the readings, gaps and outages of one batch.
-- Passing data to and from C, sharing a layout between threads, speed, and a feed's memory. The scripts in test/ build and run the C programs.
+- Passing data to and from C, sharing a layout between threads, speed, a feed's memory, and the rule for its heap's limit. The scripts in test/ build and run the C programs.
 
 ## What's checked at run time
 Each channel's `kind` is checked as it comes in from C, and a bad one aborts the process outside `decom_TRY`. test/hosts.sh sees that no other argument has such a check. A feed also aborts if it would have over 2^48 open cycles, which no memory could hold. Pointers and sizes are taken on trust.

@@ -66,9 +66,15 @@ static decom_LayoutOrBadLayout build_layout(Shape shape) {
                           (decom_SlotSlice){slots, slot_count});
 }
 
-// README.md gives the size of the feed itself, and 0.5 MiB for each open cycle.
+// This is README.md's rule.
 static size_t feed_limit(size_t opened, int64_t wait) {
-  return opened + (3 + wait / framing.cycle_duration) * (512 << 10);
+  size_t frames = framing.frames_per_cycle, piece_count = 0;
+  for (size_t i = 0; i < slot_count; i++) {
+    piece_count += slots[i].pieces.size * (frames / slots[i].period);
+  }
+
+  size_t cycles = 3 + wait / framing.cycle_duration;
+  return opened + (1 << 20) + cycles * (frames * (framing.frame_size + 512) + piece_count * 128);
 }
 
 static decom_Heap heap;
@@ -128,7 +134,7 @@ static void drop_pass(void) {
 
 static void test_deep_fade(void) {
   begin_pass(large, 1000000);
-  assert(slot_count == 17277);
+  assert(slot_count == 17277 && heap.limit <= 103 << 20);
   for (int cycle = 0; cycle < 3; cycle++) hear(cycle, 0, large.frames);
   hear(3, 0, 1);
 
