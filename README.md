@@ -61,6 +61,36 @@ A **feed** remembers its open cycles between calls. It returns each reading as s
 - Only one thread may use a feed at a time.
 
 ## Capping memory
+**To cap a batch,** decode it inside `decom_TRY` with a `decom_Heap` that has a `limit`. Save this in hosts/c, and build it as ground.c is. It prints `60 readings`.
+```c
+#include <stdio.h>
+
+#include "satellite.h"
+
+int main(void) {
+  decom_LayoutOrBadLayout layout = satellite_layout();
+  if (layout.kind != decom_LayoutOrBadLayout_ok) return 1;
+  decom_FrameListOrBadRehearsal sent = decom_encode(
+    &layout.ok, &(decom_Span){.cycle_count = 4}, (decom_ReadingSlice){burn, COUNT(burn)});
+  if (sent.kind != decom_FrameListOrBadRehearsal_ok) return 1;
+
+  decom_Heap heap = {.limit = 1 << 20};
+  decom_FrameSlice frames = {sent.ok.data, sent.ok.size};
+  decom_Decoded decoded;
+  if (decom_TRY(&heap, decoded = decom_decode(&layout.ok, frames)) == decom_RETURNED) {
+    size_t count = 0;
+    for (size_t i = 0; i < decoded.cycles.size; i++) count += decoded.cycles.data[i].readings.size;
+    printf("%zu readings\n", count);
+    decom_drop_Decoded(&decoded);
+  } else {
+    puts(decom_stopped());
+  }
+
+  decom_drop_FrameList(&sent.ok);
+  decom_drop_Layout(&layout.ok);
+}
+```
+
 **To cap a feed,** make all of its calls inside `decom_TRY` with one `decom_Heap`. Reaching the heap's limit loses the feed, and a fade takes the most memory, since the call that closes a cycle returns all of its gaps. So open the feed with no limit, and then set this one, in bytes:
 ```text
 cycles = 3 + wait / cycle_duration, rounded down

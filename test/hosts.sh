@@ -14,9 +14,15 @@ if [ "$tested" != channels ]; then
 fi
 
 compile() {
-  cc -O2 -Wall -Wextra -Werror -iquote dist/c "hosts/c/$1.c" dist/c/libdecom.a -pthread \
-    -o "dist/$1"
+  cc -O2 -Wall -Wextra -Werror -iquote dist/c -iquote hosts/c "${2:-hosts/c}/$1.c" \
+    dist/c/libdecom.a -pthread -o "dist/$1"
 }
+
+# README.md's C is built and run just as it's shown.
+sed -n '/^```c$/,/^```$/{/^```/!p;}' README.md > dist/readme.c
+compile readme dist
+dist/readme > dist/readme.txt
+echo '60 readings' | diff - dist/readme.txt
 
 compile tests
 dist/tests
