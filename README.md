@@ -35,6 +35,8 @@ Slots may share bits if they're never in the same frame, or need different value
 | `decom_Feed_receive` | Gives a feed any number of frames and the time now, and returns what's new. | `decom_drop_Update` |
 | `decom_Feed_end_pass` | Closes all of a feed's open cycles. | `decom_drop_Update` |
 
+If a result was made in a heap, free it inside `decom_TRY` with that heap, as [Capping memory](#capping-memory) shows.
+
 - **A cycle's readings are listed in the order that their first bits were sent,** even if they share a microsecond, and so are its gaps. Slots that begin on the same bit are in the layout's order. A feed lists each call's readings and gaps that way too.
 - **Stamp each frame with the time of its first bit,** in microseconds, to within a quarter of a frame less a microsecond. Counters repeat, so times are what keep cycles apart. **Drift counts as an error in the stamps,** since the library expects frames at just the framing's rate. A satellite that's 100 ppm slow drifts by a quarter of a frame in 2,500 frames.
 - **If the satellite sends a check word, say so in the framing.** A frame whose check word is wrong is then rejected as `damaged`, unless its size or a marker is wrong too, and what it carried counts as missing. Nothing is repaired. Rehearsals put the right check word in every frame. Without a check word, drop damaged frames first, since the library believes any value and any possible counter.
@@ -42,7 +44,7 @@ Slots may share bits if they're never in the same frame, or need different value
 - **Cut a stream into batches between cycles,** using `decom_is_same_cycle` on frames in the order that they were sent. `decom_decode` remembers nothing between calls, so a cycle that's cut in two gets gaps, and an outage is only listed if the batch has frames on both sides of it. A feed needs no cutting, and lists those outages too.
 - **To replay a recorded pass with its gaps, keep its frames,** and decode them again.
 - **To rebuild a pass from its readings, encode each cycle by itself,** with its own start and number. In a longer span, a reading that jitter made even a microsecond late misses its slot, which repeats the value before. **A cycle's own readings are usually refused once it has lost a frame** (`no_reading`), since the encoder never makes a value up. So add a stand-in for each channel, such as its last known value, a microsecond before the cycle's start. Each gap is then sent as its channel's latest value, which looks like a real reading.
-- **A result takes about 32 bytes for each reading or gap,** and even one stray frame brings a whole cycle of them. Bad stamps can make every frame a stray: with load.c's layout and stamps in milliseconds, 256 KiB of frames take 1.9 GiB. To cap that, make the call inside `decom_TRY` with a `decom_Heap` that has a `limit`, as [tests.c](hosts/c/tests.c) does.
+- **A result takes about 32 bytes for each reading or gap,** and even one stray frame brings a whole cycle of them. Bad stamps can make every frame a stray: with load.c's layout and stamps in milliseconds, 256 KiB of frames take 1.9 GiB. To cap that, see [Capping memory](#capping-memory).
 - Running out of memory, or a channel's `kind` that isn't one of the three, aborts the process, unless the call is inside `decom_TRY`.
 
 With 17,277 slots, [load.c](hosts/c/load.c) decodes 100 MiB of frames in 2 to 5 seconds on one core, depending on the machine, and encodes them in about the same. A feed that's given one frame in each call takes about 1.4 times as long. A check word adds under 1% to that work.
@@ -61,7 +63,13 @@ A **feed** remembers its open cycles between calls. It returns each reading as s
 - Only one thread may use a feed at a time.
 
 ## Capping memory
-**To cap a batch,** decode it inside `decom_TRY` with a `decom_Heap` that has a `limit`. Save this in hosts/c, and build it as ground.c is. It prints `60 readings`.
+A call that's made inside `decom_TRY` with a `decom_Heap` takes its memory from that heap, and stops with `decom_OUT_OF_MEMORY` if it would pass the heap's `limit`.
+
+- **Whatever was made in a heap has to be freed in that heap,** as in `decom_TRY(&heap, decom_drop_Update(&update))`. That goes for every result in the table of calls, including a feed. A plain `decom_drop_…` of it aborts the process or corrupts its memory. What was made outside the heap is freed outside it.
+- **When you've finished with a heap, call `decom_free_heap`.** That also frees anything that's still in it.
+- **If a call stops, all that was made in its heap is already gone,** so don't use or free any of it. Start again with a zeroed heap.
+
+**To cap a batch,** decode it in a heap that has a limit. Save this in hosts/c, and build it as ground.c is. It prints `60 readings`.
 ```c
 #include <stdio.h>
 
@@ -81,17 +89,18 @@ int main(void) {
     size_t count = 0;
     for (size_t i = 0; i < decoded.cycles.size; i++) count += decoded.cycles.data[i].readings.size;
     printf("%zu readings\n", count);
-    decom_drop_Decoded(&decoded);
+    decom_TRY(&heap, decom_drop_Decoded(&decoded));  // It was made in the heap.
   } else {
-    puts(decom_stopped());
+    puts(decom_stopped());  // All that was in the heap has been freed.
   }
 
-  decom_drop_FrameList(&sent.ok);
+  decom_free_heap(&heap);
+  decom_drop_FrameList(&sent.ok);  // These two weren't made in a heap.
   decom_drop_Layout(&layout.ok);
 }
 ```
 
-**To cap a feed,** make all of its calls inside `decom_TRY` with one `decom_Heap`. Reaching the heap's limit loses the feed, and a fade takes the most memory, since the call that closes a cycle returns all of its gaps. So open the feed with no limit, and then set this one, in bytes:
+**To cap a feed,** make all of its calls in one heap, and free its updates and the feed itself there too. Reaching the heap's limit loses the feed, and a fade takes the most memory, since the call that closes a cycle returns all of its gaps. So open the feed with no limit, and then set this one, in bytes:
 ```text
 cycles = 3 + wait / cycle_duration, rounded down
 limit  = heap.size + 1 MiB + cycles * (frames_per_cycle * (frame_size + 512) + pieces * 128)
@@ -154,7 +163,7 @@ Most of these are compared with a separate bit-by-bit model, on random layouts w
 - That the CRC, which comes from Stet's standard library, is the one described above, and that it catches a flipped bit or a changed byte.
 - That a well-stamped stream, in order, which is cut where `is_same_cycle` says decodes to the same cycles as it does whole.
 - That with exact stamps and no frame early, late or conflicting, an ended pass has given just the readings, gaps and outages of one batch.
-- Passing data to and from C, sharing a layout between threads, speed, a feed's memory, and the rule for its heap's limit. The scripts in test/ build and run the C programs.
+- Passing data to and from C, sharing a layout between threads, speed, a feed's memory, the rule for its heap's limit, and the example of freeing in a heap. The scripts in test/ build and run the C programs.
 
 ## What's checked at run time
 Each channel's `kind` is checked as it comes in from C, and a bad one aborts the process outside `decom_TRY`. test/hosts.sh sees that no other argument has such a check. A feed also aborts if it would have over 2^48 open cycles, which no memory could hold. Pointers and sizes are taken on trust.

@@ -228,6 +228,33 @@ static void test_heap_limits_a_batch(const decom_Layout *layout) {
   test_round_trip(layout);
 }
 
+// Every kind of result can be made and freed in one heap, as README.md says.
+static void test_results_are_freed_in_their_heap(void) {
+  static decom_Heap heap;
+  static decom_LayoutOrBadLayout layout;
+  static decom_FrameListOrBadRehearsal built;
+  static decom_Decoded decoded;
+  static decom_FeedOrBadFeed feed;
+  static decom_Update update;
+  decom_Span span = {.cycle_count = 4};
+  decom_ReadingSlice script = {burn, COUNT(burn)};
+  assert(decom_TRY(&heap, layout = satellite_layout()) == decom_RETURNED);
+  assert(decom_TRY(&heap, built = decom_encode(&layout.ok, &span, script)) == decom_RETURNED);
+
+  decom_FrameSlice frames = {built.ok.data, built.ok.size};
+  assert(decom_TRY(&heap, decoded = decom_decode(&layout.ok, frames)) == decom_RETURNED);
+  assert(decom_TRY(&heap, feed = decom_Feed_new(&layout.ok, 0)) == decom_RETURNED);
+  assert(decom_TRY(&heap, update = decom_Feed_receive(&feed.ok, frames, 0)) == decom_RETURNED);
+
+  assert(decom_TRY(&heap, decom_drop_Update(&update)) == decom_RETURNED);
+  assert(decom_TRY(&heap, decom_drop_Feed(&feed.ok)) == decom_RETURNED);
+  assert(decom_TRY(&heap, decom_drop_Decoded(&decoded)) == decom_RETURNED);
+  assert(decom_TRY(&heap, decom_drop_FrameList(&built.ok)) == decom_RETURNED);
+  assert(decom_TRY(&heap, decom_drop_Layout(&layout.ok)) == decom_RETURNED);
+  decom_free_heap(&heap);
+  assert(heap.size == 0);
+}
+
 static void test_feed_at_extremes(const decom_Layout *layout) {
   decom_FeedOrBadFeed feed = decom_Feed_new(layout, -1);
   assert(feed.kind == decom_FeedOrBadFeed_failed && feed.failed == decom_BadFeed_negative_wait);
@@ -394,6 +421,7 @@ int main(void) {
   test_layout_keeps_its_own_copy();
   test_invalid_kind();
   test_heap_limits_a_batch(&layout.ok);
+  test_results_are_freed_in_their_heap();
   test_feed_at_extremes(&layout.ok);
   assert(feed_fits_in_heap(&layout.ok, 10 * CYCLE_MICROSECONDS));
   assert(!feed_fits_in_heap(&layout.ok, INT64_MAX));
