@@ -118,7 +118,6 @@ fn Group.new(slots: [Slot], pattern: Pattern, members: [Size]) -> Group {
 
     spec before = allowed
     for at, condition in slots[index].conditions {
-      invariant every _, found in allowed { is_ascending(found) }
       invariant every setting: Setting, other: Size {
         is_listed(allowed, setting, other)
           == (is_listed(before, setting, other)

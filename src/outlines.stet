@@ -81,10 +81,6 @@ fn index_turns(
   })
 
   for index, turn in turns {
-    invariant indexes.size == slots.size and every slot, each in indexes {
-      group_indexes[slot] is none or each.size == framing.frames_per_cycle / slots[slot].period
-    }
-
     invariant every each in indexes, found in each { found < turns.size }
     invariant every done in 0..index {
       slot = turns[done].slot
@@ -129,12 +125,6 @@ fn list_leads(
     if group_indexes[turn.slot] is some(at) {
       spec first = groups[at].members[0]
       prove has_turn(turns, first, turn.first_frame)
-      if turns.find_where(each => each.slot == first and each.first_frame == turn.first_frame)
-          is some(lead) {
-        prove leads.has(lead) and are_companions(turns, group_indexes, lead, index)
-      }
-    } else {
-      prove leads.has(index) and are_companions(turns, group_indexes, index, index)
     }
   }
 

@@ -102,10 +102,6 @@ pub fn list_turns(framing: Framing, slots: [Slot]) -> List<Turn> {
     invariant every turn in turns { is_turn(framing, slots, turn) and turn.slot < index }
 
     for count in 0..Int(framing.frames_per_cycle / slot.period) {
-      invariant every turn in turns {
-        turn.slot < index or (turn.slot == index and turn.first_frame < count * slot.period)
-      }
-
       invariant every frame in 0..count * slot.period {
         if begins_period(slot, frame) { has_turn(turns, index, frame) }
       }
@@ -189,6 +185,4 @@ proof fn later_bit_is_no_sooner(
   require (frame, bit) <= (later_frame, later_bit)
 
   claim bit_delay(framing, frame, bit) <= bit_delay(framing, later_frame, later_bit)
-
-  prove frame * framing.frame_size * 8 + bit <= later_frame * framing.frame_size * 8 + later_bit
 }

@@ -21,7 +21,7 @@ pub fn share_a_number(these: [Int], those: [Int]) -> Bool {
 
   var ours = 0, theirs = 0
   while ours < these.size and theirs < those.size {
-    invariant 0 <= ours <= these.size and 0 <= theirs <= those.size
+    // What has been passed over matches nothing.
     invariant every i in 0..these.size, j in 0..those.size {
       (i >= ours and j >= theirs) or these[i] != those[j]
     }
