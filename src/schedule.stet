@@ -100,6 +100,7 @@ pub fn list_turns(framing: Framing, slots: [Slot]) -> List<Turn> {
   for index, slot in slots {
     invariant has_every_turn(framing, slots[..index], turns) and has_no_repeats(turns)
     invariant every turn in turns { is_turn(framing, slots, turn) and turn.slot < index }
+    invariant every i in 0..turns.size, j in i..turns.size { turns[i].slot <= turns[j].slot }
 
     for count in 0..Int(framing.frames_per_cycle / slot.period) {
       invariant every frame in 0..count * slot.period {
@@ -111,12 +112,16 @@ pub fn list_turns(framing: Framing, slots: [Slot]) -> List<Turn> {
     }
   }
 
-  // Delays are rounded, so they can't tell the order on a fast link.
+  // Delays are rounded, so they can't tell the order on a fast link. Each sort keeps its ties in
+  // order, so this goes by frame, then by bit, and then by slot.
   leaders = slots.map(leading_piece)
-  turns.sort_by(turn => {
-    leader = leaders[turn.slot]
-    (turn.first_frame + leader.frame, leader.field.offset, turn.slot)
-  })
+  turns.sort_by_int(turn => leaders[turn.slot].field.offset)
+  prove every i in 0..turns.size, j in i..turns.size {
+    (leaders[turns[i].slot].field.offset, turns[i].slot)
+      <= (leaders[turns[j].slot].field.offset, turns[j].slot)
+  }
+
+  turns.sort_by_int(turn => turn.first_frame + leaders[turn.slot].frame)
 
   prove every a in turns, b in turns {
     if comes_before(slots, a, b) { a.delay <= b.delay }
