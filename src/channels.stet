@@ -46,10 +46,6 @@ pub fn Channel.is_valid(self) -> Bool {
   }
 }
 
-pub spec fn Channel.has_valid_width(self) -> Bool {
-  1 <= @width <= if @kind is :signed { 64 } else { 63 }
-}
-
 pub fn Channel.has_room_for(self, value: Int) -> Bool {
   claim result == @can_carry(value)
 

@@ -1,10 +1,9 @@
 // Decides what one turn of a slot carried, from the frames of one cycle.
 
-import ./channels { Condition, Slot }
+import ./channels { Slot }
 import ./cycles { Arrivals, fits }
 import ./evidence {
   is_confirmed, is_ruled_out, is_shown_reason, joined_bits, known_mode, legible_value, shown_value,
-  verdict,
 }
 import ./layouts { Layout }
 import ./outlines { has_value }

@@ -1,4 +1,4 @@
-import ./channels { Channel }
+import ./channels { Channel, Condition }
 import ./cycles { LocatedFrame, gather_cycles }
 import ./fixtures { byte_of, nth_frame, small_framing }
 import ./framing { Frame }
