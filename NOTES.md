@@ -4,25 +4,20 @@
 None.
 
 ## Rules that must always hold
-1. A split value is never put together from frames of different cycles.
+1. Neither a batch nor a feed ever joins pieces from different cycles, or guesses a mode. A slot that depends on an unknown mode gets its gap, however many pages there are.
 2. A value with a missing piece is reported as a gap, and never as a number.
-3. A slot that depends on an unknown mode is never guessed.
-4. A layout that gives one bit two meanings at once is refused.
-5. A value that arrived whole, in a known mode, is reported once, with its own channel and time. A damaged frame hasn't arrived, and for a feed, nor has one that's early or late.
-6. Rehearsal frames decode to the values that their script gives at each slot's time.
+3. A layout that gives one bit two meanings at once is refused.
+4. A value that arrived whole, in a known mode, is reported once, with its own channel and time. A damaged frame hasn't arrived, and for a feed, nor has one that's early or late.
+5. A cycle's readings and gaps are listed in the order that they were sent, however fast the link is.
+6. A rehearsal's frames pass their check, and decode to the values that their script gives at each slot's time.
 7. A bad frame, script, time or wait is refused, and doesn't abort the call.
 8. With good stamps, a feed never reports a slot twice, or as both a reading and a gap, however frames are repeated, delayed or divided among calls.
 9. With exact stamps and no frame early, late or conflicting, an ended pass has given just the readings, gaps and outages of one batch of its frames.
-10. A feed never joins pieces from different cycles, or guesses a mode.
-11. A feed's memory depends on its open cycles, and not on the pass's length. Fed one frame per call, load.c's layout takes at most three times as long as in batches.
-12. A frame whose check word is wrong gives no reading, opens no cycle, and never conflicts with a good copy.
-13. A rehearsal's frames always pass their check.
-14. Nothing about check words affects a layout that doesn't ask for one.
-15. A cycle's readings and gaps are listed in the order that they were sent, however fast the link is.
-16. A slot that depends on an unknown mode gets its gap, however many pages there are.
-17. A pass whose mode chooses among 256 pages takes at most ten times as long to encode, decode or feed as one whose words rotate by the frame counter.
-18. A pass whose mode lists 65,536 values, in any order, takes at most five times as long as one with two. Its layout is checked in a second or two.
-19. A feed whose heap has the limit from README.md's rule doesn't run out of memory, whichever frames are lost.
+10. A frame whose check word is wrong gives no reading, opens no cycle, and never conflicts with a good copy.
+11. A feed's memory depends on its open cycles, and not on the pass's length, though in a heap it keeps most of the memory of its largest call. Fed one frame per call, load.c's layout takes at most three times as long as in batches.
+12. A feed whose heap has the limit from README.md's rule doesn't run out of memory, whichever frames are lost.
+13. A pass whose mode chooses among 256 pages takes at most ten times as long to encode, decode or feed as one whose words rotate by the frame counter.
+14. A pass whose mode lists 65,536 values, in any order, takes at most five times as long as one with two. Its layout is checked in a second or two.
 
 ## Other rules
 - Bit 0 is the highest bit of a frame's first byte. A little-endian value is written as one piece for each byte.
