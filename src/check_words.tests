@@ -169,3 +169,43 @@ test "any other value in a covered byte, or in the check word, is caught" {
     expect decode(layout, [frame]) == Decoded { cycles: [], outages: [], rejections: damaged([0]) }
   }
 }
+
+test "a check word covers all of a long frame" {
+  framing = Framing {
+    frame_size: 1024,
+    frames_per_cycle: 1,
+    cycle_duration: 1_024_000,
+    frame_counter: Field { offset: 0, width: 8 },
+    check_from: 0,
+  }
+
+  slot = Slot { channel: 0, pieces: [byte_of(0, 1021)] }
+  layout = Layout.new(framing, [Channel { width: 8 }], [slot])
+  frame = Frame { time: 0, bytes: concat([List.filled(1021, u8(0)), [0x07, 0xef, 0x12]]) }
+  script = [Reading { time: 0, channel: 0, value: 7 }]
+  expect encode(layout, Span { start: 0, cycle_count: 1 }, script) == [frame]
+  expect decode(layout, [frame])
+    == one_cycle([Reading { time: 1_021_000, channel: 0, value: 7 }], [], [])
+  for index, byte in frame.bytes {
+    expect decode(layout, [changed(frame, index, byte ^ 1)])
+      == Decoded { cycles: [], outages: [], rejections: damaged([0]) }
+  }
+}
+
+test "a stream is cut between cycles, and not at a damaged frame" {
+  layout = checked_layout()
+  var frames = encode(layout, Span { start: 0, cycle_count: 2 }, steady_script)
+  frames[1].bytes[3] = 0x2a
+  expect is_same_cycle(layout, frames[0], frames[1]) fails :damaged
+  expect is_same_cycle(layout, frames[0], frames[2])
+  expect not is_same_cycle(layout, frames[3], frames[4])
+
+  whole = decode(layout, frames)
+  expect whole.cycles.sum(cycle => cycle.readings.size) == 26
+  expect whole.cycles.sum(cycle => cycle.gaps.size) == 4 and whole.rejections == damaged([1])
+
+  first = decode(layout, frames[..4])
+  second = decode(layout, frames[4..])
+  expect first.cycles + second.cycles == whole.cycles
+  expect first.rejections + second.rejections == whole.rejections
+}

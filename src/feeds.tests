@@ -264,3 +264,30 @@ test "cycles at both ends of time are joined and closed" {
     == [(first, true, 8), (last, false, 8)]
   expect feed.receive([], Int.max_value()).outages.size == 1
 }
+
+// Counts the readings and the gaps.
+fn tally(updates: [Update]) -> (Int, Int) {
+  cycles = updates.flat_map(update => update.cycles)
+  (cycles.sum(cycle => cycle.readings.size), cycles.sum(cycle => cycle.gaps.size))
+}
+
+test "a backlog is taken whole in one call" {
+  var feed = new_feed()
+  update = feed.receive(sent(), 12_000_000)
+  expect tally([update]) == (60, 0) and update.rejections.is_empty()
+}
+
+test "most of a backlog is late if it comes one frame in each call" {
+  var feed = new_feed()
+  updates = sent().map(frame => feed.receive([frame], 12_000_000))
+  expect tally(updates) == (16, 44)
+  expect updates.flat_map(update => update.rejections)
+    == List.filled(12, Rejection { frame: 0, defect: :late })
+}
+
+test "a link that stays silent gives no outage" {
+  var feed = new_feed()
+  expect tally([feed.hear([0, 1, 2, 3], 2560)]) == (15, 0)
+  expect feed.hear([], 3_600_000) == only(closed(0))
+  expect feed.end_pass() == nothing
+}
