@@ -7,7 +7,7 @@ import ./cycles { Arrivals, fits }
 import ./evidence { is_ruled_out, known_mode }
 import ./groups { Pattern, Setting, is_ascending }
 import ./layouts { Layout }
-import ./outlines {
+import ./mode_index {
   add_allowed, every_turn_has_a_lead, has_groups, only_adds_turns, shared_pattern, stands_for,
 }
 import ./reports { is_lost, value_of }
@@ -30,12 +30,12 @@ pub fn possible_turns(layout: Layout, cycle: any Arrivals) -> List<Size> {
   }
 
   proof every_turn_has_a_lead(layout)
-  var found = copy layout.outline.leads
+  var found = copy layout.mode_index.leads
   if not has_groups(layout) { return found }
 
-  for count, lead in layout.outline.leads {
-    invariant only_adds_turns(layout, layout.outline.leads, found)
-    invariant every done in layout.outline.leads[..count], index, turn in layout.turns {
+  for count, lead in layout.mode_index.leads {
+    invariant only_adds_turns(layout, layout.mode_index.leads, found)
+    invariant every done in layout.mode_index.leads[..count], index, turn in layout.turns {
       if stands_for(layout, done, index) and is_reportable(layout, cycle, turn) { found.has(index) }
     }
 

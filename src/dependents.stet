@@ -4,7 +4,7 @@
 import ./channels { Condition, Slot }
 import ./evidence { has_mode_piece, needs_place }
 import ./layouts { Layout }
-import ./outlines { every_turn_has_a_lead, shared_pattern, stands_for }
+import ./mode_index { every_turn_has_a_lead, shared_pattern, stands_for }
 import ./schedule { Turn }
 
 pub spec fn depends_on(layout: Layout, turn: Turn, place: Int) -> Bool {
@@ -30,7 +30,7 @@ pub fn list_dependents(layout: Layout) -> List<List<Size>> {
   claim are_dependents_of(layout, result)
 
   proof every_turn_has_a_lead(layout)
-  leads = layout.outline.leads
+  leads = layout.mode_index.leads
   var dependents = List.filled(layout.framing.frames_per_cycle, List<Size>())
   for at, lead in leads {
     invariant every indexes in dependents, each in indexes { each < layout.turns.size }

@@ -9,7 +9,7 @@ import ./framing { Frame }
 import ./groups { Pattern, Setting }
 import ./layouts { Layout }
 import ./origins { is_in_time, passes_check }
-import ./outlines {
+import ./mode_index {
   add_allowed, every_turn_has_a_lead, has_groups, has_value, only_adds_turns, shared_pattern,
   stands_for,
 }
@@ -109,12 +109,12 @@ fn possible_turns(layout: Layout, timeline: Timeline, start: Moment) -> List<Siz
   }
 
   proof every_turn_has_a_lead(layout)
-  var found = copy layout.outline.leads
+  var found = copy layout.mode_index.leads
   if not has_groups(layout) { return found }
 
-  for count, lead in layout.outline.leads {
-    invariant only_adds_turns(layout, layout.outline.leads, found)
-    invariant every done in layout.outline.leads[..count], index, turn in layout.turns {
+  for count, lead in layout.mode_index.leads {
+    invariant only_adds_turns(layout, layout.mode_index.leads, found)
+    invariant every done in layout.mode_index.leads[..count], index, turn in layout.turns {
       if stands_for(layout, done, index) and sends_any(scene, turn) { found.has(index) }
     }
 

@@ -2,7 +2,7 @@
 
 import ./channels { Channel, Condition, Slot }
 import ./framing { BadFraming, Framing }
-import ./outlines { Outline }
+import ./mode_index { ModeIndex }
 import ./overlap { Overlap, find_overlap, header_fields_are_separate, is_unambiguous }
 import ./schedule { Turn, is_schedule, list_turns }
 import ./shapes {
@@ -37,7 +37,7 @@ pub type Layout {
   pub readonly channels: List<Channel>,
   pub readonly slots: List<Slot>,
   pub readonly turns: List<Turn>,
-  pub readonly outline: Outline,
+  pub readonly mode_index: ModeIndex,
   // For each channel that's a mode, the index of its slot.
   mode_slots: List<Int?>,
   // For each channel that's a mode, its values in order.
@@ -46,7 +46,7 @@ pub type Layout {
   claim is_well_formed(@framing, @channels, @slots)
   claim is_unambiguous(@framing, @slots) and @framing.has_separate_fields()
   claim is_schedule(@framing, @slots, @turns)
-  claim @outline.is_of(@slots, @turns)
+  claim @mode_index.is_of(@slots, @turns)
   claim are_mode_values_of(@channels, @mode_values)
   claim @mode_slots.size == @channels.size and every mode, found in @mode_slots {
     if @channels[mode].kind is :mode(_) {
@@ -92,8 +92,8 @@ export fn Layout.new(framing: Framing, channels: [Channel], slots: [Slot]) -> La
   })
 
   turns = list_turns(framing, slots)
-  outline = Outline.new(framing, slots, turns)
-  Layout { framing, channels, slots, turns, outline, mode_slots, mode_values }
+  mode_index = ModeIndex.new(framing, slots, turns)
+  Layout { framing, channels, slots, turns, mode_index, mode_slots, mode_values }
 }
 
 pub spec fn Layout.is_mode(self, channel: u32) -> Bool {

@@ -18,7 +18,7 @@ import ./news {
   is_update_of, is_with_frame, is_with_readings,
 }
 import ./origins { is_in_time, is_position_of }
-import ./outlines { has_groups, only_adds_turns, stands_for }
+import ./mode_index { has_groups, only_adds_turns, stands_for }
 import ./reports { is_lost, value_of }
 import ./samples { read_sample }
 import ./schedule { Turn }

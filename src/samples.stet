@@ -6,7 +6,7 @@ import ./evidence {
   is_confirmed, is_ruled_out, is_shown_reason, joined_bits, known_mode, legible_value, shown_value,
 }
 import ./layouts { Layout }
-import ./outlines { has_value }
+import ./mode_index { has_value }
 
 // Why a value is unavailable.
 pub type Reason =

@@ -1,7 +1,7 @@
 // A cycle's turns, with each group's first member standing in for the rest. Going through these
 // takes no longer if a mode has more pages.
 
-part proofs/outlines
+part proofs/mode_index
 
 import ./channels { Condition, Slot }
 import ./framing { Framing }
@@ -9,7 +9,7 @@ import ./groups { Group, Pattern, Setting, is_ascending, is_long, list_groups }
 import ./layouts { Layout }
 import ./schedule { Turn, has_turn, is_schedule }
 
-pub type Outline {
+pub type ModeIndex {
   // The indexes of the turns whose slots are first in their group, or aren't in one.
   pub readonly leads: List<Size>,
   groups: List<Group>,
@@ -22,7 +22,7 @@ pub type Outline {
 // The two are the same turn, or turns of one group in one period.
 pub spec fn stands_for(layout: Layout, lead: Int, index: Int) -> Bool {
   opaque
-  are_companions(layout.turns, layout.outline.group_indexes, lead, index)
+  are_companions(layout.turns, layout.mode_index.group_indexes, lead, index)
 }
 
 pub spec fn only_adds_turns(layout: Layout, before: [Size], after: [Size]) -> Bool {
@@ -30,7 +30,7 @@ pub spec fn only_adds_turns(layout: Layout, before: [Size], after: [Size]) -> Bo
     and every index in after { before.has(index) or index < layout.turns.size }
 }
 
-pub fn Outline.new(framing: Framing, slots: [Slot], turns: [Turn]) -> Outline {
+pub fn ModeIndex.new(framing: Framing, slots: [Slot], turns: [Turn]) -> ModeIndex {
   proved require is_schedule(framing, slots, turns) and framing.frames_per_cycle > 0
   proved require every slot in slots { slot.period > 0 }
 
@@ -41,7 +41,7 @@ pub fn Outline.new(framing: Framing, slots: [Slot], turns: [Turn]) -> Outline {
   group_indexes = index_groups(slots, groups)
   turn_indexes = index_turns(framing, slots, turns, groups, group_indexes)
   leads = list_leads(framing, slots, turns, groups, group_indexes)
-  Outline { leads, groups, group_indexes, turn_indexes }
+  ModeIndex { leads, groups, group_indexes, turn_indexes }
 }
 
 fn index_groups(slots: [Slot], groups: [Group]) -> List<Size?> {
@@ -137,7 +137,7 @@ pub fn has_groups(layout: Layout) -> Bool {
     if stands_for(layout, lead, index) { lead == index }
   }
 
-  not layout.outline.groups.is_empty()
+  not layout.mode_index.groups.is_empty()
 }
 
 // Returns the pattern of the lead's group, or none if the lead stands only for itself.
@@ -157,7 +157,7 @@ pub fn shared_pattern(layout: Layout, lead: Size) -> read Pattern? {
     }
   }
 
-  layout.outline.groups[try layout.outline.group_indexes[layout.turns[lead].slot]].pattern
+  layout.mode_index.groups[try layout.mode_index.group_indexes[layout.turns[lead].slot]].pattern
 }
 
 // Adds the turns of the lead's group and period that all of the settings allow.
@@ -174,11 +174,11 @@ pub fn add_allowed(layout: Layout, lead: Size, settings: [Setting], edit found: 
     }
   }
 
-  outline = layout.outline
+  mode_index = layout.mode_index
   turn = layout.turns[lead]
-  group = outline.groups[outline.group_indexes[turn.slot] else return]
+  group = mode_index.groups[mode_index.group_indexes[turn.slot] else return]
   count = turn.first_frame / group.pattern.period
-  found.extend(group.allowed_members(settings).map(slot => outline.turn_indexes[slot][count]))
+  found.extend(group.allowed_members(settings).map(slot => mode_index.turn_indexes[slot][count]))
 }
 
 // Returns whether the condition, which is one of the slot's at `index`, lists the value.
@@ -188,8 +188,8 @@ pub fn has_value(layout: Layout, index: Size, condition: Condition, value: Int) 
   claim never panics
   claim result == condition.values.has(value)
 
-  if is_long(condition) and layout.outline.group_indexes[index] is some(at) {
-    layout.outline.groups[at].allows(Setting { mode: condition.mode, value }, index)
+  if is_long(condition) and layout.mode_index.group_indexes[index] is some(at) {
+    layout.mode_index.groups[at].allows(Setting { mode: condition.mode, value }, index)
   } else {
     condition.values.has(value)
   }

@@ -1,8 +1,8 @@
-// What an outline's lists say of a layout.
+// What the index's lists say of a layout.
 
-part of outlines
+part of mode_index
 
-pub spec fn Outline.is_of(self, slots: [Slot], turns: [Turn]) -> Bool {
+pub spec fn ModeIndex.is_of(self, slots: [Slot], turns: [Turn]) -> Bool {
   opaque
   are_groups_of(slots, @groups, @group_indexes)
     and are_turn_indexes_of(turns, @groups, @group_indexes, @turn_indexes)
@@ -70,9 +70,9 @@ spec fn is_leading(groups: [Group], group_indexes: [Size?], slot: Size) -> Bool 
 }
 
 pub proof fn every_turn_has_a_lead(layout: Layout) {
-  claim is_ascending(layout.outline.leads)
-  claim every lead in layout.outline.leads { lead < layout.turns.size }
+  claim is_ascending(layout.mode_index.leads)
+  claim every lead in layout.mode_index.leads { lead < layout.turns.size }
   claim every index in 0..layout.turns.size {
-    any lead in layout.outline.leads { stands_for(layout, lead, index) }
+    any lead in layout.mode_index.leads { stands_for(layout, lead, index) }
   }
 }
