@@ -2,7 +2,7 @@
 
 part proofs/decoder
 
-import ./candidates { is_reportable, possible_turns }
+import ./candidates { is_reportable, reportable_turns }
 import ./channels { Reading }
 import ./cycles { CycleFrames, LocatedFrame, fits, gather_cycles }
 import ./evidence { shown_value }
@@ -100,7 +100,7 @@ fn decode_cycle(layout: Layout, cycle: CycleFrames) -> Cycle {
 
   start = cycle.anchor.cycle_start
   var readings = List<Reading>(), gaps = List<Gap>()
-  possible = possible_turns(layout, cycle)
+  possible = reportable_turns(layout, cycle)
   spec var next: Int = 0
   for count, index in possible {
     invariant next == if count == 0 { 0 } else { possible[count - 1] + 1 }

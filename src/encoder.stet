@@ -6,13 +6,10 @@ import ./bits { Field }
 import ./channels { Channel, Condition, Reading, Slot }
 import ./check_words { write_check_word }
 import ./framing { Frame }
-import ./groups { Pattern, Setting }
+import ./groups { Setting }
 import ./layouts { Layout }
 import ./origins { is_in_time, passes_check }
-import ./mode_index {
-  add_allowed, every_turn_has_a_lead, has_groups, has_value, only_adds_turns, shared_pattern,
-  stands_for,
-}
+import ./mode_index { Modes, has_value, is_needed, possible_turns }
 import ./overlap { PieceId, is_sent, piece_is_apart }
 import ./rehearsals { Rehearsal, Scene, bits_of_piece, width_from }
 import ./schedule { Turn, delay_is_in_cycle, delay_of, has_turn, is_turn, slot_delay }
@@ -74,7 +71,12 @@ fn encode_cycle(layout: Layout, timeline: Timeline, start: Moment, number: u64) 
   }
 
   var cycle = layout.framing.blank_cycle(start, number)
-  possible = possible_turns(layout, timeline, start)
+  modes = ScriptedModes { timeline, start }
+  possible = possible_turns(layout, modes)
+  prove every turn in layout.turns {
+    if sends_any(scene, turn) { is_needed(layout, modes, :any_piece, turn) }
+  }
+
   for count, index in possible {
     invariant every done in possible[..count] { is_written(scene, cycle, layout.turns[done]) }
     invariant every place, frame in cycle {
@@ -96,103 +98,27 @@ fn encode_cycle(layout: Layout, timeline: Timeline, start: Moment, number: u64) 
   cycle
 }
 
-// Returns the indexes of the turns that may have a piece to send, in order.
-fn possible_turns(layout: Layout, timeline: Timeline, start: Moment) -> List<Size> {
-  proved require is_ready(layout, timeline, start)
+// The modes that a script gives the cycle that begins at `start`.
+type ScriptedModes { timeline: read Timeline, start: Moment }
 
-  claim never panics
-  claim every index in result { index < layout.turns.size }
+ScriptedModes is Modes {
+  spec fn is_for(self, layout: Layout) -> Bool { is_ready(layout, @timeline, @start) }
 
-  spec scene = scene_at(layout, timeline, start)
-  claim every index, turn in layout.turns {
-    if sends_any(scene, turn) { result.has(index) }
+  spec fn value_of(self, layout: Layout, mode: u32, frame: Int) -> Int? {
+    scene_at(layout, @timeline, @start).mode_during(frame, mode)
   }
 
-  proof every_turn_has_a_lead(layout)
-  var found = copy layout.mode_index.leads
-  if not has_groups(layout) { return found }
-
-  for count, lead in layout.mode_index.leads {
-    invariant only_adds_turns(layout, layout.mode_index.leads, found)
-    invariant every done in layout.mode_index.leads[..count], index, turn in layout.turns {
-      if stands_for(layout, done, index) and sends_any(scene, turn) { found.has(index) }
+  // If the script lacks one of the modes, there are no settings. That rules nothing out, so it's
+  // refused by the first turn that needs the mode.
+  fn settings(self, layout: Layout, modes: [u32], frame: Size) -> List<Setting> {
+    var settings = List<Setting>()
+    for mode in modes {
+      value = scripted_mode(layout, @timeline, @start, mode, frame) catch _ { return [] }
+      settings.push(Setting { mode, value })
     }
 
-    add_possible(layout, timeline, start, lead, edit found)
+    settings
   }
-
-  prove every index, turn in layout.turns {
-    if sends_any(scene, turn) { found.has(index) }
-  }
-
-  found.sort()
-  found.dedup()
-  found
-}
-
-// Adds the other turns that the lead stands for, unless the script's modes rule out all of their
-// pieces.
-fn add_possible(
-  layout: Layout,
-  timeline: Timeline,
-  start: Moment,
-  lead: Size,
-  edit found: List<Size>,
-) {
-  proved require is_ready(layout, timeline, start) and lead < layout.turns.size
-
-  claim never panics
-  claim only_adds_turns(layout, old found, found)
-
-  spec scene = scene_at(layout, timeline, start)
-  claim every index, turn in layout.turns {
-    if index != lead and stands_for(layout, lead, index) and sends_any(scene, turn) {
-      found.has(index)
-    }
-  }
-
-  pattern = shared_pattern(layout, lead) else return
-  first_frame = layout.turns[lead].first_frame
-  for count, frame in pattern.frames {
-    invariant only_adds_turns(layout, old found, found)
-    invariant every done in pattern.frames[..count], index, turn in layout.turns {
-      if index != lead
-          and stands_for(layout, lead, index)
-          and scene.allows(first_frame + done, layout.slots[turn.slot].conditions) {
-        found.has(index)
-      }
-    }
-
-    settings = scripted_settings(layout, timeline, start, pattern, first_frame + frame)
-    add_allowed(layout, lead, settings, edit found)
-  }
-}
-
-// If the script lacks one of the modes, there are no settings. That rules nothing out, so it's
-// refused by the first turn that needs the mode.
-fn scripted_settings(
-  layout: Layout,
-  timeline: Timeline,
-  start: Moment,
-  pattern: Pattern,
-  frame: Size,
-) -> List<Setting> {
-  proved require frame < layout.framing.frames_per_cycle and is_ready(layout, timeline, start)
-  proved require every mode in pattern.modes { layout.is_mode(mode) }
-
-  claim never panics
-  claim every setting in result {
-    pattern.modes.has(setting.mode)
-      and scene_at(layout, timeline, start).mode_during(frame, setting.mode) == setting.value
-  }
-
-  var settings = List<Setting>()
-  for mode in pattern.modes {
-    value = scripted_mode(layout, timeline, start, mode, frame) catch _ { return [] }
-    settings.push(Setting { mode, value })
-  }
-
-  settings
 }
 
 // If a mode changes partway through a split value, only some of its pieces are sent.
@@ -275,7 +201,7 @@ fn scripted_mode(layout: Layout, timeline: Timeline, start: Moment, mode: u32, f
   spec scene = scene_at(layout, timeline, start)
   claim if scene.sets_every_slot() { succeeds }
   claim if fails problem { is_script_problem(layout.channels, scene.script, problem) }
-  claim if succeeds { scene.mode_during(frame, mode) == result }
+  claim scene.mode_during(frame, mode) == if succeeds { result } else { none }
 
   slot = layout.slot_of_mode(mode)
   proof sample_is_in_cycle(scene, frame, slot)

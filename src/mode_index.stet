@@ -1,5 +1,12 @@
-// A cycle's turns, with each group's first member standing in for the rest. Going through these
-// takes no longer if a mode has more pages.
+// Finds the turns that a cycle's modes leave possible, without trying every page.
+//
+// Slots that are in the same frames and depend on the same modes make a group, if there are many of
+// them. In each period, the turn of a group's first member is a lead, which stands for the turns of
+// the rest. A turn that's in no group is a lead too, and stands for itself. So `possible_turns`
+// goes through just the leads, and asks each one's group which members the modes' values allow.
+//
+// The decoder, the feed and the encoder still judge each turn that's found, so it only matters that
+// none is left out.
 
 part proofs/mode_index
 
@@ -19,15 +26,187 @@ pub type ModeIndex {
   turn_indexes: List<List<Size>>,
 }
 
+// Where the modes' values come from, which is a cycle's frames or a rehearsal's script.
+pub trait Modes {
+  spec is_for(self, layout: Layout) -> Bool
+  spec value_of(self, layout: Layout, mode: u32, frame: Int) -> Int?
+
+  // Returns the modes' values during a frame. If any is unknown, it may leave out others too.
+  settings(self, layout: Layout, modes: [u32], frame: Size) -> List<Setting> uses nothing
+    proved require @is_for(layout) and frame < layout.framing.frames_per_cycle
+    proved require every mode in modes { layout.is_mode(mode) }
+    claim never panics
+    claim every setting in result {
+      modes.has(setting.mode) and @value_of(layout, setting.mode, frame) == setting.value
+    }
+    claim result.size == modes.size or any mode in modes { @value_of(layout, mode, frame) is none }
+}
+
+// Which turns a caller has to look at.
+pub type Need =
+  // Those with a piece that no known mode rules out.
+  | any_piece
+  // Those whose modes are all known, and allow every piece.
+  | every_piece
+
+pub spec fn is_needed(layout: Layout, modes: any Modes, need: Need, turn: Turn) -> Bool {
+  slot = layout.slots.get(turn.slot) else return false
+  match need {
+    :any_piece => any piece in slot.pieces {
+      may_send(layout, modes, slot, turn.first_frame + piece.frame)
+    }
+    :every_piece => every piece in slot.pieces {
+      surely_sends(layout, modes, slot, turn.first_frame + piece.frame)
+    }
+  }
+}
+
+spec fn may_send(layout: Layout, modes: any Modes, slot: Slot, frame: Int) -> Bool {
+  every condition in slot.conditions {
+    if modes.value_of(layout, condition.mode, frame) is some(value) { condition.values.has(value) }
+  }
+}
+
+spec fn surely_sends(layout: Layout, modes: any Modes, slot: Slot, frame: Int) -> Bool {
+  every condition in slot.conditions {
+    modes.value_of(layout, condition.mode, frame) is some(value) and condition.values.has(value)
+  }
+}
+
 // The two are the same turn, or turns of one group in one period.
 pub spec fn stands_for(layout: Layout, lead: Int, index: Int) -> Bool {
   opaque
   are_companions(layout.turns, layout.mode_index.group_indexes, lead, index)
 }
 
-pub spec fn only_adds_turns(layout: Layout, before: [Size], after: [Size]) -> Bool {
-  (every index in before { after.has(index) })
-    and every index in after { before.has(index) or index < layout.turns.size }
+// Returns the indexes of some turns, in order, including all of the cycle's that are needed.
+pub fn possible_turns(layout: Layout, modes: any Modes) -> List<Size> {
+  proved require modes.is_for(layout)
+
+  claim never panics
+  claim are_turns_in_order(layout, result)
+  claim every index, turn in layout.turns {
+    if is_needed(layout, modes, :any_piece, turn) { result.has(index) }
+  }
+
+  proof every_turn_has_a_lead(layout)
+  follow_leads(layout, modes, :any_piece, layout.mode_index.leads)
+}
+
+pub spec fn are_turns_in_order(layout: Layout, indexes: [Size]) -> Bool {
+  is_ascending(indexes) and every index in indexes { index < layout.turns.size }
+}
+
+// Returns the leads, along with the needed turns that they stand for.
+pub fn follow_leads(
+  layout: Layout,
+  modes: any Modes,
+  need: Need,
+  take leads: List<Size>,
+) -> List<Size> {
+  proved require modes.is_for(layout) and are_turns_in_order(layout, leads)
+
+  claim never panics
+  claim are_turns_in_order(layout, result)
+  claim every lead in old leads { has_needed_turns(layout, modes, need, lead, result) }
+
+  if layout.mode_index.groups.is_empty() { return leads }
+
+  var found = copy leads
+  for count, lead in leads {
+    invariant only_adds_turns(layout, leads, found)
+    invariant every done in leads[..count] { has_needed_turns(layout, modes, need, done, found) }
+
+    add_members(layout, modes, need, lead, edit found)
+  }
+
+  found.sort()
+  found.dedup()
+  found
+}
+
+// The list has each turn that the lead stands for, if that's needed.
+pub spec fn has_needed_turns(
+  layout: Layout,
+  modes: any Modes,
+  need: Need,
+  lead: Size,
+  found: [Size],
+) -> Bool {
+  every index, turn in layout.turns {
+    if stands_for(layout, lead, index) and is_needed(layout, modes, need, turn) { found.has(index) }
+  }
+}
+
+fn add_members(layout: Layout, modes: any Modes, need: Need, lead: Size, edit found: List<Size>) {
+  proved require modes.is_for(layout) and lead < layout.turns.size and found.has(lead)
+
+  claim never panics
+  claim only_adds_turns(layout, old found, found)
+  claim has_needed_turns(layout, modes, need, lead, found)
+
+  pattern = shared_pattern(layout, lead) else return
+  first_frame = layout.turns[lead].first_frame
+  match need {
+    :any_piece => for count, frame in pattern.frames {
+      invariant only_adds_turns(layout, old found, found)
+      invariant every done in pattern.frames[..count], index, turn in layout.turns {
+        if stands_for(layout, lead, index)
+            and may_send(layout, modes, layout.slots[turn.slot], first_frame + done) {
+          found.has(index)
+        }
+      }
+
+      settings = modes.settings(layout, pattern.modes, first_frame + frame)
+      add_allowed(layout, lead, settings, edit found)
+    }
+    :every_piece => {
+      // Such a turn is allowed in all of its frames, so it's enough to look at one.
+      settings = modes.settings(layout, pattern.modes, first_frame + pattern.frames[0])
+      if settings.size == pattern.modes.size { add_allowed(layout, lead, settings, edit found) }
+    }
+  }
+}
+
+// Returns the pattern of the lead's group, or none if the lead stands only for itself.
+pub fn shared_pattern(layout: Layout, lead: Size) -> read Pattern? {
+  proved require lead < layout.turns.size
+
+  claim never panics
+  claim if result is some(pattern) { pattern.fits(layout.slots[layout.turns[lead].slot]) }
+  claim every index, turn in layout.turns {
+    if stands_for(layout, lead, index) {
+      turn.first_frame == layout.turns[lead].first_frame
+        and if result is some(pattern) {
+          pattern.fits(layout.slots[turn.slot])
+        } else {
+          index == lead
+        }
+    }
+  }
+
+  layout.mode_index.groups[try layout.mode_index.group_indexes[layout.turns[lead].slot]].pattern
+}
+
+// Adds the turns of the lead's group and period that all of the settings allow.
+fn add_allowed(layout: Layout, lead: Size, settings: [Setting], edit found: List<Size>) {
+  proved require lead < layout.turns.size
+
+  claim never panics
+  claim only_adds_turns(layout, old found, found)
+  claim every index, turn in layout.turns {
+    if index != lead
+        and stands_for(layout, lead, index)
+        and every setting in settings { setting.allows(layout.slots[turn.slot]) } {
+      found.has(index)
+    }
+  }
+
+  mode_index = layout.mode_index
+  turn = layout.turns[lead]
+  group = mode_index.groups[mode_index.group_indexes[turn.slot] else return]
+  count = turn.first_frame / group.pattern.period
+  found.extend(group.allowed_members(settings).map(slot => mode_index.turn_indexes[slot][count]))
 }
 
 pub fn ModeIndex.new(framing: Framing, slots: [Slot], turns: [Turn]) -> ModeIndex {
@@ -129,56 +308,6 @@ fn list_leads(
   }
 
   leads
-}
-
-// Without groups, every turn is a lead.
-pub fn has_groups(layout: Layout) -> Bool {
-  claim result or every lead: Size, index: Size {
-    if stands_for(layout, lead, index) { lead == index }
-  }
-
-  not layout.mode_index.groups.is_empty()
-}
-
-// Returns the pattern of the lead's group, or none if the lead stands only for itself.
-pub fn shared_pattern(layout: Layout, lead: Size) -> read Pattern? {
-  proved require lead < layout.turns.size
-
-  claim never panics
-  claim if result is some(pattern) { pattern.fits(layout.slots[layout.turns[lead].slot]) }
-  claim every index, turn in layout.turns {
-    if stands_for(layout, lead, index) {
-      turn.first_frame == layout.turns[lead].first_frame
-        and if result is some(pattern) {
-          pattern.fits(layout.slots[turn.slot])
-        } else {
-          index == lead
-        }
-    }
-  }
-
-  layout.mode_index.groups[try layout.mode_index.group_indexes[layout.turns[lead].slot]].pattern
-}
-
-// Adds the turns of the lead's group and period that all of the settings allow.
-pub fn add_allowed(layout: Layout, lead: Size, settings: [Setting], edit found: List<Size>) {
-  proved require lead < layout.turns.size
-
-  claim never panics
-  claim only_adds_turns(layout, old found, found)
-  claim every index, turn in layout.turns {
-    if index != lead
-        and stands_for(layout, lead, index)
-        and every setting in settings { setting.allows(layout.slots[turn.slot]) } {
-      found.has(index)
-    }
-  }
-
-  mode_index = layout.mode_index
-  turn = layout.turns[lead]
-  group = mode_index.groups[mode_index.group_indexes[turn.slot] else return]
-  count = turn.first_frame / group.pattern.period
-  found.extend(group.allowed_members(settings).map(slot => mode_index.turn_indexes[slot][count]))
 }
 
 // Returns whether the condition, which is one of the slot's at `index`, lists the value.

@@ -3,7 +3,7 @@
 
 part proofs/open_cycles
 
-import ./candidates { add_readable, is_reportable, possible_turns }
+import ./candidates { is_reportable, readable_turns, reportable_turns }
 import ./channels { Condition, Piece, Reading, Slot }
 import ./cycles { Arrival, Arrivals, LocatedFrame, fits }
 import ./decoder { Gap }
@@ -18,7 +18,7 @@ import ./news {
   is_update_of, is_with_frame, is_with_readings,
 }
 import ./origins { is_in_time, is_position_of }
-import ./mode_index { has_groups, only_adds_turns, stands_for }
+import ./mode_index { are_turns_in_order }
 import ./reports { is_lost, value_of }
 import ./samples { read_sample }
 import ./schedule { Turn }
@@ -182,37 +182,23 @@ fn find_candidates(layout: Layout, cycle: OpenCycle, dependents: [List<Size>]) -
   proved require cycle.is_sound(layout) and are_dependents_of(layout, dependents)
 
   claim never panics
-  claim every index in result { index < layout.turns.size }
-  claim every i in 0..result.size, j in i + 1..result.size { result[i] < result[j] }
+  claim are_turns_in_order(layout, result)
   claim every index in 0..layout.turns.size {
     if is_due_a_reading(layout, cycle, index) { result.has(index) }
   }
 
   proof sound_cycle_fits(layout, cycle)
-  var candidates = List<Size>()
+  var leads = List<Size>()
   for count, place in cycle.new_places {
-    invariant every index in candidates { index < layout.turns.size }
-    invariant every done in cycle.new_places[..count], lead in dependents[done] {
-      has_due_turns_of(layout, cycle, lead, candidates)
-    }
+    invariant every lead in leads { lead < layout.turns.size }
+    invariant every done in cycle.new_places[..count], lead in dependents[done] { leads.has(lead) }
 
-    candidates.extend(dependents[place])
-    if not has_groups(layout) { continue }
-
-    spec before = candidates
-    for at, lead in dependents[place] {
-      invariant only_adds_turns(layout, before, candidates)
-      invariant every done in dependents[place][..at] {
-        has_due_turns_of(layout, cycle, done, candidates)
-      }
-
-      add_readable(layout, cycle.frames, lead, edit candidates)
-    }
+    leads.extend(dependents[place])
   }
 
-  candidates.sort()
-  candidates.dedup()
-  candidates
+  leads.sort()
+  leads.dedup()
+  readable_turns(layout, cycle.frames, leads)
 }
 
 // Returns what a batch would give for each turn that hasn't had a reading.
@@ -224,7 +210,7 @@ pub fn OpenCycle.last_update(self, layout: Layout) -> CycleUpdate {
 
   proof sound_cycle_fits(layout, self)
   var readings = List<Reading>(), gaps = List<Gap>()
-  possible = possible_turns(layout, @frames)
+  possible = reportable_turns(layout, @frames)
   spec var next: Int = 0
   for count, index in possible {
     invariant next == if count == 0 { 0 } else { possible[count - 1] + 1 }

@@ -115,15 +115,6 @@ pub proof fn frame_keeps_cycle_sound(
   }
 }
 
-// The list has each turn that the lead stands for, if that's due a reading.
-spec fn has_due_turns_of(layout: Layout, cycle: OpenCycle, lead: Size, found: [Size]) -> Bool {
-  every index in 0..layout.turns.size {
-    if stands_for(layout, lead, index) and is_due_a_reading(layout, cycle, index) {
-      found.has(index)
-    }
-  }
-}
-
 proof fn silent_turns_are_not_due(layout: Layout, cycle: OpenCycle, first: Int, end: Int) {
   require 0 <= first <= end <= layout.turns.size
   require every index in first..end { not is_reportable(layout, cycle.frames, layout.turns[index]) }
