@@ -51,7 +51,7 @@ pub fn reportable_turns(layout: Layout, cycle: any Arrivals) -> List<Size> {
 
 // Returns the indexes of the turns that the leads stand for and that may have a reading, in order.
 pub fn readable_turns(layout: Layout, cycle: any Arrivals, take leads: List<Size>) -> List<Size> {
-  proved require fits(cycle, layout.framing) and are_turns_in_order(layout, leads)
+  proved require fits(cycle, layout.framing) and every lead in leads { lead < layout.turns.size }
 
   claim never panics
   claim are_turns_in_order(layout, result)

@@ -90,36 +90,42 @@ pub fn possible_turns(layout: Layout, modes: any Modes) -> List<Size> {
   }
 
   proof every_turn_has_a_lead(layout)
-  follow_leads(layout, modes, :any_piece, layout.mode_index.leads)
+  leads = layout.mode_index.leads
+  if layout.mode_index.groups.is_empty() { return leads }  // They're already in order.
+  follow_leads(layout, modes, :any_piece, leads)
 }
 
 pub spec fn are_turns_in_order(layout: Layout, indexes: [Size]) -> Bool {
   is_ascending(indexes) and every index in indexes { index < layout.turns.size }
 }
 
-// Returns the leads, along with the needed turns that they stand for.
+// Returns the leads and the needed turns that they stand for, in order.
 pub fn follow_leads(
   layout: Layout,
   modes: any Modes,
   need: Need,
   take leads: List<Size>,
 ) -> List<Size> {
-  proved require modes.is_for(layout) and are_turns_in_order(layout, leads)
+  proved require modes.is_for(layout) and every lead in leads { lead < layout.turns.size }
 
   claim never panics
   claim are_turns_in_order(layout, result)
   claim every lead in old leads { has_needed_turns(layout, modes, need, lead, result) }
 
-  if layout.mode_index.groups.is_empty() { return leads }
+  lead_count = leads.size
+  var found = leads
+  if not layout.mode_index.groups.is_empty() {
+    for count in 0..lead_count {
+      invariant only_adds_turns(layout, old leads, found)
+      invariant every done in (old leads)[..count] {
+        has_needed_turns(layout, modes, need, done, found)
+      }
 
-  var found = copy leads
-  for count, lead in leads {
-    invariant only_adds_turns(layout, leads, found)
-    invariant every done in leads[..count] { has_needed_turns(layout, modes, need, done, found) }
-
-    add_members(layout, modes, need, lead, edit found)
+      add_members(layout, modes, need, found[count], edit found)
+    }
   }
 
+  prove every lead in old leads { has_needed_turns(layout, modes, need, lead, found) }
   found.sort()
   found.dedup()
   found

@@ -196,8 +196,6 @@ fn find_candidates(layout: Layout, cycle: OpenCycle, dependents: [List<Size>]) -
     leads.extend(dependents[place])
   }
 
-  leads.sort()
-  leads.dedup()
   readable_turns(layout, cycle.frames, leads)
 }
 

@@ -70,7 +70,8 @@ spec fn is_leading(groups: [Group], group_indexes: [Size?], slot: Size) -> Bool 
 }
 
 spec fn only_adds_turns(layout: Layout, before: [Size], after: [Size]) -> Bool {
-  (every index in before { after.has(index) })
+  before.size <= after.size
+    and (every at, index in before { after[at] == index })
     and every index in after { before.has(index) or index < layout.turns.size }
 }
 
