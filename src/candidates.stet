@@ -3,7 +3,7 @@
 
 import ./cycles { Arrivals, fits }
 import ./evidence { known_mode }
-import ./groups { Setting }
+import ./listings { Setting }
 import ./layouts { Layout }
 import ./mode_index {
   Modes, are_turns_in_order, follow_leads, is_needed, possible_turns, stands_for,

@@ -6,7 +6,7 @@ import ./bits { Field }
 import ./channels { Channel, Condition, Reading, Slot }
 import ./check_words { write_check_word }
 import ./framing { Frame }
-import ./groups { Setting }
+import ./listings { Setting }
 import ./layouts { Layout }
 import ./origins { is_in_time, passes_check }
 import ./mode_index { Modes, has_value, is_needed, possible_turns }

@@ -1,9 +1,10 @@
 // Finds the turns that a cycle's modes leave possible, without trying every page.
 //
-// Slots that are in the same frames and depend on the same modes make a group, if there are many of
-// them. In each period, the turn of a group's first member is a lead, which stands for the turns of
-// the rest. A turn that's in no group is a lead too, and stands for itself. So `possible_turns`
-// goes through just the leads, and asks each one's group which members the modes' values allow.
+// Slots that are in the same frames and depend on the same modes make a group, unless they're quick
+// to try one by one. In each period, the turn of a group's first member is a lead, which stands for
+// the turns of the rest. A turn that's in no group is a lead too, and stands for itself. So
+// `possible_turns` goes through just the leads, and asks each one's group which members the modes'
+// values allow.
 //
 // The decoder, the feed and the encoder still judge each turn that's found, so it only matters that
 // none is left out.
@@ -12,7 +13,9 @@ part proofs/mode_index
 
 import ./channels { Condition, Slot }
 import ./framing { Framing }
-import ./groups { Group, Pattern, Setting, is_ascending, is_long, list_groups }
+import ./groups { Group, Pattern, list_groups }
+import ./listings { Listings, Setting, is_long }
+import ./sorted_lists { is_ascending }
 import ./layouts { Layout }
 import ./schedule { Turn, has_turn, is_schedule }
 
@@ -24,6 +27,8 @@ pub type ModeIndex {
   group_indexes: List<Size?>,
   // For each slot that's in a group, the index of its turn in each period.
   turn_indexes: List<List<Size>>,
+  // For the slots that have a long list of values, and no group's listings to look in.
+  other_listings: Listings,
 }
 
 // Where the modes' values come from, which is a cycle's frames or a rehearsal's script.
@@ -226,7 +231,8 @@ pub fn ModeIndex.new(framing: Framing, slots: [Slot], turns: [Turn]) -> ModeInde
   group_indexes = index_groups(slots, groups)
   turn_indexes = index_turns(framing, slots, turns, groups, group_indexes)
   leads = list_leads(framing, slots, turns, groups, group_indexes)
-  ModeIndex { leads, groups, group_indexes, turn_indexes }
+  other_listings = list_others(slots, group_indexes)
+  ModeIndex { leads, groups, group_indexes, turn_indexes, other_listings }
 }
 
 fn index_groups(slots: [Slot], groups: [Group]) -> List<Size?> {
@@ -316,6 +322,24 @@ fn list_leads(
   leads
 }
 
+fn list_others(slots: [Slot], group_indexes: [Size?]) -> Listings {
+  proved require group_indexes.size == slots.size
+
+  claim never panics
+  claim are_others_of(slots, group_indexes, result)
+
+  var others = List<Size>()
+  for index, slot in slots {
+    invariant every done in 0..index {
+      if group_indexes[done] is none and slots[done].conditions.any(is_long) { others.has(done) }
+    }
+
+    if group_indexes[index] is none and slot.conditions.any(is_long) { others.push(index) }
+  }
+
+  Listings.new(slots, others)
+}
+
 // Returns whether the condition, which is one of the slot's at `index`, lists the value.
 pub fn has_value(layout: Layout, index: Size, condition: Condition, value: Int) -> Bool {
   proved require index < layout.slots.size and layout.slots[index].conditions.has(condition)
@@ -323,9 +347,12 @@ pub fn has_value(layout: Layout, index: Size, condition: Condition, value: Int) 
   claim never panics
   claim result == condition.values.has(value)
 
-  if is_long(condition) and layout.mode_index.group_indexes[index] is some(at) {
-    layout.mode_index.groups[at].allows(Setting { mode: condition.mode, value }, index)
-  } else {
-    condition.values.has(value)
+  if not is_long(condition) { return condition.values.has(value) }
+
+  mode_index = layout.mode_index
+  setting = Setting { mode: condition.mode, value }
+  match mode_index.group_indexes[index] {
+    some(at) => mode_index.groups[at].listings.allows(setting, index)
+    none => mode_index.other_listings.allows(setting, index)
   }
 }

@@ -1,15 +1,22 @@
 // Searches sorted lists of numbers, such as a mode's values, which may be tens of thousands long.
 
+// Up to this many numbers are quicker to go through than to search by halves.
+const few_numbers = 8
+
 pub spec fn is_sorted(numbers: [Int]) -> Bool {
   every i in 0..numbers.size, j in i..numbers.size { numbers[i] <= numbers[j] }
+}
+
+// Sorted, with no number twice.
+pub spec fn is_ascending(numbers: [Size]) -> Bool {
+  every i in 0..numbers.size, j in i + 1..numbers.size { numbers[i] < numbers[j] }
 }
 
 pub fn is_among(numbers: [Int], number: Int) -> Bool {
   claim never panics
   claim if is_sorted(numbers) { result == numbers.has(number) }
 
-  // Most modes have so few values that it's quicker to try them all.
-  if numbers.size <= 8 { return numbers.has(number) }
+  if numbers.size <= few_numbers { return numbers.has(number) }
   numbers.get(numbers.partition_point(each => each < number)) == number
 }
 

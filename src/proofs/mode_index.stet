@@ -7,6 +7,7 @@ pub spec fn ModeIndex.is_of(self, slots: [Slot], turns: [Turn]) -> Bool {
   are_groups_of(slots, @groups, @group_indexes)
     and are_turn_indexes_of(turns, @groups, @group_indexes, @turn_indexes)
     and are_leads_of(turns, @group_indexes, @leads)
+    and are_others_of(slots, @group_indexes, @other_listings)
 }
 
 // Every turn has a lead that stands for it.
@@ -63,6 +64,16 @@ spec fn are_turn_indexes_of(
             and turn_indexes[turn.slot].get(turn.first_frame / group.pattern.period) == index
         }
     }
+}
+
+// The listings are right about each slot that has a long list and no group.
+spec fn are_others_of(slots: [Slot], group_indexes: [Size?], listings: Listings) -> Bool {
+  opaque
+  every index, slot in slots, setting: Setting {
+    if group_indexes.get(index) is some(none) and slot.conditions.any(is_long) {
+      listings.has(setting, index) == setting.allows(slot)
+    }
+  }
 }
 
 spec fn is_leading(groups: [Group], group_indexes: [Size?], slot: Size) -> Bool {
