@@ -9,7 +9,7 @@ import ./shapes {
   is_channel_problem, is_layout_problem, is_slot_problem, is_well_formed, is_well_formed_channel,
   is_well_formed_slot, well_formed_parts_are_sent,
 }
-import ./sorted_lists { is_among, is_sorted }
+import ./value_sets { ValueSet }
 
 // Why a layout was refused. A number is the index of the slot, unless the case says otherwise.
 pub type BadLayout =
@@ -40,8 +40,8 @@ pub type Layout {
   pub readonly mode_index: ModeIndex,
   // For each channel that's a mode, the index of its slot.
   mode_slots: List<Int?>,
-  // For each channel that's a mode, its values in order.
-  mode_values: List<List<Int>>,
+  // For each channel that's a mode, its values.
+  mode_values: List<ValueSet>,
 }
   claim is_well_formed(@framing, @channels, @slots)
   claim is_unambiguous(@framing, @slots) and @framing.has_separate_fields()
@@ -56,13 +56,10 @@ pub type Layout {
     }
   }
 
-spec fn are_mode_values_of(channels: [Channel], mode_values: [List<Int>]) -> Bool {
+spec fn are_mode_values_of(channels: [Channel], mode_values: [ValueSet]) -> Bool {
   opaque
   mode_values.size == channels.size and every index, values in mode_values {
-    is_sorted(values)
-      and if channels[index].kind is :mode(listed) {
-        every value: Int { values.has(value) == listed.has(value) }
-      }
+    if channels[index].kind is :mode(listed) { values.is_of(listed) }
   }
 }
 
@@ -80,7 +77,7 @@ export fn Layout.new(framing: Framing, channels: [Channel], slots: [Slot]) -> La
 
   if framing.problem() is some(problem) { fail :bad_framing(problem) }
   for index, channel in channels { check_channel(index, channel, slots) }
-  mode_values = sort_mode_values(channels)
+  mode_values = list_mode_values(channels)
   for index, slot in slots { check_slot(index, slot, framing, channels, mode_values) }
   proof well_formed_parts_are_sent(framing, channels, slots)
   if find_overlap(framing, slots) is some(found) { fail :overlap(found) }
@@ -115,14 +112,14 @@ pub fn Layout.is_unlisted_mode(self, channel: u32, value: Int) -> Bool {
   claim never panics
   claim result == (@channels[channel].kind is :mode(listed) and not listed.has(value))
 
-  @channels[channel].kind is :mode(_) and not is_among(@mode_values[channel], value)
+  @channels[channel].kind is :mode(_) and not @mode_values[channel].has(value)
 }
 
-fn sort_mode_values(channels: [Channel]) -> List<List<Int>> {
+fn list_mode_values(channels: [Channel]) -> List<ValueSet> {
   claim never panics
   claim are_mode_values_of(channels, result)
 
-  channels.map(channel => if channel.kind is :mode(values) { values.sorted() } else { [] })
+  channels.map(channel => ValueSet.new(if channel.kind is :mode(values) { values[..] } else { [] }))
 }
 
 fn check_channel(index: Size, channel: Channel, slots: [Slot]) fails BadLayout {
@@ -142,7 +139,7 @@ fn check_slot(
   slot: Slot,
   framing: Framing,
   channels: [Channel],
-  mode_values: [List<Int>],
+  mode_values: [ValueSet],
 ) fails BadLayout {
   proved require are_mode_values_of(channels, mode_values)
 
@@ -166,11 +163,11 @@ fn check_slot(
   }
 }
 
-fn can_hold(condition: Condition, channels: [Channel], mode_values: [List<Int>]) -> Bool {
+fn can_hold(condition: Condition, channels: [Channel], mode_values: [ValueSet]) -> Bool {
   proved require are_mode_values_of(channels, mode_values)
 
   channel = channels.get(condition.mode) else return false
   channel.kind is :mode(_)
     and not condition.values.is_empty()
-    and condition.values.all(value => is_among(mode_values[condition.mode], value))
+    and condition.values.all(value => mode_values[condition.mode].has(value))
 }

@@ -5,7 +5,7 @@ part proofs/overlap, proofs/clashes
 import ./bits { Field }
 import ./channels { Condition, Slot }
 import ./framing { Framing }
-import ./sorted_lists { is_sorted, share_a_number }
+import ./value_sets { ValueSet }
 
 // A slot's index in the layout, and a piece's index in that slot.
 pub data PieceId { slot: Size, piece: Size }
@@ -22,8 +22,9 @@ data Occupant {
   field: Field,
   period: u32 = 1,
   frame: u32 = 0,
-  // Each one's values are sorted.
-  conditions: List<Condition> = [],
+  conditions: [Condition] = [],
+  // For each condition, its values.
+  value_sets: List<ValueSet> = [],
 }
 
 // One bit of one frame, with the value that each mode has during that frame, by channel.
@@ -122,9 +123,7 @@ fn sweep(occupants: [Occupant]) -> Overlap? {
     occupants[i].field.offset <= occupants[j].field.offset
   }
 
-  proved require every occupant in occupants {
-    occupant.period > 0 and have_sorted_values(occupant.conditions)
-  }
+  proved require every occupant in occupants { occupant.period > 0 and occupant.has_value_sets() }
 
   claim never panics
   claim if result is none {
@@ -142,7 +141,7 @@ fn sweep(occupants: [Occupant]) -> Overlap? {
   for index, first in occupants {
     for second in occupants[index + 1..] {
       if second.field.offset >= first.field.end() { break }
-      if share_a_frame(first, second) and not are_exclusive(first.conditions, second.conditions) {
+      if share_a_frame(first, second) and not are_exclusive(first, second) {
         return Overlap { first: first.part, second: second.part, bit: second.field.offset }
       }
     }
@@ -163,7 +162,7 @@ fn list_occupants(framing: Framing, slots: [Slot]) -> List<Occupant> {
   }
 
   claim every occupant in result { occupant.is_from(framing, slots) }
-  claim every occupant in result { have_sorted_values(occupant.conditions) }
+  claim every occupant in result { occupant.has_value_sets() }
   claim has_no_part_twice(result)
 
   var occupants: List<Occupant> = [Occupant { part: :frame_counter, field: framing.frame_counter }]
@@ -184,26 +183,20 @@ fn list_occupants(framing: Framing, slots: [Slot]) -> List<Occupant> {
       if occupant.part is :piece(id) { id.slot < slot_index }
     }
 
-    conditions = with_sorted_values(slot.conditions)
+    value_sets = slot.conditions.map(condition => ValueSet.new(condition.values))
     for piece_index, piece in slot.pieces {
       occupants.push(Occupant {
         part: :piece(PieceId { slot: slot_index, piece: piece_index }),
         field: piece.field,
         period: slot.period,
         frame: piece.frame,
-        conditions,
+        conditions: slot.conditions,
+        value_sets,
       })
     }
   }
 
   occupants
-}
-
-fn with_sorted_values(conditions: [Condition]) -> List<Condition> {
-  claim never panics
-  claim are_alike(conditions, result) and have_sorted_values(result)
-
-  conditions.map(condition => Condition { mode: condition.mode, values: condition.values.sorted() })
 }
 
 // This is the Chinese remainder theorem. Both periods divide the cycle, so if the two ever meet,
@@ -218,13 +211,21 @@ fn share_a_frame(a: Occupant, b: Occupant) -> Bool {
 }
 
 // Returns whether the two need different values of some mode.
-fn are_exclusive(these: [Condition], those: [Condition]) -> Bool {
-  proved require have_sorted_values(these) and have_sorted_values(those)
+fn are_exclusive(a: Occupant, b: Occupant) -> Bool {
+  proved require a.has_value_sets() and b.has_value_sets()
 
-  claim result or have_common_values(these, those)
+  claim result or have_common_values(a.conditions, b.conditions)
   claim every situation: Situation {
-    if situation.meets(these) and situation.meets(those) { not result }
+    if situation.meets(a.conditions) and situation.meets(b.conditions) { not result }
   }
 
-  these.any(a => those.any(b => a.mode == b.mode and not share_a_number(a.values, b.values)))
+  for i, ours in a.conditions {
+    for j, theirs in b.conditions {
+      if ours.mode == theirs.mode and not a.value_sets[i].shares_a_value_with(b.value_sets[j]) {
+        return true
+      }
+    }
+  }
+
+  false
 }

@@ -1,4 +1,4 @@
-// Searches sorted lists of numbers, such as a mode's values, which may be tens of thousands long.
+// Searches sorted lists of numbers, such as a mode's values or the indexes of slots.
 
 // Up to this many numbers are quicker to go through than to search by halves.
 const few_numbers = 8

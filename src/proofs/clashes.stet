@@ -14,14 +14,7 @@ spec fn Occupant.is_from(self, framing: Framing, slots: [Slot]) -> Bool {
       and piece.field == @field
       and piece.frame == @frame
       and slot.period == @period
-      and are_alike(slot.conditions, @conditions)
-  }
-}
-
-// The two lists differ only in the order of each condition's values.
-spec fn are_alike(these: [Condition], those: [Condition]) -> Bool {
-  these.size == those.size and every index, ours in these {
-    ours.mode == those[index].mode and have_same_values(ours, those[index])
+      and slot.conditions == @conditions
   }
 }
 
@@ -30,8 +23,9 @@ spec fn have_same_values(a: Condition, b: Condition) -> Bool {
     and every value in b.values { a.values.has(value) }
 }
 
-spec fn have_sorted_values(conditions: [Condition]) -> Bool {
-  every condition in conditions { is_sorted(condition.values) }
+spec fn Occupant.has_value_sets(self) -> Bool {
+  @value_sets.size == @conditions.size
+    and every index, condition in @conditions { @value_sets[index].is_of(condition.values) }
 }
 
 spec fn has_no_part_twice(occupants: [Occupant]) -> Bool {
