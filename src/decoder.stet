@@ -3,17 +3,19 @@
 part proofs/decoder
 
 import ./candidates { is_reportable, reportable_turns }
-import ./channels { Reading }
-import ./cycles { CycleFrames, LocatedFrame, fits, gather_cycles }
+import ./channels { Reading, Slot }
+import ./cycles { Arrivals, CycleFrames, LocatedFrame, fits, gather_cycles }
 import ./evidence { shown_value }
 import ./framing { Defect, Frame, Framing }
 import ./layouts { Layout }
 import ./origins { defect_of, is_at_most_half_frame, is_position_of }
 import ./reports {
-  are_arrivals_of, are_cycles_of, are_gaps_of, are_outages_of, are_readings_of, are_rejections_of,
-  is_from, is_late, is_lost, is_shown_by, is_shown_through, value_of,
+  are_arrivals_of, are_cycles_of, are_gaps_for, are_gaps_of, are_outages_of, are_readings_for,
+  are_readings_of, are_rejections_of, gets_a_gap, gets_a_reading, is_from, is_late, is_lost,
+  is_shown_by, is_shown_through, value_of,
 }
 import ./samples { Reason, read_sample }
+import ./schedule { Turn }
 
 // A reading that was due at `time`, or may have been, but is unavailable.
 pub data Gap { time: Moment, channel: u32, reason: Reason }
@@ -62,7 +64,9 @@ pub fn decode(layout: Layout, frames: [Frame]) -> Decoded {
   gathered = gather_cycles(layout.framing, located)
   prove every each in usable { each.bytes.size == layout.framing.frame_size }
   prove every cycle in gathered { fits(cycle, layout.framing) }
-  cycles = gathered.map(cycle => decode_cycle(layout, cycle))
+  cycles = gathered.map(
+    cycle => decode_cycle(layout, cycle, cycle.anchor.cycle_start, cycle.anchor.cycle_number)
+  )
   proof cycles_are_the_batchs(layout.framing, frames, usable, gathered, cycles)
   prove every index, cycle in cycles {
     is_shown_through(layout, frames, gathered[index], cycle)
@@ -79,51 +83,66 @@ pub fn is_same_cycle(layout: Layout, a: Frame, b: Frame) -> Bool fails Defect {
   framing.locate(a).shares_cycle_with(framing.locate(b), framing.tolerance())
 }
 
-fn decode_cycle(layout: Layout, cycle: CycleFrames) -> Cycle {
-  proved require fits(cycle, layout.framing)
+// Gives each turn its reading or its gap, apart from those that `is_reported` marks. That's how a
+// batch finishes a cycle, and a feed too.
+pub fn decode_cycle(
+  layout: Layout,
+  frames: any Arrivals,
+  start: Moment,
+  number: u64,
+  is_reported: [Bool] = [],
+) -> Cycle {
+  proved require fits(frames, layout.framing)
 
   claim never panics
+  claim result.start == start and result.number == number
+  claim are_readings_of(layout, frames, start, is_reported, result.readings)
+  claim are_gaps_of(layout, frames, start, is_reported, result.gaps)
 
-  // Controllers are never given a number that this cycle's own frames don't show.
-  claim every reading in result.readings {
-    any turn in layout.turns {
-      layout.slots.get(turn.slot) is some(source)
-        and reading.channel == source.channel
-        and reading.time == (result.start + turn.delay).micros()
-        and reading.value == shown_value(layout, cycle, source, turn.first_frame)
-    }
-  }
-
-  claim result.start == cycle.anchor.cycle_start and result.number == cycle.anchor.cycle_number
-  claim are_readings_of(layout, cycle, layout.turns, result.readings)
-  claim are_gaps_of(layout, cycle, layout.turns, result.gaps)
-
-  start = cycle.anchor.cycle_start
   var readings = List<Reading>(), gaps = List<Gap>()
-  possible = reportable_turns(layout, cycle)
+  possible = reportable_turns(layout, frames)
   spec var next: Int = 0
   for count, index in possible {
     invariant next == if count == 0 { 0 } else { possible[count - 1] + 1 }
-    invariant are_readings_of(layout, cycle, layout.turns[..next], readings)
-    invariant are_gaps_of(layout, cycle, layout.turns[..next], gaps)
+    invariant are_readings_for(
+      layout,
+      frames,
+      start,
+      range_list(0, next).filter(each => gets_a_reading(layout, frames, is_reported, each)),
+      readings,
+    )
+    invariant are_gaps_for(
+      layout,
+      frames,
+      start,
+      range_list(0, next).filter(each => gets_a_gap(layout, frames, is_reported, each)),
+      gaps,
+    )
 
-    proof silent_turns_add_nothing(layout, cycle, next, index)
+    proof silent_turns_add_nothing(layout, frames, is_reported, next, index)
     spec next = index + 1
+    if is_reported.get(index) == true { continue }
+
     turn = layout.turns[index]
     slot = layout.slots[turn.slot]
-    time = start + turn.delay
-    outcome = read_sample(layout, cycle, turn.slot, turn.first_frame)
-    prove value_of(layout, cycle, turn) == shown_value(layout, cycle, slot, turn.first_frame)
-    prove is_lost(layout, cycle, turn) == (outcome is :unavailable(_))
+    outcome = read_sample(layout, frames, turn.slot, turn.first_frame)
+    prove value_of(layout, frames, turn) == shown_value(layout, frames, slot, turn.first_frame)
+    prove is_lost(layout, frames, turn) == (outcome is :unavailable(_))
     match outcome {
-      :value(value) => readings.push(Reading { time: time.micros(), channel: slot.channel, value })
-      :unavailable(reason) => gaps.push(Gap { time, channel: slot.channel, reason })
+      :value(value) => readings.push(reading_of(slot, start, turn, value))
+      :unavailable(reason) =>
+        gaps.push(Gap { time: start + turn.delay, channel: slot.channel, reason })
       :not_sent => {}
     }
   }
 
-  proof silent_turns_add_nothing(layout, cycle, next, layout.turns.size)
-  Cycle { start, number: cycle.anchor.cycle_number, readings, gaps }
+  proof silent_turns_add_nothing(layout, frames, is_reported, next, layout.turns.size)
+  Cycle { start, number, readings, gaps }
+}
+
+// `start` is that of the turn's cycle.
+pub fn reading_of(slot: Slot, start: Moment, turn: Turn, value: Int) -> Reading {
+  Reading { time: (start + turn.delay).micros(), channel: slot.channel, value }
 }
 
 fn find_outages(framing: Framing, cycles: [Cycle]) -> List<Outage> {

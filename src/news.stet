@@ -1,13 +1,11 @@
 // The terms that claims use for what one of a feed's cycles should keep and report. None of this is
 // built.
 
-import ./channels { Reading }
-import ./decoder { Gap }
 import ./framing { Frame, Framing, Position }
 import ./layouts { Layout }
 import ./open_cycles { CycleUpdate, FirstCopy, OpenCycle }
 import ./origins { is_at_most_half_frame, origin_of }
-import ./reports { channel_of, is_lost, is_reason_for, value_of }
+import ./reports { are_gaps_of, are_readings_of, gets_a_reading }
 
 // The frame has the cycle's number, and implies a start within half a frame of the cycle's.
 pub spec fn belongs_in(framing: Framing, frame: Frame, start: Moment, number: u64) -> Bool {
@@ -53,55 +51,21 @@ pub spec fn is_with_frame(
 
 // The turn at `index` hasn't had a reading, and the cycle's frames show its value.
 pub spec fn is_due_a_reading(layout: Layout, cycle: OpenCycle, index: Int) -> Bool {
-  cycle.is_reported.get(index) == false
-    and layout.turns.get(index) is some(turn)
-    and value_of(layout, cycle.frames, turn) is not none
+  gets_a_reading(layout, cycle.frames, cycle.is_reported, index)
 }
 
-// The turn at `index` hasn't had a reading, and a batch of the cycle's frames would give it a gap.
-pub spec fn is_due_a_gap(layout: Layout, cycle: OpenCycle, index: Int) -> Bool {
-  cycle.is_reported.get(index) == false
-    and layout.turns.get(index) is some(turn)
-    and is_lost(layout, cycle.frames, turn)
-}
-
-// The update has each reading that's due, in order, and if the cycle is closing, each gap.
+// The update has what a batch of the cycle's frames would, for the turns that haven't had a
+// reading. Its gaps wait until the cycle closes.
 pub spec fn is_update_of(layout: Layout, cycle: OpenCycle, update: CycleUpdate) -> Bool {
   opaque
-  indexes = range_list(0, layout.turns.size)
-  shown = indexes.filter(index => is_due_a_reading(layout, cycle, index))
-  lost = indexes.filter(index => is_due_a_gap(layout, cycle, index))
   update.start == cycle.start
     and update.number == cycle.number
-    and are_readings_for(layout, cycle, shown, update.readings)
+    and are_readings_of(layout, cycle.frames, cycle.start, cycle.is_reported, update.readings)
     and if update.is_closed {
-      are_gaps_for(layout, cycle, lost, update.gaps)
+      are_gaps_of(layout, cycle.frames, cycle.start, cycle.is_reported, update.gaps)
     } else {
       update.gaps.is_empty()
     }
-}
-
-pub spec fn are_readings_for(
-  layout: Layout,
-  cycle: OpenCycle,
-  indexes: [Int],
-  readings: [Reading],
-) -> Bool {
-  readings.size == indexes.size and every at, reading in readings {
-    layout.turns.get(indexes[at]) is some(turn)
-      and reading.time == (cycle.start + turn.delay).micros()
-      and reading.channel == channel_of(layout, turn)
-      and reading.value == value_of(layout, cycle.frames, turn)
-  }
-}
-
-pub spec fn are_gaps_for(layout: Layout, cycle: OpenCycle, indexes: [Int], gaps: [Gap]) -> Bool {
-  gaps.size == indexes.size and every at, gap in gaps {
-    layout.turns.get(indexes[at]) is some(turn)
-      and gap.time == cycle.start + turn.delay
-      and gap.channel == channel_of(layout, turn)
-      and is_reason_for(layout, cycle.frames, turn, gap.reason)
-  }
 }
 
 // The turns that were due a reading now count as reported, and nothing else has changed.

@@ -3,10 +3,10 @@
 
 part proofs/open_cycles
 
-import ./candidates { is_reportable, readable_turns, reportable_turns }
+import ./candidates { readable_turns }
 import ./channels { Condition, Piece, Reading, Slot }
 import ./cycles { Arrival, Arrivals, LocatedFrame, fits }
-import ./decoder { Gap }
+import ./decoder { Gap, decode_cycle, reading_of }
 import ./dependents { are_dependents_of, depends_on }
 import ./evidence {
   arrival_at, has_every_piece, has_mode_piece, joined_bits, legible_value, shown_value, verdict,
@@ -14,12 +14,11 @@ import ./evidence {
 import ./framing { Frame, Position }
 import ./layouts { Layout }
 import ./news {
-  are_gaps_for, are_readings_for, belongs_in, differs_from_first, is_due_a_gap, is_due_a_reading,
-  is_update_of, is_with_frame, is_with_readings,
+  belongs_in, differs_from_first, is_due_a_reading, is_update_of, is_with_frame, is_with_readings,
 }
 import ./origins { is_in_time, is_position_of }
 import ./mode_index { are_turns_in_order }
-import ./reports { is_lost, value_of }
+import ./reports { are_readings_for, gets_a_reading, value_of }
 import ./samples { read_sample }
 import ./schedule { Turn }
 
@@ -155,7 +154,7 @@ pub fn OpenCycle.update(edit self, layout: Layout, dependents: [List<Size>]) -> 
       if is_due_a_reading(layout, before, done) { given.has(done) }
     }
 
-    invariant are_readings_for(layout, before, given, readings)
+    invariant are_readings_for(layout, before.frames, before.start, given, readings)
     invariant @is_reported.size == layout.turns.size and every each, is_reported in @is_reported {
       is_reported == (before.is_reported[each] or given.has(each))
     }
@@ -166,12 +165,13 @@ pub fn OpenCycle.update(edit self, layout: Layout, dependents: [List<Size>]) -> 
     slot = layout.slots[turn.slot]
     prove value_of(layout, @frames, turn) == shown_value(layout, @frames, slot, turn.first_frame)
     :value(value) = read_sample(layout, @frames, turn.slot, turn.first_frame) else continue
-    readings.push(Reading { time: (@start + turn.delay).micros(), channel: slot.channel, value })
+    readings.push(reading_of(slot, @start, turn, value))
     @is_reported[index] = true
     spec given += [index]
   }
 
-  spec due = range_list(0, layout.turns.size).filter(each => is_due_a_reading(layout, before, each))
+  spec due = range_list(0, layout.turns.size)
+    .filter(each => gets_a_reading(layout, before.frames, before.is_reported, each))
   proof same_members_sorted(given, due, (a, b) => a < b)
   @new_places.clear()
   CycleUpdate { start: @start, number: @number, is_closed: false, readings, gaps: [] }
@@ -207,41 +207,12 @@ pub fn OpenCycle.last_update(self, layout: Layout) -> CycleUpdate {
   claim is_update_of(layout, self, result) and result.is_closed
 
   proof sound_cycle_fits(layout, self)
-  var readings = List<Reading>(), gaps = List<Gap>()
-  possible = reportable_turns(layout, @frames)
-  spec var next: Int = 0
-  for count, index in possible {
-    invariant next == if count == 0 { 0 } else { possible[count - 1] + 1 }
-    invariant are_readings_for(
-      layout,
-      self,
-      range_list(0, next).filter(each => is_due_a_reading(layout, self, each)),
-      readings,
-    )
-    invariant are_gaps_for(
-      layout,
-      self,
-      range_list(0, next).filter(each => is_due_a_gap(layout, self, each)),
-      gaps,
-    )
-
-    proof silent_turns_are_not_due(layout, self, next, index)
-    spec next = index + 1
-    if @is_reported[index] { continue }
-
-    turn = layout.turns[index]
-    slot = layout.slots[turn.slot]
-    time = @start + turn.delay
-    outcome = read_sample(layout, @frames, turn.slot, turn.first_frame)
-    prove value_of(layout, @frames, turn) == shown_value(layout, @frames, slot, turn.first_frame)
-    prove is_lost(layout, @frames, turn) == (outcome is :unavailable(_))
-    match outcome {
-      :value(value) => readings.push(Reading { time: time.micros(), channel: slot.channel, value })
-      :unavailable(reason) => gaps.push(Gap { time, channel: slot.channel, reason })
-      :not_sent => {}
-    }
+  last = decode_cycle(layout, @frames, @start, @number, @is_reported)
+  CycleUpdate {
+    start: @start,
+    number: @number,
+    is_closed: true,
+    readings: last.readings,
+    gaps: last.gaps,
   }
-
-  proof silent_turns_are_not_due(layout, self, next, layout.turns.size)
-  CycleUpdate { start: @start, number: @number, is_closed: true, readings, gaps }
 }

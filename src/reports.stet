@@ -1,4 +1,5 @@
-// The terms that claims use for what the decoder should report of a batch. None of this is built.
+// The terms that claims use for what the decoder should report of a batch, and of one cycle of a
+// batch or a feed. None of this is built.
 
 import ./channels { Reading }
 import ./cycles { Arrival, Arrivals, CycleFrames }
@@ -81,8 +82,8 @@ pub spec fn is_shown_through(
 ) -> Bool {
   gathered.anchor.cycle_start == cycle.start
     and are_arrivals_of(layout.framing, frames, cycle, gathered.arrivals)
-    and are_readings_of(layout, gathered, layout.turns, cycle.readings)
-    and are_gaps_of(layout, gathered, layout.turns, cycle.gaps)
+    and are_readings_of(layout, gathered, cycle.start, [], cycle.readings)
+    and are_gaps_of(layout, gathered, cycle.start, [], cycle.gaps)
 }
 
 // Each place in the cycle has the bytes that the batch has for it, if there are any and they agree.
@@ -110,28 +111,82 @@ pub spec fn is_at(framing: Framing, frame: Frame, cycle: Cycle, place: Int) -> B
   is_from(framing, frame, cycle) and origin_of(framing, frame).place == place
 }
 
-// There's one reading for each turn whose value the frames show, and no other.
+// There's one reading for each turn whose value the frames show, and no other. These terms leave
+// out the turns that `is_reported` marks, which in a batch is none.
 pub spec fn are_readings_of(
   layout: Layout,
-  gathered: CycleFrames,
-  turns: [Turn],
+  frames: any Arrivals,
+  start: Moment,
+  is_reported: [Bool],
   readings: [Reading],
 ) -> Bool {
-  shown = turns.filter(turn => value_of(layout, gathered, turn) is not none)
-  readings.size == shown.size and every index, reading in readings {
-    reading.time == (gathered.anchor.cycle_start + shown[index].delay).micros()
-      and reading.channel == channel_of(layout, shown[index])
-      and reading.value == value_of(layout, gathered, shown[index])
-  }
+  indexes = range_list(0, layout.turns.size)
+  shown = indexes.filter(index => gets_a_reading(layout, frames, is_reported, index))
+  are_readings_for(layout, frames, start, shown, readings)
 }
 
 // There's one gap for each turn that's lost, with a true reason, and no other.
-pub spec fn are_gaps_of(layout: Layout, gathered: CycleFrames, turns: [Turn], gaps: [Gap]) -> Bool {
-  lost = turns.filter(turn => is_lost(layout, gathered, turn))
-  gaps.size == lost.size and every index, gap in gaps {
-    gap.time == gathered.anchor.cycle_start + lost[index].delay
-      and gap.channel == channel_of(layout, lost[index])
-      and is_reason_for(layout, gathered, lost[index], gap.reason)
+pub spec fn are_gaps_of(
+  layout: Layout,
+  frames: any Arrivals,
+  start: Moment,
+  is_reported: [Bool],
+  gaps: [Gap],
+) -> Bool {
+  indexes = range_list(0, layout.turns.size)
+  lost = indexes.filter(index => gets_a_gap(layout, frames, is_reported, index))
+  are_gaps_for(layout, frames, start, lost, gaps)
+}
+
+pub spec fn gets_a_reading(
+  layout: Layout,
+  frames: any Arrivals,
+  is_reported: [Bool],
+  index: Int,
+) -> Bool {
+  is_reported.get(index) != true
+    and layout.turns.get(index) is some(turn)
+    and value_of(layout, frames, turn) is not none
+}
+
+pub spec fn gets_a_gap(
+  layout: Layout,
+  frames: any Arrivals,
+  is_reported: [Bool],
+  index: Int,
+) -> Bool {
+  is_reported.get(index) != true
+    and layout.turns.get(index) is some(turn)
+    and is_lost(layout, frames, turn)
+}
+
+pub spec fn are_readings_for(
+  layout: Layout,
+  frames: any Arrivals,
+  start: Moment,
+  indexes: [Int],
+  readings: [Reading],
+) -> Bool {
+  readings.size == indexes.size and every at, reading in readings {
+    layout.turns.get(indexes[at]) is some(turn)
+      and reading.time == (start + turn.delay).micros()
+      and reading.channel == channel_of(layout, turn)
+      and reading.value == value_of(layout, frames, turn)
+  }
+}
+
+pub spec fn are_gaps_for(
+  layout: Layout,
+  frames: any Arrivals,
+  start: Moment,
+  indexes: [Int],
+  gaps: [Gap],
+) -> Bool {
+  gaps.size == indexes.size and every at, gap in gaps {
+    layout.turns.get(indexes[at]) is some(turn)
+      and gap.time == start + turn.delay
+      and gap.channel == channel_of(layout, turn)
+      and is_reason_for(layout, frames, turn, gap.reason)
   }
 }
 

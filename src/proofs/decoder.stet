@@ -86,15 +86,23 @@ proof fn cycles_are_the_batchs(
 }
 
 // Turns with neither a reading nor a gap can be skipped.
-proof fn silent_turns_add_nothing(layout: Layout, cycle: CycleFrames, first: Int, end: Int) {
+proof fn silent_turns_add_nothing(
+  layout: Layout,
+  frames: any Arrivals,
+  is_reported: [Bool],
+  first: Int,
+  end: Int,
+) {
   require 0 <= first <= end <= layout.turns.size
-  require every index in first..end { not is_reportable(layout, cycle, layout.turns[index]) }
+  require every index in first..end { not is_reportable(layout, frames, layout.turns[index]) }
   decreases end
 
-  claim layout.turns[..end].filter(turn => value_of(layout, cycle, turn) is not none)
-    == layout.turns[..first].filter(turn => value_of(layout, cycle, turn) is not none)
-  claim layout.turns[..end].filter(turn => is_lost(layout, cycle, turn))
-    == layout.turns[..first].filter(turn => is_lost(layout, cycle, turn))
+  claim range_list(0, end).filter(each => gets_a_reading(layout, frames, is_reported, each))
+    == range_list(0, first).filter(each => gets_a_reading(layout, frames, is_reported, each))
+  claim range_list(0, end).filter(each => gets_a_gap(layout, frames, is_reported, each))
+    == range_list(0, first).filter(each => gets_a_gap(layout, frames, is_reported, each))
 
-  if first < end { silent_turns_add_nothing(layout, cycle, first, end - 1) }
+  if first < end {
+    silent_turns_add_nothing(layout, frames, is_reported, first, end - 1)
+  }
 }

@@ -114,16 +114,3 @@ pub proof fn frame_keeps_cycle_sound(
     old_value_was_shown(layout, before.frames, after.frames, turn)
   }
 }
-
-proof fn silent_turns_are_not_due(layout: Layout, cycle: OpenCycle, first: Int, end: Int) {
-  require 0 <= first <= end <= layout.turns.size
-  require every index in first..end { not is_reportable(layout, cycle.frames, layout.turns[index]) }
-  decreases end
-
-  claim range_list(0, end).filter(each => is_due_a_reading(layout, cycle, each))
-    == range_list(0, first).filter(each => is_due_a_reading(layout, cycle, each))
-  claim range_list(0, end).filter(each => is_due_a_gap(layout, cycle, each))
-    == range_list(0, first).filter(each => is_due_a_gap(layout, cycle, each))
-
-  if first < end { silent_turns_are_not_due(layout, cycle, first, end - 1) }
-}
