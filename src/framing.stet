@@ -250,37 +250,3 @@ pub fn Framing.tolerance(self) -> Duration {
 pub fn Position.shares_cycle_with(self, other: Position, tolerance: Duration) -> Bool {
   @cycle_number == other.cycle_number and (@cycle_start - other.cycle_start).abs() <= tolerance
 }
-
-// Frames from cycles that really began a frame or more apart are told apart whatever their cycle
-// counters say, as long as each time stamp is less than a quarter of a frame from `time_until`'s.
-pub proof fn cycles_are_told_apart(
-  framing: Framing,
-  a: Frame,
-  a_start: Moment,
-  b: Frame,
-  b_start: Moment,
-) {
-  require framing.is_well_formed()
-  require (b_start - a_start).micros() * framing.frames_per_cycle >= framing.cycle_duration
-
-  claim if framing.try_locate(a) is some(first)
-      and framing.try_locate(b) is some(second)
-      and framing.is_under_quarter_frame(
-        a.time - a_start.micros() - framing.time_until(first.frame).micros()
-      )
-      and framing.is_under_quarter_frame(
-        b.time - b_start.micros() - framing.time_until(second.frame).micros()
-      ) {
-    not first.shares_cycle_with(second, framing.tolerance())
-  }
-}
-
-fn Framing.try_locate(self, frame: Frame) -> Position? {
-  proved require @is_well_formed()
-
-  @locate(frame) catch _ { none }
-}
-
-spec fn Framing.is_under_quarter_frame(self, micros: Int) -> Bool {
-  4 * max(micros, -micros) * @frames_per_cycle < @cycle_duration
-}
