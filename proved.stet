@@ -24,7 +24,7 @@ import ./src/passes { are_twins, is_implied_by }
 import ./src/rehearsals { Rehearsal, Scene, bits_of_piece, width_from }
 import ./src/reports {
   are_arrivals_of, are_cycles_of, are_rejections_of, channel_of, gives_start_of, is_at, is_from,
-  is_late, is_lost, is_shown_by, is_shown_through, value_of,
+  follows_an_outage, is_lost, is_shown_by, is_shown_through, value_of,
 }
 import ./src/schedule { Turn, begins_period, delay_is_in_cycle, is_turn }
 import ./src/scripts { is_sendable, scripted_value }
@@ -156,7 +156,7 @@ pub proof fn outages_are_the_real_ones(
       and 1 <= index < decoded.cycles.size
       and is_from(framing, frames[i], decoded.cycles[index - 1])
       and is_from(framing, frames[j], decoded.cycles[index]) {
-    if is_late(framing, decoded.cycles, index) {
+    if follows_an_outage(framing, decoded.cycles, index) {
       silence > 0
     } else {
       not is_a_frame_or_more(framing, silence)

@@ -88,7 +88,7 @@ proof fn silence_is_judged_rightly(
   claim if 1 <= index < cycles.size
       and is_from(framing, frames[i], cycles[index - 1])
       and is_from(framing, frames[j], cycles[index]) {
-    if is_late(framing, cycles, index) {
+    if follows_an_outage(framing, cycles, index) {
       silence > 0
     } else {
       not is_a_frame_or_more(framing, silence)

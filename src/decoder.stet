@@ -11,8 +11,8 @@ import ./layouts { Layout }
 import ./origins { defect_of, is_at_most_half_frame, is_position_of }
 import ./reports {
   are_arrivals_of, are_cycles_of, are_gaps_for, are_gaps_of, are_outages_of, are_readings_for,
-  are_readings_of, are_rejections_of, gets_a_gap, gets_a_reading, is_from, is_late, is_lost,
-  is_shown_by, is_shown_through, value_of,
+  are_readings_of, are_rejections_of, gets_a_gap, gets_a_reading, is_from, follows_an_outage,
+  is_lost, is_shown_by, is_shown_through, value_of,
 }
 import ./samples { Reason, read_sample }
 import ./schedule { Turn }
@@ -151,7 +151,10 @@ fn find_outages(framing: Framing, cycles: [Cycle]) -> List<Outage> {
   var outages = List<Outage>()
   for index in 1..cycles.size {
     found = outage_between(framing, cycles[index - 1].start, cycles[index].start)
-    prove if framing.is_well_formed() { (found is not none) == is_late(framing, cycles, index) }
+    prove if framing.is_well_formed() {
+      (found is not none) == follows_an_outage(framing, cycles, index)
+    }
+
     if found is some(outage) { outages.push(outage) }
   }
 

@@ -27,7 +27,7 @@ test "a reading comes once, when its pieces and its mode have" {
   expect cycle.hear([relayed(0), relayed(2)]).is_empty()
 }
 
-test "the readings of several frames are in order of time" {
+test "the readings of several frames are in the order that they were sent" {
   var cycle = empty_cycle()
   expect cycle.hear([relayed(1), relayed(0)])
     == [current, mode, current, power, current, temperature, current, power]

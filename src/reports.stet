@@ -39,14 +39,14 @@ pub spec fn are_cycles_of(framing: Framing, frames: [Frame], cycles: [Cycle]) ->
 
 // There's an outage wherever more than half a frame passes between two cycles, and nowhere else.
 pub spec fn are_outages_of(framing: Framing, cycles: [Cycle], outages: [Outage]) -> Bool {
-  late = range_list(1, cycles.size).filter(index => is_late(framing, cycles, index))
-  outages.size == late.size and every index, outage in outages {
-    outage.start.micros() == start_of(cycles, late[index] - 1) + framing.cycle_duration
-      and outage.end.micros() == start_of(cycles, late[index])
+  resumed = range_list(1, cycles.size).filter(index => follows_an_outage(framing, cycles, index))
+  outages.size == resumed.size and every index, outage in outages {
+    outage.start.micros() == start_of(cycles, resumed[index] - 1) + framing.cycle_duration
+      and outage.end.micros() == start_of(cycles, resumed[index])
   }
 }
 
-pub spec fn is_late(framing: Framing, cycles: [Cycle], index: Int) -> Bool {
+pub spec fn follows_an_outage(framing: Framing, cycles: [Cycle], index: Int) -> Bool {
   opaque
   due = start_of(cycles, index - 1) + framing.cycle_duration
   not is_at_most_half_frame(framing, start_of(cycles, index) - due)
@@ -56,7 +56,7 @@ spec fn start_of(cycles: [Cycle], index: Int) -> Int {
   if cycles.get(index) is some(cycle) { cycle.start.micros() } else { 0 }
 }
 
-// The frame is usable, has the cycle's number, and puts its start at most half a frame late.
+// The frame is usable, has the cycle's number, and puts its start at most half a frame later.
 pub spec fn is_from(framing: Framing, frame: Frame, cycle: Cycle) -> Bool {
   origin = origin_of(framing, frame)
   defect_of(framing, frame) is none
