@@ -4,16 +4,17 @@
 import ./channels { Channel, Reading, Slot }
 import ./decoder { Cycle, Decoded, Gap, Rejection, decode, is_same_cycle }
 import ./encoder { Span, encode }
-import ./example { example_channels, example_framing, example_slots, reading, steady_script }
 import ./feeds { Feed, Update }
-import ./fixtures { at, byte_of, current, fuel, mode, power, temperature, thrust }
+import ./fixtures {
+  at, byte_of, current, example_framing, example_layout, fuel, mode, nothing, power, reading,
+  steady_script, temperature, thrust,
+}
 import ./framing { Frame, Framing }
 import ./layouts { Layout }
 import ./samples { Reason }
 
 fn checked_layout(check_from: u32 = 2) -> Layout {
-  framing = Framing { ..example_framing, frame_size: 10, check_from }
-  Layout.new(framing, example_channels, example_slots)
+  example_layout(Framing { ..example_framing, frame_size: 10, check_from })
 }
 
 fn rehearse(layout: Layout) -> List<Frame> {
@@ -67,8 +68,6 @@ fn one_cycle(readings: [Reading], gaps: [Gap], rejections: [Rejection]) -> Decod
 }
 
 fn new_feed() -> Feed { Feed.new(checked_layout(), 1_000_000) }
-
-const nothing = Update { cycles: [], outages: [], rejections: [] }
 
 expect crc_of("123456789") == 0x29b1
 

@@ -1,9 +1,8 @@
-import ./fixtures { at, current, fuel, mode, power, temperature, thrust }
-import ./fixtures { nth_frame, small_channels, small_framing, small_slots }
-
-fn decode_small(frames: [Frame]) -> Decoded {
-  decode(Layout.new(small_framing, small_channels, small_slots), frames)
+import ./fixtures {
+  at, current, fuel, mode, nth_frame, power, small_framing, small_layout, temperature, thrust,
 }
+
+fn decode_small(frames: [Frame]) -> Decoded { decode(small_layout(), frames) }
 
 fn burn(cycle: Int) -> List<Frame> {
   [
@@ -66,7 +65,7 @@ test "a bad frame is reported, and costs only its own readings" {
 }
 
 test "a caller can tell where to cut a stream" {
-  layout = Layout.new(small_framing, small_channels, small_slots)
+  layout = small_layout()
   expect is_same_cycle(layout, nth_frame(3), nth_frame(0))
   expect not is_same_cycle(layout, nth_frame(3), nth_frame(each(4, 67)))
   expect is_same_cycle(layout, nth_frame(3), Frame { time: 0, bytes: [] }) fails :wrong_size
@@ -80,7 +79,7 @@ fn delayed(frames: [Frame], delay: Duration) -> List<Frame> {
 }
 
 test "a caller and the decoder draw the line between cycles at the same half frame" {
-  layout = Layout.new(small_framing, small_channels, small_slots)
+  layout = small_layout()
   error = each(-1, 1) * each(0us, 24ms, 24_001us, 48ms)
   frames = [nth_frame(0)] + delayed([nth_frame(1)], error)
   is_same = error.abs() <= 24ms
@@ -106,8 +105,7 @@ test "only a cycle counter can tell a frame whose stamp is a whole cycle off" {
   frames = burn(0)[..3] + delayed([nth_frame(7, [0, 0x99, 0, 0])], -192ms)
   expect decode_small(frames).cycles.size == 2
 
-  uncounted =
-    Layout.new(Framing { ..small_framing, cycle_counter: none }, small_channels, small_slots)
+  uncounted = small_layout(Framing { ..small_framing, cycle_counter: none })
   readings = decode(uncounted, frames).cycles[0].readings
   expect readings.has(Reading { time: 112_000, channel: fuel, value: 0x1299 })
 }

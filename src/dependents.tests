@@ -1,5 +1,6 @@
-import ./fixtures { byte_of, fuel, power, temperature, thrust }
-import ./fixtures { small_channels, small_framing, small_slots }
+import ./fixtures {
+  byte_of, fuel, power, small_channels, small_framing, small_slots, temperature, thrust,
+}
 
 // Returns the places that list each of a channel's turns, once for each time that they do.
 fn places_for(channel: u32, slots: [Slot] = small_slots) -> List<List<Int>> {

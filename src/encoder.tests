@@ -1,11 +1,9 @@
 import ./decoder { decode }
-import ./fixtures { at, burning, current, fuel, mode, power, relaying, temperature, thrust }
-import ./fixtures { nth_frame, small_channels, small_framing, small_slots }
+import ./fixtures {
+  at, burning, current, fuel, mode, nth_frame, power, relaying, set, small_channels, small_framing,
+  small_layout, small_slots, temperature, thrust,
+}
 import ./timeline { Unscripted }
-
-fn small_layout() -> Layout { Layout.new(small_framing, small_channels, small_slots) }
-
-fn set(ms: Int, channel: u32, value: Int) -> Reading { Reading { time: ms * 1000, channel, value } }
 
 // A reading that's added to these has the index 5.
 const burn: List<Reading> = [

@@ -4,11 +4,11 @@
 import ./channels { Reading }
 import ./decoder { Gap }
 import ./encoder { Span, encode }
-import ./example { example_channels, example_framing, example_slots, reading, steady_script }
-import ./fixtures { at, current, fuel, mode, power, temperature, thrust }
+import ./fixtures {
+  at, current, example_layout, fuel, mode, nothing, power, reading, steady_script, temperature,
+  thrust,
+}
 import ./samples { Reason }
-
-fn example_layout() -> Layout { Layout.new(example_framing, example_channels, example_slots) }
 
 fn sent() -> List<Frame> {
   encode(example_layout(), Span { start: 0, cycle_count: 4 }, steady_script)
@@ -78,8 +78,6 @@ fn only(cycle: CycleUpdate) -> Update { Update { ..nothing, cycles: [cycle] } }
 fn rejected(frame: Size, defect: Defect) -> Update {
   Update { ..nothing, rejections: [Rejection { frame, defect }] }
 }
-
-const nothing = Update { cycles: [], outages: [], rejections: [] }
 
 test "frames in order give their readings at once, and their cycle closes after the wait" {
   var feed = new_feed()

@@ -1,7 +1,8 @@
 import ./bits { Field }
 import ./channels { Piece }
-import ./fixtures { burning, byte_of, current, in_mode, mode, relaying }
-import ./fixtures { small_channels, small_framing, small_slots }
+import ./fixtures {
+  burning, byte_of, current, in_mode, mode, relaying, small_channels, small_framing, small_slots,
+}
 
 // The added slot has the index 7.
 fn with_slot(slot: Slot) -> Layout {

@@ -3,11 +3,11 @@
 // counter, byte 1 is the page's own, and byte 2 is channel 0, which is the mode.
 
 import ./bits { Field }
-import ./channels { Channel, Piece, Reading }
+import ./channels { Channel, Piece }
 import ./decoder { Gap, decode }
 import ./encoder { Span, encode }
 import ./feeds { Feed }
-import ./fixtures { at, byte_of }
+import ./fixtures { at, byte_of, set }
 import ./framing { Frame, Framing }
 import ./layouts { Layout }
 import ./timeline { Unscripted }
@@ -43,15 +43,11 @@ fn frames_of(first: List<u8>, second: List<u8>) -> List<Frame> {
   [Frame { time: 0, bytes: first }, Frame { time: 4000, bytes: second }]
 }
 
-fn set(channel: u32, value: Int, ms: Int = 0) -> Reading {
-  Reading { time: ms * 1000, channel, value }
-}
-
 test "a page that changes inside a split value gives a gap for just those two pages" {
   layout = paged_layout(each(8, 9, 200), 2)
   frames = frames_of([0x00, 0x12, 0x03, 0x00], [0x01, 0x34, 0x07, 0x00])
   cycle = decode(layout, frames).cycles[0]
-  expect cycle.readings == [set(0, 3, ms: 2), set(0, 7, ms: 6)]
+  expect cycle.readings == [set(2, 0, 3), set(6, 0, 7)]
   expect cycle.gaps == [
     Gap { time: at(1), channel: 4, reason: :mode_changed },
     Gap { time: at(1), channel: 8, reason: :mode_changed },
@@ -66,25 +62,25 @@ test "a page that changes inside a split value gives a gap for just those two pa
 test "a split value is read if its page stays the same" {
   layout = paged_layout(each(8, 9, 200), 2)
   cycle = decode(layout, frames_of([0x00, 0x12, 0x07, 0x00], [0x01, 0x34, 0x07, 0x00])).cycles[0]
-  expect cycle.readings == [set(8, 0x1234, ms: 1), set(0, 7, ms: 2), set(0, 7, ms: 6)]
+  expect cycle.readings == [set(1, 8, 0x1234), set(2, 0, 7), set(6, 0, 7)]
   expect cycle.gaps.is_empty()
 }
 
 test "a script needs its mode, and just the page that the mode chooses" {
   page_count = each(8, 9, 200)
   layout = paged_layout(page_count, 1)
-  every_page = List.filled_by(page_count, page => set(u32(page + 1), 99))
+  every_page = List.filled_by(page_count, page => set(0, u32(page + 1), 99))
   expect encode(layout, one_cycle, every_page) fails :no_reading(Unscripted {
     channel: 0,
     time: at(2),
   })
 
-  expect encode(layout, one_cycle, [set(0, 5)]) fails :no_reading(Unscripted {
+  expect encode(layout, one_cycle, [set(0, 0, 5)]) fails :no_reading(Unscripted {
     channel: 6,
     time: at(1),
   })
 
-  expect encode(layout, one_cycle, [set(0, 5), set(6, 99)])
+  expect encode(layout, one_cycle, [set(0, 0, 5), set(0, 6, 99)])
     == frames_of([0x00, 0x63, 0x05, 0x00], [0x01, 0x63, 0x05, 0x00])
 }
 
@@ -112,7 +108,7 @@ test "a script is refused for the first mode that a page asks for, even if anoth
 
   channels = [mode_of(page_count), mode_of(2), Channel { width: 4 }, Channel { width: 4 }]
   layout = Layout.new(paged_framing, channels, slots)
-  expect encode(layout, one_cycle, [set(1, 1)]) fails :no_reading(Unscripted {
+  expect encode(layout, one_cycle, [set(0, 1, 1)]) fails :no_reading(Unscripted {
     channel: 0,
     time: at(2),
   })

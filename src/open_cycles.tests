@@ -1,9 +1,8 @@
 import ./dependents { list_dependents }
-import ./fixtures { at, current, fuel, mode, power, temperature, thrust }
-import ./fixtures { nth_frame, small_channels, small_framing, small_slots }
+import ./fixtures {
+  at, current, fuel, mode, nth_frame, power, small_framing, small_layout, temperature, thrust,
+}
 import ./framing { Frame }
-
-fn small_layout() -> Layout { Layout.new(small_framing, small_channels, small_slots) }
 
 fn empty_cycle() -> OpenCycle { OpenCycle.new(small_layout(), at(0), 0) }
 

@@ -4,9 +4,10 @@ import ./bits { Field }
 import ./channels { Channel, Reading }
 import ./decoder { decode }
 import ./encoder { Span, encode }
-import ./example { example_channels, example_framing, example_slots, steady_script }
 import ./feeds { Feed }
-import ./fixtures { current, mode, power, temperature, thrust }
+import ./fixtures {
+  current, example_framing, example_layout, mode, power, steady_script, temperature, thrust,
+}
 import ./framing { Frame, Marker }
 import ./layouts { Layout }
 import ./samples { Reason }
@@ -67,7 +68,7 @@ test "a feed lists a ramp in order, in one call or in four" {
 
 // The example satellite, with a frame in each microsecond.
 fn fast_layout() -> Layout {
-  Layout.new(Framing { ..example_framing, cycle_duration: 4 }, example_channels, example_slots)
+  example_layout(Framing { ..example_framing, cycle_duration: 4 })
 }
 
 fn fast_frames() -> List<Frame> {
