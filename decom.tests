@@ -4,9 +4,9 @@ import random { Rng }
 import ./src/bits { Field }
 import ./src/channels { Condition, Piece, Slot }
 import ./src/feeds { Feed, Update }
-import ./src/link { Reception }
-import ./src/live { Call, ModelFeed, schedule_calls }
-import ./src/model { Delivery, Satellite }
+import ./src/link_model { Reception }
+import ./src/feed_model { Call, ModelFeed, schedule_calls }
+import ./src/satellite_model { Delivery, Satellite }
 
 const cycle_count = 5
 

@@ -5,8 +5,8 @@ import random { Rng }
 import ./decoder { Gap, Outage, Rejection }
 import ./feeds { Update }
 import ./framing { Defect, Frame }
-import ./link { Echo }
-import ./model { Delivery, Satellite }
+import ./link_model { Echo }
+import ./satellite_model { Delivery, Satellite }
 import ./open_cycles { CycleUpdate }
 
 pub data Call { echoes: List<Echo>, now: Int }

@@ -4,7 +4,7 @@
 import random { Rng }
 import ./decoder { Cycle, Decoded, Gap, Outage, Rejection }
 import ./framing { Defect, Frame }
-import ./model { Delivery, Measurement, Satellite, flip_bit }
+import ./satellite_model { Delivery, Measurement, Satellite, flip_bit }
 
 // A frame as it reached the ground. `count` is how many frames were sent before it.
 pub data Echo { frame: Frame, count: Int, stamp_error: Duration, defect: Defect? = none }
