@@ -6,7 +6,7 @@ import ./src/channels { Condition, Piece, Slot }
 import ./src/feeds { Feed, Update }
 import ./src/link_model { Reception }
 import ./src/feed_model { Call, ModelFeed, schedule_calls }
-import ./src/satellite_model { Delivery, Satellite }
+import ./src/satellite_model { Delivery, Measurement, Satellite }
 
 const cycle_count = 5
 
@@ -33,6 +33,26 @@ fn grow_satellite(edit rng: Rng, proposals: Int) -> Satellite {
 fn try_slot(edit satellite: Satellite, take slot: Slot) {
   satellite.slots.push(slot)
   if satellite.has_ambiguous_bit() { _ = satellite.slots.pop() }
+}
+
+// What a satellite measured over some cycles, and the frames that it sent.
+data Pass { satellite: Satellite, measured: List<Measurement>, sent: List<Frame> }
+
+// A faulty satellite also enters unlisted modes.
+fn Pass.new(satellite: Satellite, is_faulty: Bool, edit rng: Rng) -> Pass {
+  frame_count = cycle_count * Int(satellite.framing.frames_per_cycle)
+  measured = satellite.measure(frame_count, is_faulty, edit rng)
+  Pass { satellite, measured, sent: satellite.transmit(measured, frame_count) }
+}
+
+// Returns the measurements that have a reading if every frame comes.
+fn Pass.sent_whole(self) -> List<Measurement> {
+  intact = List.filled(@sent.size, Delivery.intact)
+  @measured.filter(each => @satellite.fate(each, @measured, intact) is :reading)
+}
+
+fn Pass.over_bad_link(self, edit rng: Rng) -> Reception {
+  Reception.new(@satellite, @sent, edit rng)
 }
 
 test "a layout is refused just when some bit would have two meanings" (seed: u32) {
@@ -79,39 +99,33 @@ fn plain_slot(satellite: Satellite, channel: u32, skipped: Int) -> Slot {
 }
 
 fn compare_rehearsal(satellite: Satellite, edit rng: Rng) {
-  frame_count = cycle_count * Int(satellite.framing.frames_per_cycle)
-  measured = satellite.measure(frame_count, false, edit rng)
-  var script = measured.map(measurement => measurement.reading)
+  pass = Pass.new(satellite, false, edit rng)
+  var script = pass.measured.map(measurement => measurement.reading)
   rng.shuffle(edit script)
 
   layout = layout_of(satellite)
   start = satellite.start.micros()
   span = Span { start, first_cycle: satellite.first_cycle, cycle_count }
   frames = encode(layout, span, script)
-  expect frames == satellite.transmit(measured, frame_count)
-
-  intact = List.filled(frame_count, Delivery.intact)
-  sent = measured.filter(measurement => satellite.fate(measurement, measured, intact) is :reading)
+  expect frames == pass.sent
   expect decode(layout, frames).cycles.flat_map(cycle => cycle.readings)
-    == satellite.in_order_sent(sent).map(measurement => measurement.reading)
+    == satellite.in_order_sent(pass.sent_whole()).map(measurement => measurement.reading)
 }
 
 test "a bad link gives true readings, gaps, outages and rejections" (seed: u32) {
   var rng = random.new(seed)
   satellite = grow_satellite(edit rng, 40)
-  frame_count = cycle_count * Int(satellite.framing.frames_per_cycle)
-  measured = satellite.measure(frame_count, rng.chance(0.5), edit rng)
-  reception = Reception.new(satellite, satellite.transmit(measured, frame_count), edit rng)
-  expect decode(layout_of(satellite), reception.batch()) == reception.report(measured)
+  pass = Pass.new(satellite, rng.chance(0.5), edit rng)
+  reception = pass.over_bad_link(edit rng)
+  expect decode(layout_of(satellite), reception.batch()) == reception.report(pass.measured)
 }
 
 test "a stream that's cut where `is_same_cycle` says decodes as it does whole" (seed: u32) {
   var rng = random.new(seed)
   satellite = grow_satellite(edit rng, 10)
-  frame_count = cycle_count * Int(satellite.framing.frames_per_cycle)
-  sent = satellite.transmit(satellite.measure(frame_count, true, edit rng), frame_count)
+  pass = Pass.new(satellite, true, edit rng)
   layout = layout_of(satellite)
-  stream = Reception.new(satellite, sent, edit rng).usable_frames_in_order()
+  stream = pass.over_bad_link(edit rng).usable_frames_in_order()
 
   var batches = List<List<Frame>>()
   for index, frame in stream {
@@ -179,12 +193,6 @@ test "a slot with a typo is refused, or else is safe to decode" (seed: u32, typo
   expect decode(layout, frames).rejections.is_empty()
 }
 
-fn random_reception(satellite: Satellite, edit rng: Rng) -> Reception {
-  frame_count = cycle_count * Int(satellite.framing.frames_per_cycle)
-  measured = satellite.measure(frame_count, rng.chance(0.5), edit rng)
-  Reception.new(satellite, satellite.transmit(measured, frame_count), edit rng)
-}
-
 test "a feed gives what the model does, even with bad stamps and a clock that jumps" (seed: u32) {
   var rng = random.new(seed)
   satellite = grow_satellite(edit rng, 20)
@@ -192,7 +200,8 @@ test "a feed gives what the model does, even with bad stamps and a clock that ju
   half_frame = duration / (2 * satellite.framing.frames_per_cycle)
   errors = [1, half_frame, half_frame + 1, 2 * half_frame, duration]
 
-  var echoes = copy random_reception(satellite, edit rng).echoes
+  pass = Pass.new(satellite, rng.chance(0.5), edit rng)
+  var echoes = copy pass.over_bad_link(edit rng).echoes
   roughness = [0.0, 0.1, 0.6][rng.below(3)]
   for edit echo in echoes {
     if rng.chance(roughness) {
@@ -225,21 +234,18 @@ test "with good stamps, a feed reports no slot twice, and only what was sent" (s
   var rng = random.new(seed)
   satellite = grow_satellite(edit rng, 20)
   duration = satellite.framing.cycle_duration
-  frame_count = cycle_count * Int(satellite.framing.frames_per_cycle)
-  measured = satellite.measure(frame_count, rng.chance(0.5), edit rng)
-  sent = satellite.transmit(measured, frame_count)
+  pass = Pass.new(satellite, rng.chance(0.5), edit rng)
 
   // A garbled copy is believed if it comes first, so values are only checked without those.
-  var echoes = copy Reception.new(satellite, sent, edit rng).echoes
+  var echoes = copy pass.over_bad_link(edit rng).echoes
   is_faithful = rng.chance(0.5)
   if is_faithful {
-    echoes.retain(echo => echo.frame.bytes == sent[echo.count].bytes)
+    echoes.retain(echo => echo.frame.bytes == pass.sent[echo.count].bytes)
   }
 
-  intact = List.filled(frame_count, Delivery.intact)
-  truths = measured.filter(each => satellite.fate(each, measured, intact) is :reading)
+  truths = pass.sent_whole()
   var unreported = Map<(Int, u32), Int>()
-  for each in measured {
+  for each in pass.measured {
     unreported.increment((each.reading.time, each.reading.channel))
   }
 
@@ -263,11 +269,10 @@ test "with good stamps, a feed reports no slot twice, and only what was sent" (s
 test "with exact stamps and no frame early, late or conflicting, a feed is a batch" (seed: u32) {
   var rng = random.new(seed)
   satellite = grow_satellite(edit rng, 20)
-  frame_count = cycle_count * Int(satellite.framing.frames_per_cycle)
-  sent = satellite.transmit(satellite.measure(frame_count, true, edit rng), frame_count)
-  var echoes = copy Reception.new(satellite, sent, edit rng).echoes
+  pass = Pass.new(satellite, true, edit rng)
+  var echoes = copy pass.over_bad_link(edit rng).echoes
   for edit echo in echoes {
-    if echo.defect is none { echo.frame = sent[echo.count] }
+    if echo.defect is none { echo.frame = pass.sent[echo.count] }
   }
 
   layout = layout_of(satellite)
