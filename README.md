@@ -47,9 +47,9 @@ If a result was made in a heap, free it inside `decom_TRY` with that heap, as [C
 - **A result takes about 32 bytes for each reading or gap,** and even one stray frame brings a whole cycle of them. Bad stamps can make every frame a stray: with load.c's layout and stamps in milliseconds, 256 KiB of frames take 1.9 GiB. To cap that, see [Capping memory](#capping-memory).
 - Running out of memory, or a channel's `kind` that isn't one of the three, aborts the process, unless the call is inside `decom_TRY`.
 
-With 17,277 slots, [load.c](hosts/c/load.c) decodes 100 MiB of frames in 2 to 5 seconds on one core, depending on the machine, and encodes them in about the same. A feed that's given one frame in each call takes about 1.1 times as long. A check word adds under 1% to that work.
+With 17,277 slots, [load.c](test/c/load.c) decodes 100 MiB of frames in 2 to 5 seconds on one core, depending on the machine, and encodes them in about the same. A feed that's given one frame in each call takes about 1.1 times as long. A check word adds under 1% to that work.
 
-Pages that a known mode rules out cost little time. In [modes.c](hosts/c/modes.c), a two-hour pass of 23 MiB whose mode chooses among 256 pages takes about a second to encode, decode or feed. A layout still takes memory for every period of every slot, which is about 130 MiB for that one, and a frame whose page is unknown gives a gap for each slot of every page. A mode or a condition may list its values in any order, and with 65,536 of them, a pass takes two or three times as long as with two.
+Pages that a known mode rules out cost little time. In [modes.c](test/c/modes.c), a two-hour pass of 23 MiB whose mode chooses among 256 pages takes about a second to encode, decode or feed. A layout still takes memory for every period of every slot, which is about 130 MiB for that one, and a frame whose page is unknown gives a gap for each slot of every page. A mode or a condition may list its values in any order, and with 65,536 of them, a pass takes two or three times as long as with two.
 
 ## A live pass
 A **feed** remembers its open cycles between calls. It returns each reading as soon as it has all of its pieces and modes. A cycle **closes** once `now` is at least its start plus its duration plus the feed's **wait**, and only then come its gaps, and any outage before it. `now` and the wait are in microseconds, on the clock that stamps the frames.

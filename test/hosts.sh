@@ -1,5 +1,6 @@
 #!/bin/sh
-# Builds the library for C, and runs the C programs. It runs in the package's folder.
+# Builds the library for C, and runs the examples in README.md and hosts/c, and the tests in test/c.
+# It runs in the package's folder.
 set -eu
 
 stet build --lib c decom.stet -o dist/c
@@ -13,28 +14,24 @@ if [ "$tested" != channels ]; then
   exit 1
 fi
 
-compile() {
-  cc -O2 -Wall -Wextra -Werror -iquote dist/c -iquote hosts/c "${2:-hosts/c}/$1.c" \
-    dist/c/libdecom.a -pthread -o "dist/$1"
+# Builds the program at this path, and runs it.
+run() {
+  program=dist/$(basename "$1" .c)
+  cc -O2 -Wall -Wextra -Werror -iquote dist/c -iquote hosts/c "$1" dist/c/libdecom.a -pthread \
+    -o "$program"
+  "$program"
 }
 
 # README.md's C is built and run just as it's shown.
 sed -n '/^```c$/,/^```$/{/^```/!p;}' README.md > dist/readme.c
-compile readme dist
-dist/readme > dist/readme.txt
+run dist/readme.c > dist/readme.txt
 echo '60 readings' | diff - dist/readme.txt
 
-compile tests
-dist/tests
-
 for example in ground live; do
-  compile $example
-  dist/$example > dist/$example.txt
+  run hosts/c/$example.c > dist/$example.txt
   diff hosts/c/$example.expected dist/$example.txt
 done
 
-compile load
-dist/load
-
-compile heaps
-dist/heaps
+run test/c/interface.c
+run test/c/load.c
+run test/c/heaps.c

@@ -3,6 +3,6 @@
 set -eu
 
 stet build --lib c decom.stet -o dist/modes
-cc -O2 -Wall -Wextra -Werror -iquote dist/modes hosts/c/modes.c dist/modes/libdecom.a -pthread \
+cc -O2 -Wall -Wextra -Werror -iquote dist/modes test/c/modes.c dist/modes/libdecom.a -pthread \
   -o dist/modes/run
 dist/modes/run
