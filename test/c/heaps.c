@@ -1,70 +1,9 @@
 // Tests that a feed survives lost frames in a heap whose limit is chosen as README.md says.
 #undef NDEBUG
 #include <assert.h>
-#include <stdio.h>
 
-#include "decom.h"
-
-// A frame has a counter, a mode, some words that rotate through the cycle, and some that have a
-// channel for each of the mode's values. Those are sent in `parts` pieces, each in its own frame.
-typedef struct { uint32_t frames, rotating, switched, modes, parts, padding; } Shape;
-
-// This is load.c's layout, of 17,277 slots.
-static const Shape large = {.frames = 256, .rotating = 64, .switched = 446, .modes = 2, .parts = 1};
-
-enum { MAX_SLOTS = 20000, MAX_PARTS = 16, MAX_MODES = 32, CYCLE_MICROSECONDS = 10000000 };
-
-static decom_Framing framing;
-static decom_Channel channels[MAX_SLOTS];
-static decom_Slot slots[MAX_SLOTS];
-static decom_Piece pieces[MAX_SLOTS][MAX_PARTS];
-static decom_Reading script[MAX_SLOTS];
-static size_t slot_count;
-
-static decom_Slot *add_slot(uint32_t word, uint32_t period, uint32_t frame, uint32_t parts) {
-  uint32_t id = slot_count++, width = 16 / parts;
-  assert(id < MAX_SLOTS);
-  for (uint32_t part = 0; part < parts; part++) {
-    pieces[id][part] = (decom_Piece){frame + part, {word * 16 + part * width, width}};
-  }
-  channels[id] = (decom_Channel){.width = 16};
-  script[id] = (decom_Reading){.channel = id};
-  slots[id] = (decom_Slot){.channel = id, .period = period, .pieces = {pieces[id], parts, 0}};
-  return &slots[id];
-}
-
-static decom_LayoutOrBadLayout build_layout(Shape shape) {
-  static int64_t modes[MAX_MODES];
-  static decom_Condition in_mode[MAX_MODES];
-  for (int mode = 0; mode < MAX_MODES; mode++) {
-    modes[mode] = mode;
-    in_mode[mode] = (decom_Condition){.values = {&modes[mode], 1, 0}};
-  }
-
-  slot_count = 0;
-  add_slot(1, 1, 0, 1);
-  channels[0].kind = (decom_Kind){.kind = decom_Kind_mode, .mode = {modes, shape.modes, 0}};
-
-  uint32_t word = 2;
-  for (uint32_t i = 0; i < shape.rotating; i++, word++) {
-    for (uint32_t frame = 0; frame < shape.frames; frame++) add_slot(word, shape.frames, frame, 1);
-  }
-  for (uint32_t i = 0; i < shape.switched; i++, word++) {
-    for (uint32_t mode = 0; mode < shape.modes; mode++) {
-      add_slot(word, shape.parts, 0, shape.parts)->conditions =
-        (decom_ConditionList){&in_mode[mode], 1, 0};
-    }
-  }
-
-  framing = (decom_Framing){
-    .frame_size = word * 2 + shape.padding,
-    .frames_per_cycle = shape.frames,
-    .cycle_duration = CYCLE_MICROSECONDS,
-    .frame_counter = {.offset = 0, .width = 16},
-  };
-  return decom_Layout_new(&framing, (decom_ChannelSlice){channels, slot_count},
-                          (decom_SlotSlice){slots, slot_count});
-}
+#include "builder.h"
+#include "kit.h"
 
 // This is README.md's rule.
 static size_t feed_limit(size_t opened, int64_t wait) {
@@ -81,14 +20,13 @@ static decom_Heap heap;
 static decom_FeedOrBadFeed feed;
 static decom_Update update;
 static decom_LayoutOrBadLayout layout;
-static decom_FrameListOrBadRehearsal sent;
+static decom_FrameList sent;
 
 static void begin_pass(Shape shape, int64_t wait) {
-  layout = build_layout(shape);
+  build_shape(shape);
+  layout = check_layout();
   assert(layout.kind == decom_LayoutOrBadLayout_ok);
-  sent = decom_encode(&layout.ok, &(decom_Span){.cycle_count = 1},
-                      (decom_ReadingSlice){script, slot_count});
-  assert(sent.kind == decom_FrameListOrBadRehearsal_ok);
+  sent = rehearse(&layout.ok, (decom_Span){.cycle_count = 1});
 
   heap = (decom_Heap){0};
   assert(decom_TRY(&heap, feed = decom_Feed_new(&layout.ok, wait)) == decom_RETURNED);
@@ -115,8 +53,8 @@ static int call(decom_FrameSlice frames, int64_t now) {
 // Gives the feed some of a cycle's frames, one in each call.
 static void hear(int64_t cycle, uint32_t first, uint32_t end) {
   for (uint32_t place = first; place < end; place++) {
-    decom_Frame frame = sent.ok.data[place];
-    frame.time += cycle * CYCLE_MICROSECONDS;
+    decom_Frame frame = sent.data[place];
+    frame.time += cycle * framing.cycle_duration;
     call((decom_FrameSlice){&frame, 1}, frame.time);
   }
 }
@@ -128,7 +66,7 @@ static int end_pass(void) {
 static void drop_pass(void) {
   assert(decom_TRY(&heap, decom_drop_Feed(&feed.ok)) == decom_RETURNED);
   decom_free_heap(&heap);
-  decom_drop_FrameList(&sent.ok);
+  decom_drop_FrameList(&sent);
   decom_drop_Layout(&layout.ok);
 }
 
@@ -155,12 +93,6 @@ static void test_pass_that_ends_in_a_fade(void) {
   drop_pass();
 }
 
-static uint32_t draw_below(uint32_t limit) {
-  static uint64_t seed = 1;
-  seed = seed * 6364136223846793005u + 1442695040888963407u;
-  return (seed >> 33) % limit;
-}
-
 // Most are small, since a rule can be wrong at either end.
 static uint32_t draw_up_to(uint32_t bits) { return draw_below(1 << draw_below(bits + 1)); }
 
@@ -177,7 +109,7 @@ static void test_drawn_fades(void) {
   // Small cycles get the longest waits.
   uint32_t cycle_size = shape.frames * (shape.rotating + shape.switched * shape.modes + shape.padding);
   int64_t waited_cycles = draw_below(1 + 100000 / (10 + cycle_size));
-  begin_pass(shape, waited_cycles * CYCLE_MICROSECONDS + draw_up_to(23));
+  begin_pass(shape, waited_cycles * SHAPE_CYCLE_MICROSECONDS + draw_up_to(23));
 
   // A cycle may lose any run of its frames, all but one of them, or none.
   uint32_t weather = draw_below(4);

@@ -3,8 +3,8 @@
 #include <assert.h>
 #include <pthread.h>
 #include <string.h>
-#include <time.h>
 
+#include "kit.h"
 #include "satellite.h"
 
 // Cycle 5, written out by hand.
@@ -311,7 +311,7 @@ static bool feed_fits_in_heap(const decom_Layout *layout, int64_t wait) {
 static void test_many_open_cycles(const decom_Layout *layout) {
   enum { CYCLES = 200000 };
   decom_FeedOrBadFeed feed = decom_Feed_new(layout, INT64_MAX);
-  clock_t began = clock();
+  lap();
   for (int64_t cycle = CYCLES; cycle > 0; cycle--) {
     decom_Frame heard = {.time = cycle * CYCLE_MICROSECONDS, .bytes = frame(0).bytes};
     decom_Update update = decom_Feed_receive(&feed.ok, (decom_FrameSlice){&heard, 1}, INT64_MAX);
@@ -321,7 +321,7 @@ static void test_many_open_cycles(const decom_Layout *layout) {
 
   decom_Update update = decom_Feed_end_pass(&feed.ok);
   assert(update.cycles.size == CYCLES && update.outages.size == 0);
-  assert(clock() - began < 20 * CLOCKS_PER_SEC);
+  assert(lap() < 20);
   decom_drop_Update(&update);
   decom_drop_Feed(&feed.ok);
 }
@@ -344,11 +344,10 @@ static void test_check_word_that_covers_nothing(uint32_t check_from) {
 }
 
 // Flips one bit in 10,000, and returns whether any was flipped.
-static bool add_noise(decom_Frame *frame, uint64_t *seed) {
+static bool add_noise(decom_Frame *frame) {
   bool is_hit = false;
   for (size_t bit = 0; bit < frame->bytes.size * 8; bit++) {
-    *seed = *seed * 6364136223846793005u + 1442695040888963407u;
-    if ((*seed >> 33) % 10000 != 0) continue;
+    if (draw_below(10000) != 0) continue;
     frame->bytes.data[bit / 8] ^= 128 >> bit % 8;
     is_hit = true;
   }
@@ -376,8 +375,7 @@ static void test_noisy_pass(void) {
 
   static bool is_hit[CYCLES * 4];
   size_t hits = 0;
-  uint64_t seed = 1;
-  for (size_t i = 0; i < COUNT(is_hit); i++) hits += is_hit[i] = add_noise(&frames[i], &seed);
+  for (size_t i = 0; i < COUNT(is_hit); i++) hits += is_hit[i] = add_noise(&frames[i]);
 
   decom_Decoded decoded = decom_decode(&layout.ok, (decom_FrameSlice){frames, built.ok.size});
   assert(hits > 200 && decoded.rejections.size == hits);

@@ -1,76 +1,21 @@
 // Times passes whose modes have many choices, against passes that give as many readings without
-// them. A frame has a 16-bit counter, a 16-bit mode and 64 words of 16 bits, and lasts 40 ms.
+// them. A frame has 64 words, and lasts 40 ms.
 #undef NDEBUG
 #include <assert.h>
 #include <stdio.h>
 #include <string.h>
-#include <time.h>
 
-#include "decom.h"
+#include "builder.h"
+#include "kit.h"
 
-enum { WORDS = 64, FRAME_SIZE = 4 + WORDS * 2, FRAME_MICROSECONDS = 40000, MODE = 0 };
-enum { FRAMES = 256, PAGES = 256, TWO_HOURS = 704, MAX_SLOTS = 2 + WORDS * PAGES };
+enum { WORDS = 64, FRAME_SIZE = HEADER_SIZE + WORDS * 2, FRAME_MICROSECONDS = 40000 };
+enum { FRAMES = 256, PAGES = 256, TWO_HOURS = 704 };
 enum { ADDRESSES = 65536, HOUSEKEEPING = ADDRESSES - 1 };
 
-// The layout and the script that are being built. Each channel has one slot, at its own index.
-static decom_Framing framing;
-static decom_Channel channels[MAX_SLOTS];
-static decom_Slot slots[MAX_SLOTS];
-static decom_Piece pieces[MAX_SLOTS][2];
-static decom_Condition conditions[MAX_SLOTS][2];
-static decom_Reading script[MAX_SLOTS + TWO_HOURS * FRAMES];
-static size_t slot_count, script_size;
+static int64_t counting_down[ADDRESSES];
 
-static int64_t counting[ADDRESSES], counting_down[ADDRESSES];
-
-static void begin_layout(uint32_t frames_per_cycle) {
-  slot_count = script_size = 0;
-  framing = (decom_Framing){
-    .frame_size = FRAME_SIZE,
-    .frames_per_cycle = frames_per_cycle,
-    .cycle_duration = frames_per_cycle * FRAME_MICROSECONDS,
-    .frame_counter = {.offset = 0, .width = 16},
-  };
-}
-
-static void set_from(int64_t frame, uint32_t channel, int64_t value) {
-  script[script_size++] = (decom_Reading){frame * FRAME_MICROSECONDS, channel, value};
-}
-
-static uint32_t add_slot(uint32_t offset, uint32_t period, uint32_t frame) {
-  uint32_t id = slot_count++;
-  channels[id] = (decom_Channel){.width = 16};
-  pieces[id][0] = (decom_Piece){.frame = frame, .field = {.offset = offset, .width = 16}};
-  slots[id] = (decom_Slot){.channel = id, .period = period, .pieces = {pieces[id], 1, 0}};
-  return id;
-}
-
-static void make_mode(uint32_t id, int64_t *values, size_t count) {
-  channels[id].kind = (decom_Kind){.kind = decom_Kind_mode, .mode = {values, count, 0}};
-}
-
-// Adds a channel whose value is always its own index.
-static uint32_t add_word(uint32_t word, uint32_t period, uint32_t frame) {
-  uint32_t id = add_slot(32 + word * 16, period, frame);
-  set_from(0, id, id);
-  return id;
-}
-
-static void add_condition(uint32_t id, uint32_t mode, int64_t *values, size_t count) {
-  slots[id].conditions.data = conditions[id];
-  conditions[id][slots[id].conditions.size++] = (decom_Condition){mode, {values, count, 0}};
-}
-
-static decom_LayoutOrBadLayout check_layout(void) {
-  return decom_Layout_new(&framing, (decom_ChannelSlice){channels, slot_count},
-                          (decom_SlotSlice){slots, slot_count});
-}
-
-static decom_FrameList rehearse(const decom_Layout *layout, uint32_t cycles) {
-  decom_FrameListOrBadRehearsal frames = decom_encode(
-    layout, &(decom_Span){.cycle_count = cycles}, (decom_ReadingSlice){script, script_size});
-  assert(frames.kind == decom_FrameListOrBadRehearsal_ok);
-  return frames.ok;
+static void begin_cycle_of(uint32_t frames) {
+  begin_layout(FRAME_SIZE, frames, frames * FRAME_MICROSECONDS);
 }
 
 typedef struct { size_t readings, gaps; } Tally;
@@ -114,14 +59,6 @@ static Tally feed_singly(const decom_Layout *layout, decom_FrameList frames) {
   return tally;
 }
 
-// Returns the processor time since the last call, in seconds.
-static double lap(void) {
-  static clock_t last;
-  clock_t before = last;
-  last = clock();
-  return (double)(last - before) / CLOCKS_PER_SEC;
-}
-
 typedef struct {
   double checking, encoding, decoding, feeding;
   decom_FrameList frames;
@@ -135,7 +72,7 @@ static Pass run_pass(const char *name, uint32_t cycles) {
   decom_LayoutOrBadLayout layout = check_layout();
   assert(layout.kind == decom_LayoutOrBadLayout_ok);
   pass.checking = lap();
-  pass.frames = rehearse(&layout.ok, cycles);
+  pass.frames = rehearse(&layout.ok, (decom_Span){.cycle_count = cycles});
   pass.encoding = lap();
   pass.tally = decode_batch(&layout.ok, pass.frames);
   pass.decoding = lap();
@@ -162,8 +99,8 @@ static void compare(Pass pass, Pass plain, int factor) {
 
 // Each word has a channel for each page, which either the mode or the frame counter chooses.
 static void build_pages(bool is_by_mode) {
-  begin_layout(FRAMES);
-  make_mode(add_slot(16, 1, 0), counting, PAGES);
+  begin_cycle_of(FRAMES);
+  make_mode(add_slot(MODE_OFFSET, 1, 0), counting, PAGES);
   for (uint32_t page = 0; page < PAGES; page++) {
     for (uint32_t word = 0; word < WORDS; word++) {
       if (is_by_mode) add_condition(add_word(word, 1, 0), MODE, &counting[page], 1);
@@ -192,7 +129,7 @@ static void test_lost_and_unlisted_pages(void) {
   build_pages(true);
   for (int frame = 0; frame < FRAMES; frame++) set_from(frame, MODE, 255 - frame);
   decom_LayoutOrBadLayout layout = check_layout();
-  decom_FrameList sent = rehearse(&layout.ok, 1);
+  decom_FrameList sent = rehearse(&layout.ok, (decom_Span){.cycle_count = 1});
   memcpy(&sent.data[6].bytes.data[2], "\x01\x00", 2);
 
   decom_Frame heard[FRAMES - 1];
@@ -225,8 +162,8 @@ static void test_lost_and_unlisted_pages(void) {
 // The mode lists `count` addresses. Each word is housekeeping at the highest, and a dump at the rest.
 static void build_addresses(size_t count, bool is_backwards) {
   int64_t *all = is_backwards ? &counting_down[ADDRESSES - count] : counting;
-  begin_layout(FRAMES);
-  make_mode(add_slot(16, 1, 0), all, count);
+  begin_cycle_of(FRAMES);
+  make_mode(add_slot(MODE_OFFSET, 1, 0), all, count);
   for (uint32_t word = 0; word < WORDS; word++) {
     add_condition(add_word(word, 1, 0), MODE, is_backwards ? &all[1] : all, count - 1);
     add_condition(add_word(word, 1, 0), MODE, &counting[count - 1], 1);
@@ -253,7 +190,7 @@ static void test_edge_of_a_long_list(void) {
   set_from(1, MODE, HOUSEKEEPING);
   set_from(2, MODE, 0);
   decom_LayoutOrBadLayout layout = check_layout();
-  decom_FrameList sent = rehearse(&layout.ok, 1);
+  decom_FrameList sent = rehearse(&layout.ok, (decom_Span){.cycle_count = 1});
   decom_Decoded decoded = decom_decode(&layout.ok, (decom_FrameSlice){sent.data, sent.size});
   for (uint32_t frame = 0; frame < 3; frame++) {
     const decom_Reading *own = &decoded.cycles.data[0].readings.data[frame * (1 + WORDS)];
@@ -272,12 +209,6 @@ static void test_edge_of_a_long_list(void) {
   assert(layout.failed.kind == decom_BadLayout_overlap && layout.failed.overlap.bit == 32);
 }
 
-static uint32_t draw_below(uint32_t limit) {
-  static uint64_t seed = 1;
-  seed = seed * 6364136223846793005u + 1442695040888963407u;
-  return (seed >> 33) % limit;
-}
-
 // One way to choose among 256 pages. If there are banks, a second mode chooses among those.
 typedef struct {
   uint32_t mode_period, mode_frame, slot_period, banks, sent_pages[2];
@@ -289,12 +220,7 @@ static void add_page(Paging paging, uint32_t page) {
   for (uint32_t word = 0; word < 16; word++) {
     for (uint32_t frame = 0; frame < paging.slot_period; frame++) {
       uint32_t id = add_word(word, paging.slot_period, frame);
-      if (paging.is_split) {
-        pieces[id][0].field.width = 8;
-        pieces[id][1] = (decom_Piece){(frame + 1) % paging.slot_period, {40 + word * 16, 8}};
-        slots[id].pieces.size = 2;
-      }
-
+      if (paging.is_split) split(id, 2);
       if (paging.banks && paging.is_bank_first) add_condition(id, 1, &counting[page / per_bank], 1);
       add_condition(id, MODE, &counting[page % per_bank], 1);
       if (paging.banks && !paging.is_bank_first) add_condition(id, 1, &counting[page / per_bank], 1);
@@ -304,8 +230,8 @@ static void add_page(Paging paging, uint32_t page) {
 
 static Pass run_paging(Paging paging, bool has_every_page) {
   enum { PER_CYCLE = 64, CYCLES = 500 };
-  begin_layout(PER_CYCLE);
-  make_mode(add_slot(16, paging.mode_period, paging.mode_frame), counting, PAGES);
+  begin_cycle_of(PER_CYCLE);
+  make_mode(add_slot(MODE_OFFSET, paging.mode_period, paging.mode_frame), counting, PAGES);
   make_mode(add_slot(FRAME_SIZE * 8 - 16, 1, 0), counting, PAGES);
   for (uint32_t page = 0; page < PAGES; page++) {
     bool is_sent = page == paging.sent_pages[0] || page == paging.sent_pages[1];
@@ -357,8 +283,8 @@ static Pass run_dealing(Dealing dealing, size_t count) {
   static int64_t lists[1 + WORDS][ADDRESSES];
   for (size_t i = 0; i < count; i++) lists[0][i] = i * dealing.spacing;
   if (dealing.is_shuffled) shuffle(lists[0], count);
-  begin_layout(FRAMES);
-  make_mode(add_slot(16, 1, 0), lists[0], count);
+  begin_cycle_of(FRAMES);
+  make_mode(add_slot(MODE_OFFSET, 1, 0), lists[0], count);
 
   size_t share = count / dealing.slots_per_word;
   for (uint32_t word = 0; word < dealing.words; word++) {
@@ -392,7 +318,7 @@ static void test_drawn_dealing(void) {
 }
 
 int main(void) {
-  for (int i = 0; i < ADDRESSES; i++) counting[i] = counting_down[ADDRESSES - 1 - i] = i;
+  for (int i = 0; i < ADDRESSES; i++) counting_down[ADDRESSES - 1 - i] = i;
   test_lost_and_unlisted_pages();
   for (int i = 0; i < 16; i++) test_drawn_paging();
   test_pass_of_pages();
