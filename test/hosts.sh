@@ -22,10 +22,18 @@ run() {
   "$program"
 }
 
-# README.md's C is built and run just as it's shown.
-sed -n '/^```c$/,/^```$/{/^```/!p;}' README.md > dist/readme.c
-run dist/readme.c > dist/readme.txt
-echo '60 readings' | diff - dist/readme.txt
+# Prints README.md's listing in this language that has this number, from 1.
+listing() {
+  awk -v fence="\`\`\`$1" -v number="$2" \
+    '/^```/ { is_inside = $0 == fence && ++count == number; next } is_inside' README.md
+}
+
+# README.md's C is built just as it's shown, and has to print what's shown below it.
+for number in $(seq "$(grep -c '^```c$' README.md)"); do
+  listing c "$number" > dist/readme.c
+  run dist/readme.c > dist/readme.txt
+  listing output "$number" | diff - dist/readme.txt
+done
 
 for example in ground live; do
   run hosts/c/$example.c > dist/$example.txt
