@@ -20,30 +20,31 @@ None.
 14. A pass whose mode lists 65,536 values, in any order, takes at most five times as long as one with two. Its layout is checked in a second or two.
 
 ## Other rules
-- Bit 0 is the highest bit of a frame's first byte. A little-endian value is written as one piece for each byte.
-- In a batch, a cycle starts at the earliest time that any of its frames implies. A reading's or a gap's time is that start plus the nominal time of the slot's first bit, rounded down to a microsecond.
-- A frame that comes twice counts once. If the copies differ, a batch uses neither.
-- A frame is rejected for the first of these that it has: the wrong size, a wrong marker, a wrong check word, an impossible counter and an impossible time. Nothing is repaired, and the rest of its batch is decoded.
-- A check word that would cover no bytes is refused. So is a counter, a marker or a piece that's on the check word, with the same reason as one that's outside the frame.
-- Two copies that both pass their check still conflict if they differ, even in a byte that it doesn't cover.
-- A cycle with no usable frames has no gaps of its own. More than half a frame between two of a batch's cycles is an outage.
-- A mode governs all of the period that it's sent in, even the frames before it, and is never carried into a later one.
-- A mode that depends on another, or that's sent in several slots, is refused.
-- A mode value that the layout doesn't list is a gap, which carries the number, and makes the mode unknown.
-- Under an unknown mode, each slot that might have been sent gets a gap, even if two are for the same channel and time.
-- A slot that a known mode rules out gives neither a reading nor a gap.
-- If the modes allow only some of a value's pieces, the encoder sends those, and the decoder reports a gap. The modes of frames between the pieces don't count.
-- The encoder silently leaves out a reading that's replaced before its channel's next slot, or whose channel isn't sent again in the span.
-- The encoder refuses a script that lacks a value that it has to send, or has one that doesn't fit, an unlisted mode, or two values for a channel in the same microsecond. So a rehearsal can't vary a channel faster than that.
-- The encoder leaves unused bits at 0, and the decoder reads no value from them. A check word covers them like any others.
+### Layouts
+- Bit 0 is the highest bit of a frame's first byte. A little-endian value is written as one piece for each byte, and an unsigned 64-bit one is declared as signed.
+- A mode that depends on another, or that's sent in several slots, is refused. A mode or a condition may list its values in any order.
+- A check word counts in the frame's size, and one that would cover no bytes is refused. So is a counter, a marker or a piece that's on the check word, with the same reason as one that's outside the frame.
 
-## A feed's rules
+### Decoding
+- A frame is rejected for the first of these that it has: the wrong size, a wrong marker, a wrong check word, an impossible counter and an impossible time. Nothing is repaired, and the rest of its batch is decoded.
+- A frame that comes twice counts once. Copies that both pass their check still conflict if they differ, even in a byte that it doesn't cover.
+- In a batch, a cycle starts at the earliest time that any of its frames implies, and has the frames with its number that imply a start at most half a frame later. A cycle with no usable frames has no gaps of its own.
+- A reading's or a gap's time is its cycle's start plus the nominal time of the slot's first bit, rounded down to a microsecond. Slots that begin on the same bit are listed in the layout's order.
+- A mode governs all of the period that it's sent in, even the frames before it, and is never carried into a later one.
+- A mode value that the layout doesn't list is a gap, which carries the number, and makes the mode unknown.
+- Under an unknown mode, two slots get a gap each, even if they're for the same channel and time.
+- The decoder reads no value from unused bits, but a check word covers them like any others.
+
+### Feeds
 - A negative wait is refused. Any `now` is allowed, and each call goes by its own, so an earlier one reopens nothing.
-- A call takes all of its frames, in order, and then closes the cycles that are due. Cycles close, and are listed, by start and then number.
-- A frame joins the open cycle that has its number and a start within half a frame of the one that it implies, or the earlier if two do. Otherwise it opens a cycle, whose start never moves.
-- A reading comes from the first call that leaves the feed with all of its pieces and modes. So a frame that's contradicted in the call that brought it gives none.
-- A cycle closes once `now` is at least its start plus its duration plus the wait, and no sooner. Then each slot without a reading gets the gap that a batch would give it, and any outage since the cycle that closed before is listed.
+- A call takes all of its frames, in order, and then closes the cycles that are due. So a frame that's contradicted in the call that brought it gives no reading. Cycles close, and are listed, by start and then number.
+- A frame joins the open cycle that has its number and a start within half a frame of the one that it implies, or the earlier if two do. Otherwise it opens a cycle, whose start never moves, so times may differ slightly from a batch's.
 - After a batch's defects, a frame is checked for being early (stamped after `now`), late (it joins no open cycle, and implies a start at most half a frame after that of the last to close) and conflicting (it differs from the first copy in its open cycle). An early or late frame changes nothing.
 - After a conflict, readings from earlier calls stand, and all else that needs the frame is a gap. So if the frame had a mode, a slot that it had ruled out gets an unknown-mode gap, even beside another slot's reading for the same channel and time.
 - A copy that's the same as the first is never rejected as conflicting, and doesn't undo a conflict.
-- Ending a pass closes every open cycle. The feed can still be used, and remembers the last cycle to close.
+- A feed can still be used after its pass has ended, and remembers the last cycle to close.
+
+### Rehearsals
+- If the modes allow only some of a value's pieces, the encoder sends those, and the decoder reports a gap. The modes of frames between the pieces don't count.
+- The encoder silently leaves out a reading that's replaced before its channel's next slot, or whose channel isn't sent again in the span.
+- The encoder refuses a script that lacks a value that it has to send, or has an unlisted mode, or two values for a channel in the same microsecond. So a rehearsal can't vary a channel faster than that.
