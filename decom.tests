@@ -3,9 +3,9 @@
 import random { Rng }
 import ./src/bits { Field }
 import ./src/channels { Condition, Piece, Slot }
+import ./src/feed_model { Call, ModelFeed, schedule_calls }
 import ./src/feeds { Feed, Update }
 import ./src/link_model { Reception }
-import ./src/feed_model { Call, ModelFeed, schedule_calls }
 import ./src/satellite_model { Delivery, Measurement, Satellite }
 
 const cycle_count = 5

@@ -23,8 +23,8 @@ import ./src/origins {
 import ./src/passes { are_twins, is_implied_by }
 import ./src/rehearsals { Rehearsal, Scene, bits_of_piece, width_from }
 import ./src/reports {
-  are_arrivals_of, are_cycles_of, are_rejections_of, channel_of, gives_start_of, is_at, is_from,
-  follows_an_outage, is_lost, is_shown_by, is_shown_through, value_of,
+  are_arrivals_of, are_cycles_of, are_rejections_of, channel_of, follows_an_outage, gives_start_of,
+  is_at, is_from, is_lost, is_shown_by, is_shown_through, value_of,
 }
 import ./src/schedule { Turn, begins_period, delay_is_in_cycle, is_turn }
 import ./src/scripts { is_sendable, scripted_value }

@@ -3,8 +3,8 @@
 
 import ./cycles { Arrivals, fits }
 import ./evidence { known_mode }
-import ./listings { Setting }
 import ./layouts { Layout }
+import ./listings { Setting }
 import ./mode_index {
   Modes, are_turns_in_order, follow_leads, is_needed, possible_turns, stands_for,
 }

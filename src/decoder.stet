@@ -11,7 +11,7 @@ import ./layouts { Layout }
 import ./origins { defect_of, is_at_most_half_frame, is_position_of }
 import ./reports {
   are_arrivals_of, are_cycles_of, are_gaps_for, are_gaps_of, are_outages_of, are_readings_for,
-  are_readings_of, are_rejections_of, gets_a_gap, gets_a_reading, is_from, follows_an_outage,
+  are_readings_of, are_rejections_of, follows_an_outage, gets_a_gap, gets_a_reading, is_from,
   is_lost, is_shown_by, is_shown_through, value_of,
 }
 import ./samples { Reason, read_sample }

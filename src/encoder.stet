@@ -6,10 +6,10 @@ import ./bits { Field }
 import ./channels { Channel, Condition, Reading, Slot }
 import ./check_words { write_check_word }
 import ./framing { Frame }
-import ./listings { Setting }
 import ./layouts { Layout }
-import ./origins { is_in_time, passes_check }
+import ./listings { Setting }
 import ./mode_index { Modes, has_value, is_needed, possible_turns }
+import ./origins { is_in_time, passes_check }
 import ./overlap { PieceId, is_sent, piece_is_apart }
 import ./rehearsals { Rehearsal, Scene, bits_of_piece, width_from }
 import ./schedule { Turn, delay_is_in_cycle, delay_of, has_turn, is_turn, slot_delay }

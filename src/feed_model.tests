@@ -6,8 +6,8 @@ import ./decoder { Gap, Outage, Rejection }
 import ./feeds { Update }
 import ./framing { Defect, Frame }
 import ./link_model { Echo }
-import ./satellite_model { Delivery, Satellite }
 import ./open_cycles { CycleUpdate }
+import ./satellite_model { Delivery, Satellite }
 
 pub data Call { echoes: List<Echo>, now: Int }
 

@@ -14,10 +14,10 @@ part proofs/mode_index
 import ./channels { Condition, Slot }
 import ./framing { Framing }
 import ./groups { Group, Pattern, list_groups }
-import ./listings { Listings, Setting, is_long }
-import ./sorted_lists { is_ascending }
 import ./layouts { Layout }
+import ./listings { Listings, Setting, is_long }
 import ./schedule { Turn, has_turn, is_schedule }
+import ./sorted_lists { is_ascending }
 
 pub type ModeIndex {
   // The indexes of the turns whose slots are first in their group, or aren't in one.

@@ -13,11 +13,11 @@ import ./evidence {
 }
 import ./framing { Frame, Position }
 import ./layouts { Layout }
+import ./mode_index { are_turns_in_order }
 import ./news {
   belongs_in, differs_from_first, is_due_a_reading, is_update_of, is_with_frame, is_with_readings,
 }
 import ./origins { is_in_time, is_position_of }
-import ./mode_index { are_turns_in_order }
 import ./reports { are_readings_for, gets_a_reading, value_of }
 import ./samples { read_sample }
 import ./schedule { Turn }
