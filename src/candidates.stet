@@ -5,9 +5,8 @@ import ./cycles { Arrivals, fits }
 import ./evidence { known_mode }
 import ./layouts { Layout }
 import ./listings { Setting }
-import ./mode_index {
-  Modes, are_turns_in_order, follow_leads, is_needed, possible_turns, stands_for,
-}
+import ./mode_index { stands_for }
+import ./mode_walk { Modes, are_turns_in_order, follow_leads, is_needed, possible_turns }
 import ./reports { is_lost, value_of }
 import ./samples { read_mode }
 import ./schedule { Turn }

@@ -8,7 +8,8 @@ import ./check_words { write_check_word }
 import ./framing { Frame }
 import ./layouts { Layout }
 import ./listings { Setting }
-import ./mode_index { Modes, has_value, is_needed, possible_turns }
+import ./mode_index { has_value }
+import ./mode_walk { Modes, is_needed, possible_turns }
 import ./origins { is_in_time, passes_check }
 import ./overlap { PieceId, is_sent, piece_is_apart }
 import ./rehearsals { Rehearsal, Scene, bits_of_piece, width_from }

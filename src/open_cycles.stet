@@ -13,7 +13,7 @@ import ./evidence {
 }
 import ./framing { Frame, Position }
 import ./layouts { Layout }
-import ./mode_index { are_turns_in_order }
+import ./mode_walk { are_turns_in_order }
 import ./news {
   belongs_in, differs_from_first, is_due_a_reading, is_update_of, is_with_frame, is_with_readings,
 }

@@ -80,12 +80,6 @@ spec fn is_leading(groups: [Group], group_indexes: [Size?], slot: Size) -> Bool 
   if group_indexes.get(slot) is some(some(at)) { groups.get(at)?.members.first() == slot }
 }
 
-spec fn only_adds_turns(layout: Layout, before: [Size], after: [Size]) -> Bool {
-  before.size <= after.size
-    and (every at, index in before { after[at] == index })
-    and every index in after { before.has(index) or index < layout.turns.size }
-}
-
 pub proof fn every_turn_has_a_lead(layout: Layout) {
   claim is_ascending(layout.mode_index.leads)
   claim every lead in layout.mode_index.leads { lead < layout.turns.size }
