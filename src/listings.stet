@@ -48,6 +48,8 @@ pub fn Listings.new(slots: [Slot], members: [Size]) -> Listings {
   var allowed = Map<Setting, List<Size>>()
   for count, index in members {
     invariant every _, found in allowed { is_ascending(found) }
+
+    // The members so far are each listed under just the settings that allow them.
     invariant every setting: Setting, other: Size {
       is_listed(allowed, setting, other)
         == (members[..count].has(other) and setting.allows(slots[other]))
